@@ -1,0 +1,16 @@
+# Notes
+
+## Open questions
+- **Is the spine an "untrimmed fold"?** Taken to be no, since it's what holds the booklet together. A fold that's left at any other edge gets the plan rejected.
+- **Does a blank use up a page number?** Taken to be no: the numbers are those of the editor's pages, 1 to the last. So after an odd number of blanks, odd pages are on the left, unless the plan says otherwise.
+- **How does the press turn the sheet to print its back?** Taken to be left to right, like a page. For a press that tumbles it head to foot, the back's diagram has to be rotated by 180°.
+
+## Rules that must always hold
+1. When I fold, gather and trim the printed sheets as I described, I get every page exactly once, in reading order.
+2. Every page is upright.
+3. The two pages on a leaf are consecutive.
+4. A plan that leaves pages joined by an untrimmed fold is rejected, and a rejected plan prints no sheets.
+5. A page that I want in color is on a side that's printed in color, and I pay for no color side that I didn't need or ask for.
+6. No page is dropped to make the booklet fit, and every place without a page is shown as a blank.
+
+## Other rules

@@ -1,0 +1,3 @@
+# folds
+
+Works out where each page of a booklet goes on the press sheets, from a description of how the sheets are folded, gathered and trimmed.
