@@ -14,3 +14,4 @@
 6. No page is dropped to make the booklet fit, and every place without a page is shown as a blank.
 
 ## Other rules
+- A sheet has at most 1,024 leaves. The spec has no limit, but each fold doubles the work, and no press comes near it.
