@@ -1,0 +1,76 @@
+// Gathering folded sections into a booklet, and trimming it. The spine is the left edge.
+import ./paper { Cell, Edge, Folded, Grid, Layer }
+
+// A layer of a section's sheet. A list of leaves runs from the front of the booklet to the back.
+pub data Leaf { section: Size, grid: Grid, layer: Layer }
+
+pub fn leaves_of(section: Size, sheet: Folded) -> List<Leaf> {
+  sheet.layers.map(layer => Leaf { section, grid: sheet.grid, layer })
+}
+
+// If this is false, the sheet's own edge is there.
+pub fn Leaf.has_fold(self, edge: Edge) -> Bool { @grid.has(@layer.neighbor(edge)) }
+
+pub fn Leaf.is_joined(self, other: Leaf, edge: Edge) -> Bool {
+  @section == other.section and @layer.neighbor(edge) == other.layer.cell
+}
+
+const open_edges: [Edge; 3] = [:top, :right, :bottom]
+
+// Returns whether the leaves can be opened in the middle before they're trimmed, with every spine
+// fold lying around that opening. That's what it takes to insert a section, or to drive a staple.
+fn opens_at_center(leaves: [Leaf]) -> Bool {
+  if leaves.size % 2 != 0 { return false }
+
+  middle = leaves.size / 2
+  var front_half = Set<(Size, Cell)>()
+  for at, leaf in leaves[..middle] {
+    if not leaf.is_joined(leaves[leaves.size - 1 - at], :left) { return false }
+    front_half.add((leaf.section, leaf.layer.cell))
+  }
+
+  // Any other fold from one half to the other would hold the middle shut.
+  leaves[middle..].all(leaf => {
+    open_edges.all(edge => not front_half.has((leaf.section, leaf.layer.neighbor(edge))))
+  })
+}
+
+// Returns none if `outer` has no center to put anything in.
+pub fn nest(outer: [Leaf], inner: [Leaf]) -> List<Leaf>? {
+  if not opens_at_center(outer) { return none }
+
+  var leaves = copy outer[..outer.size / 2]
+  leaves.extend(inner)
+  leaves.extend(outer[outer.size / 2..])
+  leaves
+}
+
+// What can hold the trimmed booklet together.
+pub type Binding =
+  | staples  // All the spine folds lie inside one another.
+  | thread   // The spine has folds side by side.
+  | glue     // The spine is trimmed off.
+
+// Leaves are given by their positions in the booklet.
+pub type TrimError = untrimmed_fold(edge: Edge, leaf: Size, other: Size) | loose_leaf(Size)
+
+// Returns the edges, apart from the spine, that have a fold and aren't trimmed.
+pub fn closed_edges(leaves: [Leaf], trimmed: [Edge]) -> List<Edge> {
+  open_edges.filter(edge => not trimmed.has(edge) and leaves.any(leaf => leaf.has_fold(edge)))
+}
+
+pub fn trim(leaves: [Leaf], trimmed: [Edge]) -> Binding {
+  if closed_edges(leaves, trimmed).first() is some(edge) {
+    at = leaves.find_where(leaf => leaf.has_fold(edge)) else panic("a closed edge has no fold")
+    other = leaves.find_where(leaf => leaves[at].is_joined(leaf, edge))
+      else panic("part of a sheet is missing")
+    fail TrimError.untrimmed_fold(edge, at, other)
+  }
+
+  if trimmed.has(:left) { return :glue }
+  if leaves.find_where(leaf => not leaf.has_fold(:left)) is some(at) {
+    fail TrimError.loose_leaf(at)
+  }
+
+  if opens_at_center(leaves) { :staples } else { :thread }
+}
