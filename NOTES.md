@@ -15,3 +15,4 @@
 
 ## Other rules
 - A sheet has at most 1,024 leaves. The spec has no limit, but each fold doubles the work, and no press comes near it.
+- Brackets in `bind` go at most 1,000 deep.

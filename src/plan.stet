@@ -1,0 +1,284 @@
+// Reading a plan. README.md describes the language.
+import scan
+import unicode
+import ./paging { Hand, Page, Paging }
+import ./paper { Count, Edge, Fold, Share, Step, Way }
+
+// A reason to reject a plan. Here and below, `at` is a byte offset in the plan's text.
+pub data Mistake { at: Size?, message: Text }
+
+pub data FoldSequence { name: Text, steps: List<Step>, step_offsets: List<Size> }
+pub data Section { name: Text, fold: Size, at: Size }
+
+pub type Assembly =
+  | section(Size)
+  | nest(List<Part>)   // from the outside in
+  | stack(List<Part>)  // from the front to the back
+
+pub data Part { assembly: Assembly, at: Size }
+
+pub data Plan {
+  paging: Paging,
+  pages_at: Size,
+  folds: List<FoldSequence>,
+  sections: List<Section>,
+  booklet: Part,  // This has every section exactly once.
+  trimmed: List<Edge>,
+}
+
+data Mention { page: Page, at: Size }
+
+// The text that's left, and what the statements so far have said.
+type Parser {
+  input: scan.Scanner,
+  pages: Mention? = none,
+  blanks_before: Page? = none,
+  hands: Map<Int, Hand> = Map(),
+  mentions: List<Mention> = [],  // These are checked at the end, since `pages` may come later.
+  folds: List<FoldSequence> = [],
+  fold_numbers: Map<Text, Size> = Map(),
+  sections: List<Section> = [],
+  section_numbers: Map<Text, Size> = Map(),
+  bound: Set<Size> = Set(),
+  booklet: Part? = none,
+  trimmed: List<Edge> = [],
+}
+
+const digits = ascii_set("0123456789")
+
+// Skips spaces and comments, and returns where the next token starts.
+fn Parser.next_offset(edit self) -> Size {
+  _ = @input.skip_to_token()
+  @input.offset()
+}
+
+fn expected(at: Size, what: Str) -> Mistake { Mistake { at, message: "expected {what}" } }
+
+fn Parser.symbol(edit self, symbol: Str) {
+  at = @next_offset()
+  if not @input.eat(symbol) { fail expected(at, "\"{symbol}\"") }
+}
+
+fn Parser.is_at_digit(edit self) -> Bool { @input.skip_to_token() is some('0'..='9') }
+
+// Reads a keyword or a name. `what` says what belongs here, in case there's neither.
+fn Parser.word(edit self, what: Str) -> (Text, Size) {
+  at = @next_offset()
+  if @input.peek() is not some(first) or not unicode.is_letter(first) { fail expected(at, what) }
+
+  word = @input.eat_chars_while(c => unicode.is_letter(c) or c is '0'..='9' | '_' | '-')
+  (word, at)
+}
+
+fn Parser.keyword<T: Owned>(edit self, what: Str, meaning: fn(Str) -> T?) -> T {
+  (word, at) = @word(what)
+  meaning(word) else fail expected(at, "{what}, but found \"{word}\"")
+}
+
+fn Parser.number(edit self, what: Str) -> Int {
+  at = @next_offset()
+  if not @is_at_digit() { fail expected(at, what) }
+
+  @input.eat_while(digits).to_int() else fail Mistake { at, message: "this number is too large" }
+}
+
+fn Parser.page(edit self) -> Mention {
+  at = @next_offset()
+  page = Page.of(@number("a page number")) else fail Mistake { at, message: "pages count from 1" }
+  @mentions.push(Mention { page, at })
+  Mention { page, at }
+}
+
+fn Parser.has_more(edit self) -> Bool { @input.eat_token(",") }
+
+fn Parser.share(edit self) -> Share {
+  if not @is_at_digit() { return Share { parts: 1, of: 2 } }
+
+  at = @next_offset()
+  parts = @number("a fraction")
+  @symbol("/")
+  of = @number("the rest of the fraction")
+  if not (0 < parts < of) { fail expected(at, "a fraction between 0 and 1, such as 1/3") }
+
+  common = parts.gcd(of)
+  if of / common > paper.max_leaves { fail too_many_leaves(at) }
+  Share { parts: parts / common, of: of / common }
+}
+
+pub fn too_many_leaves(at: Size) -> Mistake {
+  Mistake { at, message: "this needs a sheet of more than {paper.max_leaves.with_commas()} leaves" }
+}
+
+table turn_named(word: Str) -> Step? {
+  "clockwise"        => :turn_clockwise
+  "counterclockwise" => :turn_counterclockwise
+  else               => none
+}
+
+fn Parser.step(edit self) -> Step {
+  what = "a step: top, right, bottom, left, turn or flip"
+  (word, at) = @word(what)
+  if word == "flip" { return :flip }
+  if word == "turn" { return @keyword("clockwise or counterclockwise", turn_named) }
+
+  edge = Edge.from_name(word) else fail expected(at, "{what}, but found \"{word}\"")
+  share = @share()
+  way = @keyword("over or under", name => Way.from_name(name))
+  :fold(Fold { edge, share, way })
+}
+
+// fold NAME = STEP, ...
+fn Parser.fold_statement(edit self) {
+  (name, at) = @word("a name for the fold")
+  if @fold_numbers.has(name) {
+    fail Mistake { at, message: "there's already a fold \"{name}\"" }
+  }
+
+  @symbol("=")
+
+  var fold = FoldSequence { name, steps: [], step_offsets: [] }
+  if not @input.eat_keyword("flat", ascii_set_where(c => c.is_letter())) {
+    loop {
+      fold.step_offsets.push(@next_offset())
+      fold.steps.push(@step())
+      if not @has_more() { break }
+    }
+  }
+
+  @fold_numbers[name] = @folds.size
+  @folds.push(fold)
+}
+
+// section NAME, ... = FOLD
+fn Parser.section_statement(edit self) {
+  var names = List<(Text, Size)>()
+  loop {
+    names.push(@word("a name for the section"))
+    if not @has_more() { break }
+  }
+
+  @symbol("=")
+  (fold_name, fold_at) = @word("the name of a fold")
+  fold = @fold_numbers.get(fold_name)
+    else fail Mistake { at: fold_at, message: "no fold \"{fold_name}\" is defined before this" }
+
+  for (name, at) in names {
+    if @section_numbers.has(name) {
+      fail Mistake { at, message: "there's already a section \"{name}\"" }
+    }
+
+    @section_numbers[name] = @sections.size
+    @sections.push(Section { name, fold, at })
+  }
+}
+
+fn Parser.section_named(self, name: Str, at: Size) -> Size {
+  @section_numbers.get(name)
+    else fail Mistake { at, message: "no section \"{name}\" is defined before this" }
+}
+
+// SECTION, nest(PART, ...) or stack(PART, ...)
+fn Parser.part(edit self) -> Part {
+  max_depth 1000
+
+  (word, at) = @word("a section, nest(...) or stack(...)")
+  if not @input.eat_token("(") {
+    section = @section_named(word, at)
+    if @bound.has(section) {
+      fail Mistake { at, message: "section \"{word}\" is bound twice" }
+    }
+
+    @bound.add(section)
+    return Part { assembly: :section(section), at }
+  }
+
+  if word != "nest" and word != "stack" { fail expected(at, "nest or stack, but found \"{word}\"") }
+  var parts: List<Part> = [@part()]
+  while @has_more() { parts.push(@part()) }
+  @symbol(")")
+  Part { assembly: if word == "nest" { :nest(parts) } else { :stack(parts) }, at }
+}
+
+// recto PAGE, ... or verso PAGE, ...
+fn Parser.hand_statement(edit self, hand: Hand) {
+  loop {
+    Mention { page, at } = @page()
+    if @hands.get_or_insert(page, hand) != hand {
+      fail Mistake { at, message: "page {page} can't be both a recto and a verso" }
+    }
+
+    if not @has_more() { break }
+  }
+}
+
+// trim EDGE, ...
+fn Parser.trim_statement(edit self) {
+  loop {
+    edge = @keyword("top, right, bottom or left", name => Edge.from_name(name))
+    @trimmed.push_unique(edge)
+    if not @has_more() { break }
+  }
+}
+
+type Statement = pages | fold | section | bind | trim | blanks | recto | verso
+
+fn Parser.statement(edit self) {
+  at = @next_offset()
+  what = "a statement ({Statement.all.map(statement => statement.name).join(", ")})"
+  statement = @keyword(what, name => Statement.from_name(name))
+  repeated = Mistake { at, message: "a plan can have only one \"{statement.name}\"" }
+  match statement {
+    :pages => {
+      if @pages is not none { fail repeated }
+      @pages = @page()
+    }
+    :fold => @fold_statement()
+    :section => @section_statement()
+    :bind => {
+      if @booklet is not none { fail repeated }
+      @booklet = @part() catch TooDeep {} {
+        fail Mistake { at, message: "there are too many brackets inside one another" }
+      }
+    }
+    :trim => @trim_statement()
+    :blanks => {
+      if @blanks_before is not none { fail repeated }
+      _ = @keyword("\"before\"", word => if word == "before" { true } else { none })
+      @blanks_before = @page().page
+    }
+    :recto => @hand_statement(:recto)
+    :verso => @hand_statement(:verso)
+  }
+}
+
+fn missing(example: Str) -> Mistake {
+  Mistake { at: none, message: "the plan needs a statement such as \"{example}\"" }
+}
+
+pub fn parse(text: Str) -> Plan {
+  var parser = Parser { input: scan.new(text, scan.Comments { line: "#" }) }
+  while parser.input.skip_to_token() is not none { parser.statement() }
+
+  pages = parser.pages else fail missing("pages 16")
+  booklet = parser.booklet else fail missing("bind nest(cover, body)")
+  for Mention { page, at } in parser.mentions {
+    if page > pages.page {
+      fail Mistake { at, message: "there's no page {page}, since the last is {pages.page}" }
+    }
+  }
+
+  for number, section in parser.sections {
+    if not parser.bound.has(number) {
+      fail Mistake { at: section.at, message: "section \"{section.name}\" is left out of \"bind\"" }
+    }
+  }
+
+  Plan {
+    paging: Paging { pages: pages.page, blanks_before: parser.blanks_before, hands: parser.hands },
+    pages_at: pages.at,
+    folds: parser.folds,
+    sections: parser.sections,
+    booklet,
+    trimmed: parser.trimmed,
+  }
+}

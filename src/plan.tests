@@ -1,0 +1,85 @@
+const start = "pages 4 fold f = left over section a = f "
+
+// Returns the message, after the word that it points at.
+fn complaint(text: Str) -> Text {
+  _ = parse(text) catch mistake {
+    at = mistake.at else return mistake.message
+    return "{text[at..].words().first() else "<end>"} -> {mistake.message}"
+  }
+
+  "accepted"
+}
+
+test "a whole plan" {
+  plan = parse("""
+    recto 3  verso 6, 8   # before the pages are known
+    pages 10
+    blanks before 9
+    fold folha = flat
+    fold carta = top 2/6 under, turn clockwise,
+                 flip, right over
+    section capa = folha
+    section seção-1, b = carta
+    bind nest(capa, stack(b, seção-1))
+    trim top, right
+    trim top
+    """)
+
+  hands = Map<Int, Hand>.of_pairs([(3, :recto), (6, :verso), (8, :verso)])
+  expect plan.paging == Paging { pages: 10, blanks_before: 9, hands }
+  expect plan.folds[0].steps.is_empty()
+  expect plan.folds[1].steps == [
+    :fold(Fold { edge: :top, share: Share { parts: 1, of: 3 }, way: :under }),
+    :turn_clockwise,
+    :flip,
+    :fold(Fold { edge: :right, share: Share { parts: 1, of: 2 }, way: :over }),
+  ]
+  expect plan.sections.map(section => "{section.name} {section.fold}")
+    == ["capa 0", "seção-1 1", "b 1"]
+  expect plan.booklet.assembly is :nest([_, inner])
+    and inner.assembly is :stack([first, second])
+    and first.assembly == :section(2)
+    and second.assembly == :section(1)
+  expect plan.trimmed == [:top, :right]
+}
+
+test "mistakes in a fold" {
+  expect complaint("fold f left") == "left -> expected \"=\""
+  expect complaint("fold f = left") == "<end> -> expected over or under"
+  expect complaint("fold f = left up") == "up -> expected over or under, but found \"up\""
+  expect complaint("fold f = turn 90") == "90 -> expected clockwise or counterclockwise"
+  expect complaint("fold f = spin").starts_with("spin -> expected a step")
+  expect complaint("fold f = left {each("0/2", "2/2", "1/0")} over").contains("between 0 and 1")
+  expect complaint("fold f = left 1/1025 over").contains("more than 1,024 leaves")
+  expect complaint(start + "fold f = flat") == "f -> there's already a fold \"f\""
+}
+
+test "each section is defined once and bound once" {
+  expect complaint(start + "bind a") == "accepted"
+  expect complaint(start + "section b = g") == "g -> no fold \"g\" is defined before this"
+  expect complaint(start + "section b, b = f") == "b -> there's already a section \"b\""
+  expect complaint(start + "bind b") == "b -> no section \"b\" is defined before this"
+  expect complaint(start + "bind nest(a, a)") == "a) -> section \"a\" is bound twice"
+  expect complaint(start + "bind a section b = f") == "b -> section \"b\" is left out of \"bind\""
+  expect complaint(start + "bind pile(a)")
+    == "pile(a) -> expected nest or stack, but found \"pile\""
+  expect complaint(start + "bind nest(a") == "<end> -> expected \")\""
+  expect complaint(start + "bind " + "nest(".repeat(5000)).contains("too many brackets")
+}
+
+test "mistakes in page numbers" {
+  expect complaint("pages 0") == "0 -> pages count from 1"
+  expect complaint("pages 99999999999999999999").ends_with("this number is too large")
+  expect complaint(start + "bind a {each("recto", "blanks before")} 5")
+    == "5 -> there's no page 5, since the last is 4"
+  expect complaint("recto 2 verso 2") == "2 -> page 2 can't be both a recto and a verso"
+}
+
+test "missing, repeated and unknown statements" {
+  expect complaint("") == "the plan needs a statement such as \"pages 16\""
+  expect complaint(start) == "the plan needs a statement such as \"bind nest(cover, body)\""
+  expect complaint(start + "pages 4") == "pages -> a plan can have only one \"pages\""
+  expect complaint(start + "bind a bind a") == "bind -> a plan can have only one \"bind\""
+  expect complaint("blanks before 1 blanks before 1").ends_with("only one \"blanks\"")
+  expect complaint("paginas 4").starts_with("paginas -> expected a statement (pages, fold,")
+}
