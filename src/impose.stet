@@ -1,0 +1,146 @@
+// Turning a plan into a layout. The paper is followed forward into a booklet, whose faces are then
+// numbered and traced back to the flat sheets.
+import ./binding { Binding, Leaf }
+import ./paging { Hand, Page }
+import ./paper { Edge, Folded, Grid, Side }
+import ./plan { FoldSequence, Mistake, Part, Plan }
+
+// One side of one section's sheet.
+pub data Plate { section: Size, side: Side }
+
+// A place on a plate, counted from 0 at the top left as the plate is seen by someone facing it. The
+// back is seen by turning the sheet over like a page.
+pub data Spot { plate: Plate, column: Int, row: Int }
+
+// `head` is the edge of the plate that the top of the page points to. A blank has no page.
+pub data Placement { page: Page?, spot: Spot, head: Edge }
+
+pub data Layout {
+  grids: List<Grid>,            // for each section
+  placements: List<Placement>,  // in reading order
+  binding: Binding,
+}
+
+fn place(page: Page?, leaf: Leaf, hand: Hand) -> Placement {
+  cell = leaf.layer.cell
+  pose = leaf.layer.pose
+  plate = Plate {
+    section: leaf.section,
+    side: if hand == :recto { pose.up } else { pose.up.other() },
+  }
+
+  match plate.side {
+    :front => Placement {
+      page,
+      spot: Spot { plate, column: cell.column, row: cell.row },
+      head: pose.head,
+    }
+    :back => {
+      spot = Spot { plate, column: leaf.grid.columns - 1 - cell.column, row: cell.row }
+      Placement { page, spot, head: pose.head.from_behind() }
+    }
+  }
+}
+
+fn place_all(pages: [Page?], leaves: [Leaf]) -> List<Placement> {
+  require pages.size == 2 * leaves.size
+
+  List.filled_by(pages.size, at => place(pages[at], leaves[at / 2], paging.hand_at(at)))
+}
+
+fn fold_sheet(fold: FoldSequence) -> Folded {
+  paper.fold_sheet(fold.steps) catch problem {
+    match problem {
+      :crease_crosses_page(step) => fail Mistake {
+        at: fold.step_offsets[step],
+        message: "this crease runs through a page, since the steps after it don't fold the packet down to its size",
+      }
+      :too_many_leaves(step) => fail plan.too_many_leaves(fold.step_offsets[step])
+    }
+  }
+}
+
+// `sections` has each section's leaves.
+fn gather(part: Part, sections: [List<Leaf>]) -> List<Leaf> {
+  var leaves = List<Leaf>()
+  match part.assembly {
+    :section(number) => leaves.extend(sections[number])
+    :stack(parts) => for next in parts { leaves.append(gather(next, sections)) }
+    :nest(parts) => for at, outer in reverse parts {
+      around = gather(outer, sections)
+      leaves = if at == parts.size - 1 {
+        around
+      } else {
+        binding.nest(around, leaves) else fail Mistake {
+          at: outer.at,
+          message: "nothing can be nested in this, since it doesn't open at one center fold on the left",
+        }
+      }
+    }
+  }
+
+  leaves
+}
+
+fn paginate(source: Plan, positions: Size) -> List<Page?> {
+  paging.paginate(source.paging, positions) catch problem {
+    blanks = match problem {
+      :for_pages => ""
+      :for_blanks(count) =>
+        " and the {count.with_noun("blank", "blanks")} that recto and verso call for"
+    }
+
+    pages = source.paging.pages.with_noun("page", "pages")
+    fail Mistake {
+      at: source.pages_at,
+      message: "the sections hold {positions.with_commas()} pages, which is too few for {pages}{blanks}",
+    }
+  }
+}
+
+fn page_name(page: Page?) -> Text {
+  if page is some(number) { "page {number}" } else { "a blank" }
+}
+
+fn trim(source: Plan, leaves: [Leaf], pages: [Page?]) -> Binding {
+  binding.trim(leaves, source.trimmed) catch problem {
+    match problem {
+      :untrimmed_fold(edge, leaf, other) => {
+        section = source.sections[leaves[leaf].section]
+        joined = "{page_name(pages[2 * leaf + 1])} to {page_name(pages[2 * other])}"
+        edges = binding.closed_edges(leaves, source.trimmed).map(closed => closed.name).join(", ")
+        fail Mistake {
+          at: section.at,
+          message: "an untrimmed fold at the {edge.name} of section \"{section.name}\" joins {joined}; add \"trim {edges}\"",
+        }
+      }
+      :loose_leaf(leaf) => {
+        section = source.sections[leaves[leaf].section]
+        faces = "{page_name(pages[2 * leaf])} and {page_name(pages[2 * leaf + 1])}"
+        fail Mistake {
+          at: section.at,
+          message: "the leaf of section \"{section.name}\" with {faces} would fall out, since it has no fold at the spine, on the left; "
+            + "fold it another way, or add \"trim left\" for a glued spine",
+        }
+      }
+    }
+  }
+}
+
+pub fn impose(source: Plan) -> Layout {
+  var sheets = List<Folded>()
+  for fold in source.folds { sheets.push(fold_sheet(fold)) }
+
+  var sections = List<List<Leaf>>()
+  for number, section in source.sections {
+    sections.push(binding.leaves_of(number, sheets[section.fold]))
+  }
+
+  leaves = gather(source.booklet, sections)
+  pages = paginate(source, 2 * leaves.size)
+  Layout {
+    grids: source.sections.map(section => sheets[section.fold].grid),
+    placements: place_all(pages, leaves),
+    binding: trim(source, leaves, pages),
+  }
+}

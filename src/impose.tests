@@ -1,0 +1,76 @@
+const folds = """
+  fold folio = left over
+  fold quarto = top over, left over
+  fold octavo = right over, top over, left over
+
+  """
+
+fn layout(text: Str) -> Layout { impose(plan.parse(folds + text)) }
+
+// Lists a plate's pages row by row, each with the first letter of the edge that its head points to.
+fn shown(layout: Layout, section: Size, side: Side) -> Text {
+  layout.placements
+    .filter(placement => placement.spot.plate == Plate { section, side })
+    .sorted_by(placement => (placement.spot.row, placement.spot.column))
+    .map(placement => "{placement.page else 0}{placement.head.name[..1]}")
+    .join(" ")
+}
+
+fn complaint(text: Str) -> Text {
+  _ = layout(text) catch mistake {
+    at = mistake.at else panic("the mistake has no place")
+    return "{(folds + text)[at..].words().first() else ""} -> {mistake.message}"
+  }
+
+  "accepted"
+}
+
+test "the printers' usual schemes for 4, 8 and 16 pages" {
+  folio = layout("pages 4 section a = folio bind a")
+  expect shown(folio, 0, :front) == "2t 3t"
+  expect shown(folio, 0, :back) == "4t 1t"
+
+  quarto = layout("pages 8 section a = quarto bind a trim top")
+  expect shown(quarto, 0, :front) == "3b 6b 2t 7t"
+  expect shown(quarto, 0, :back) == "5b 4b 8t 1t"
+
+  octavo = layout("pages 16 section a = octavo bind a trim top, right")
+  expect shown(octavo, 0, :front) == "7b 10b 11b 6b 2t 15t 14t 3t"
+  expect shown(octavo, 0, :back) == "5b 12b 9b 8b 4t 13t 16t 1t"
+}
+
+test "turning the sheet lays the pages on their sides" {
+  turned = layout("pages 4 fold f = turn clockwise, left over section a = f bind a")
+  expect shown(turned, 0, :front) == "3l 2l"
+  expect shown(turned, 0, :back) == "4r 1r"
+}
+
+test "nesting and stacking" {
+  nested = layout("pages 12 section a, b, c = folio bind nest(a, b, c)")
+  expect [0, 1, 2].map(section => shown(nested, section, :back)) == ["12t 1t", "10t 3t", "8t 5t"]
+  expect nested.binding == :staples
+  expect nested == layout("pages 12 section a, b, c = folio bind nest(nest(a, b), c)")
+
+  wrapped = layout("pages 11 section a, b, c = folio bind nest(c, stack(a, b))")
+  expect [0, 1, 2].map(section => shown(wrapped, section, :back)) == ["6t 3t", "10t 7t", "0t 1t"]
+  expect wrapped.binding == :thread
+}
+
+test "a plan that can't be made says where and why" {
+  expect complaint("pages 16 section a = octavo bind a trim bottom")
+    == "a -> an untrimmed fold at the top of section \"a\" joins page 2 to page 7; add \"trim top, right\""
+  expect complaint("pages 3 section a = octavo bind a trim top")
+    == "a -> an untrimmed fold at the right of section \"a\" joins a blank to a blank; add \"trim right\""
+  expect complaint("pages 4 fold f = right over section a = f bind a trim right")
+    .starts_with("a -> the leaf of section \"a\" with page 1 and page 2 would fall out")
+  expect complaint("pages 4 section a, b, c = folio bind nest(stack(a, b), c)")
+    .starts_with("stack(a, -> nothing can be nested in this")
+  expect complaint("pages 4 fold f = top over, left 1/3 over section a = folio bind a")
+    .starts_with("left -> this crease runs through a page")
+  expect complaint("pages 4 fold f = flip{", top over".repeat(11)} section a = f bind a")
+    == "top -> this needs a sheet of more than 1,024 leaves"
+  expect complaint("pages 5 section a = folio bind a")
+    == "5 -> the sections hold 4 pages, which is too few for 5 pages"
+  expect complaint("pages 4 recto 2 section a = folio bind a")
+    .ends_with("too few for 4 pages and the 1 blank that recto and verso call for")
+}
