@@ -1,0 +1,86 @@
+import server/scenarios { CommandResult, run_command, write_file }
+
+const quarto = """
+  pages 7
+  blanks before 7
+  fold quarto = top over, left over
+  section miolo = quarto
+  bind miolo
+
+  """
+
+fn with_tool(scene: fn()) {
+  scenarios.run(main, autostart: false, () => {
+    write_file("good", quarto + "trim top")
+    write_file("shut", quarto + "trim right, bottom")
+    scene()
+  })
+}
+
+test "a plan's sheets are printed" with scenarios {
+  stdout = """
+    7 pages in a booklet of 8, on 1 sheet
+    Blanks: 1 after page 6
+    Trim: top
+    Spine: can be stapled through the center fold
+
+    An arrow points to the top of its page. Each back is drawn as you see it
+    after turning the sheet over like a page. Start folding with the front up.
+
+    Section miolo: quarto, 2 across and 2 down
+      1. fold the top half over
+      2. fold the left half over
+
+      miolo front: 2-3, 6
+      ┌───────┬───────┐
+      │  3 ↓  │  6 ↓  │
+      ├───────┼───────┤
+      │  2 ↑  │ blank │
+      └───────┴───────┘
+
+      miolo back: 1, 4-5, 7
+      ┌───────┬───────┐
+      │  5 ↓  │  4 ↓  │
+      ├───────┼───────┤
+      │  7 ↑  │  1 ↑  │
+      └───────┴───────┘
+
+    """
+  with_tool(() => {
+    expect run_command("good") == CommandResult { stdout }
+    expect run_command("-", input: quarto + "trim top") == CommandResult { stdout }
+  })
+}
+
+test "a rejected plan prints no sheets" with scenarios {
+  with_tool(() => {
+    stderr = "shut:4:9: an untrimmed fold at the top of section \"miolo\" joins page 2 to page 3; add \"trim top\"\n"
+    expect run_command("shut") == CommandResult { exit_code: 1, stderr }
+    expect run_command("-", input: "") == CommandResult {
+      exit_code: 1,
+      stderr: "-: the plan needs a statement such as \"pages 16\"\n",
+    }
+  })
+}
+
+test "files from other editors" with scenarios {
+  with_tool(() => {
+    windows =
+      "\u{feff}pages 4\r\nfold f = left over\r\nsection sec\u{327}a\u{303}o = f\r\nbind seção\r\n"
+    expect run_command("-", input: windows).stdout.contains("Section seção: f")
+
+    latin_1: List<u8> = ['#', 0xe7]
+    write_file("old", latin_1)
+    expect run_command("old")
+      == CommandResult { exit_code: 1, stderr: "old: the plan has to be saved as UTF-8\n" }
+  })
+}
+
+test "a wrong command line" with scenarios {
+  with_tool(() => {
+    expect run_command("x")
+      == CommandResult { exit_code: 2, stderr: "folds: \"x\": no such file or folder\n" }
+    expect run_command("").exit_code == 2
+    expect run_command("--help").stdout.contains("usage")
+  })
+}

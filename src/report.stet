@@ -1,0 +1,137 @@
+// Writing a layout out for people to read.
+import ./binding { Binding }
+import ./impose { Layout, Placement, Plate, Spot }
+import ./paper { Edge, Grid, Side, Step }
+import ./plan { Plan }
+
+table arrow(head: Edge) -> Str {
+  :top    => "↑"
+  :right  => "→"
+  :bottom => "↓"
+  :left   => "←"
+}
+
+fn label(placement: Placement) -> Text {
+  if placement.page is some(page) { "{page} {arrow(placement.head)}" } else { "blank" }
+}
+
+fn centered(text: Str, width: Int) -> Text {
+  spare = width - text.char_count()
+  " ".repeat(spare - spare / 2) + text + " ".repeat(spare / 2)
+}
+
+// Every cell is `width` characters wide.
+fn diagram(plate: Plate, grid: Grid, spots: Map<Spot, Placement>, width: Int) -> Text {
+  rules = List.filled(grid.columns, "─".repeat(width))
+  var text = "  ┌{rules.join("┬")}┐\n"
+  for row in 0..grid.rows {
+    if row > 0 { text.add("  ├{rules.join("┼")}┤\n") }
+    text.add("  │")
+    for column in 0..grid.columns {
+      placement = spots.get(Spot { plate, column, row }) else panic("a place on a sheet is unused")
+      text.add("{centered(label(placement), width)}│")
+    }
+
+    text.add("\n")
+  }
+
+  text + "  └{rules.join("┴")}┘\n"
+}
+
+// Writes rising numbers as in "1, 4-5, 8".
+fn runs(pages: [Int]) -> Text {
+  var parts = List<Text>(), start = 0
+  for at, page in pages {
+    if pages.get(at + 1) == page + 1 { continue }
+    parts.push(if at == start { "{page}" } else { "{pages[start]}-{page}" })
+    start = at + 1
+  }
+
+  parts.join(", ")
+}
+
+fn instruction(step: Step) -> Text {
+  match step {
+    :fold(fold) => {
+      share = if fold.share.of == 2 { "half" } else { "{fold.share.parts}/{fold.share.of}" }
+      "fold the {fold.edge.name} {share} {fold.way.name}"
+    }
+    :turn_clockwise => "turn a quarter clockwise"
+    :turn_counterclockwise => "turn a quarter counterclockwise"
+    :flip => "turn over, like a page"
+  }
+}
+
+table binding_advice(binding: Binding) -> Str {
+  :staples => "can be stapled through the center fold"
+  :thread  => "has folds side by side, so it can't be stapled through the center"
+  :glue    => "is trimmed off, so it has to be glued"
+}
+
+// Says where each run of blanks falls, as in "2 after page 5".
+fn blank_runs(placements: [Placement]) -> List<Text> {
+  var found = List<Text>(), count = 0, previous = 0
+  for at, placement in placements {
+    if placement.page is some(page) {
+      previous = page
+      continue
+    }
+
+    count += 1
+    if placements.get(at + 1) is some(next) and next.page is none { continue }
+    found.push(
+      if previous == 0 { "{count} before page 1" } else { "{count} after page {previous}" }
+    )
+    count = 0
+  }
+
+  found
+}
+
+fn summary(source: Plan, layout: Layout) -> Text {
+  blanks = blank_runs(layout.placements)
+  trimmed = Edge.all.filter(edge => source.trimmed.has(edge)).map(edge => edge.name)
+  pages = source.paging.pages.with_noun("page", "pages")
+  sheets = source.sections.size.with_noun("sheet", "sheets")
+  """
+    {pages} in a booklet of {layout.placements.size.with_commas()}, on {sheets}
+    Blanks: {if blanks.is_empty() { "none" } else { blanks.join(", ") }}
+    Trim: {if trimmed.is_empty() { "none" } else { trimmed.join(", ") }}
+    Spine: {binding_advice(layout.binding)}
+
+    """
+}
+
+const legend = """
+
+  An arrow points to the top of its page. Each back is drawn as you see it
+  after turning the sheet over like a page. Start folding with the front up.
+
+  """
+
+pub fn sheets(source: Plan, layout: Layout) -> Text {
+  var spots = Map<Spot, Placement>(), pages_on = Map<Plate, List<Int>>()
+  for placement in layout.placements {
+    if spots.has(placement.spot) { panic("two pages have the same place on a sheet") }
+    spots[placement.spot] = placement
+    if placement.page is some(page) { pages_on.get_or_insert(placement.spot.plate, []).push(page) }
+  }
+
+  width = max("{source.paging.pages}".size + 2, "blank".size) + 2
+  var text = summary(source, layout) + legend
+  for number, section in source.sections {
+    fold = source.folds[section.fold]
+    grid = layout.grids[number]
+    text.add("\nSection {section.name}: {fold.name}, {grid.columns} across and {grid.rows} down\n")
+    for at, step in fold.steps { text.add("  {at + 1}. {instruction(step)}\n") }
+
+    for side in Side.all {
+      plate = Plate { section: number, side }
+      pages = if pages_on.get(plate) is some(listed) { runs(listed) } else { "no pages" }
+      text.add("\n  {section.name} {side.name}: {pages}\n")
+      text.add(diagram(plate, grid, spots, width))
+    }
+  }
+
+  text
+}
