@@ -1,0 +1,321 @@
+// A model of the bindery, which shares no code with the compiler. It prints the diagrams on paper,
+// as points in space, folds the paper by rotating those points, and reads the booklet that results.
+//
+// x grows to the right, y toward the reader and z upward. A page is 4 units wide and 4 high.
+import ./impose
+import ./plan
+import ./report
+
+table Border | x: Int | y: Int {
+  top        | 2      | 1
+  right      | 3      | 2
+  bottom     | 2      | 3
+  left       | 1      | 2
+}
+
+// Ink is put just inside the top of its page. A seam is marked on both of the cells that it joins.
+type Mark = ink(Text) | seam(Text)
+data Point { x: Int, y: Int, z: Int, mark: Mark }
+
+type Action =
+  | bend(border: Border, parts: Int, of: Int, is_over: Bool)
+  | turn(is_clockwise: Bool)
+  | flip
+
+fn Action.written(self) -> Text {
+  match self {
+    :bend(border, parts, of, is_over) =>
+      "{border.name} {parts}/{of} {if is_over { "over" } else { "under" }}"
+    :turn(is_clockwise) => if is_clockwise { "turn clockwise" } else { "turn counterclockwise" }
+    :flip => "flip"
+  }
+}
+
+// Returns the text in each cell of the diagram that follows a heading.
+fn read_diagram(output: Str, heading: Str) -> List<List<Text>> {
+  (_, some(rest)) = output.cut_text("\n  {heading}") else panic("no diagram for {heading}")
+  var rows = List<List<Text>>()
+  for line in rest.cut_text("└").0.lines() {
+    cells = line.split_text("│").list()
+    if cells.size > 1 {
+      rows.push(cells[1..cells.size - 1].map(cell => "{cell.trim()}"))
+    }
+  }
+
+  rows
+}
+
+fn print_side(rows: [List<Text>]) -> List<Point> {
+  var points = List<Point>()
+  for row, cells in rows {
+    for column, cell in cells {
+      (label, arrow) = cell.cut(' ')
+      (x, y) = match arrow else "↑" {
+        "↑" => (2, 1)
+        "→" => (3, 2)
+        "↓" => (2, 3)
+        "←" => (1, 2)
+        else => panic("not an arrow")
+      }
+
+      points.push(Point { x: 4 * column + x, y: 4 * row + y, z: 1, mark: :ink(label) })
+    }
+  }
+
+  points
+}
+
+fn print_sheet(output: Str, name: Str) -> List<Point> {
+  front = read_diagram(output, "{name} front")
+  columns = front[0].size
+  back = print_side(read_diagram(output, "{name} back"))
+  var points = print_side(front) + back.map(p => Point { ..p, x: 4 * columns - p.x, z: -p.z })
+  for row in 0..front.size {
+    for column in 0..columns {
+      x = 4 * column
+      y = 4 * row
+      for offset in [-1, 1] {
+        if column > 0 {
+          points.push(Point { x: x + offset, y: y + 2, z: 0, mark: :seam("{name} {x}|{y}") })
+        }
+
+        if row > 0 {
+          points.push(Point { x: x + 2, y: y + offset, z: 0, mark: :seam("{name} {x}-{y}") })
+        }
+      }
+    }
+  }
+
+  points
+}
+
+fn lowest(points: [Point], key: fn(Point) -> Int) -> Int {
+  points.map(key).min() else panic("no paper")
+}
+
+// Returns the smallest and largest x and y that the paper reaches.
+fn outline(points: [Point]) -> (Int, Int, Int, Int) {
+  (
+    lowest(points, p => p.x).floor_div(4) * 4,
+    -lowest(points, p => -p.x).floor_div(4) * 4,
+    lowest(points, p => p.y).floor_div(4) * 4,
+    -lowest(points, p => -p.y).floor_div(4) * 4,
+  )
+}
+
+fn perform(points: [Point], action: Action) -> List<Point> {
+  (left, right, top, bottom) = outline(points)
+  match action {
+    :flip => points.map(p => Point { ..p, x: -p.x, z: -p.z })
+    :turn(true) => points.map(p => Point { ..p, x: -p.y, y: p.x })
+    :turn(false) => points.map(p => Point { ..p, x: p.y, y: -p.x })
+    :bend(border, parts, of, is_over) => {
+      // The flap swings around a hinge that's just clear of the rest of the paper.
+      z = if is_over { 1 - lowest(points, p => -p.z) } else { lowest(points, p => p.z) - 1 }
+      across = (right - left) * parts / of
+      down = (bottom - top) * parts / of
+      points.map(p => match border {
+        :left if p.x < left + across => Point { ..p, x: 2 * (left + across) - p.x, z: 2 * z - p.z }
+        :right if p.x > right - across => Point {
+          ..p,
+          x: 2 * (right - across) - p.x,
+          z: 2 * z - p.z,
+        }
+        :top if p.y < top + down => Point { ..p, y: 2 * (top + down) - p.y, z: 2 * z - p.z }
+        :bottom if p.y > bottom - down => Point {
+          ..p,
+          y: 2 * (bottom - down) - p.y,
+          z: 2 * z - p.z,
+        }
+        else => p
+      })
+    }
+  }
+}
+
+data Leaf { faces: List<Text> = [], seams: List<(Border, Text)> = [] }
+
+// Returns the leaves from the top down. A page that isn't upright says so.
+fn read_leaves(points: [Point]) -> List<Leaf> {
+  (left, right, top, bottom) = outline(points)
+  if right - left != 4 or bottom - top != 4 { panic("the packet isn't the size of a page") }
+
+  var leaves = List<Leaf>()
+  for point in points.sorted_by(p => -p.z) {
+    border = Border.all.first_where(b => b.x == point.x - left and b.y == point.y - top)
+      else panic("a mark has slipped")
+    if leaves.last() is not some(last) or last.faces.size == 2 { leaves.push(Leaf {}) }
+    edit leaf = leaves[leaves.size - 1]
+    match point.mark {
+      :ink(label) =>
+        leaf.faces.push(if border == :top or label == "blank" { label } else { "{label} askew" })
+      :seam(name) => leaf.seams.push((border, name))
+    }
+  }
+
+  leaves
+}
+
+// Every leaf hangs from the spine, and the spine's folds, and no others, cross the middle.
+fn has_center(leaves: [Leaf]) -> Bool {
+  later = leaves[leaves.size / 2..].flat_map(leaf => leaf.seams)
+  is_hung(leaves)
+    and leaves[..leaves.size / 2].all(
+      leaf => leaf.seams.all(seam => later.has(seam) == (seam.0 == :left))
+    )
+}
+
+fn is_hung(leaves: [Leaf]) -> Bool { leaves.all(leaf => leaf.seams.any(seam => seam.0 == :left)) }
+
+// Ways to fold that always end on a page's boundary. Each Bool is true for over.
+type Move =
+  | half(Border, Bool)
+  | thirds(Border, Bool, is_overhang: Bool, Bool, is_same_edge: Bool)
+  | rolled(Border, Bool, Bool, Bool, is_same_edge: Bool)
+  | turn(Bool)
+  | flip
+
+fn Border.or_opposite(self, is_same: Bool) -> Border {
+  if is_same { self } else { Border.all[(Int(self) + 2) % 4] }
+}
+
+fn Move.actions(self) -> List<Action> {
+  match self {
+    :half(border, way) => [:bend(border, 1, 2, way)]
+    :thirds(border, first, is_overhang, second, is_same_edge) => [
+      :bend(border, 1 + Int(is_overhang), 3, first),
+      :bend(border.or_opposite(is_same_edge), 1, 2, second),
+    ]
+    :rolled(border, first, second, third, is_same_edge) => [
+      :bend(border, 1, 4, first),
+      :bend(border, 1, 3, second),
+      :bend(border.or_opposite(is_same_edge), 1, 2, third),
+    ]
+    :turn(is_clockwise) => [:turn(is_clockwise)]
+    :flip => [:flip]
+  }
+}
+
+// Where a section goes, compared with all those before it.
+type Joining = around | inside | before | after
+
+data Section { moves: [Move?; 3], ends_at_spine: Bool, joining: Joining }
+
+fn Section.actions(self) -> List<Action> {
+  var actions = @moves.filter_map(move => move).flat_map(move => move.actions())
+  if @ends_at_spine { actions.push(:bend(:left, 1, 2, true)) }
+  actions
+}
+
+fn definitions(sections: [Section]) -> Text {
+  var text = ""
+  for number, section in sections {
+    steps = section.actions().map(action => action.written()).join(", ")
+    text.add("fold f{number} = {if steps.is_empty() { "flat" } else { steps }}\n")
+    text.add("section s{number} = f{number}\n")
+  }
+
+  text
+}
+
+fn bind_statement(sections: [Section]) -> Text {
+  var text = "s0"
+  for number in 1..sections.size {
+    text = match sections[number].joining {
+      :around => "nest(s{number}, {text})"
+      :inside => "nest({text}, s{number})"
+      :before => "stack(s{number}, {text})"
+      :after => "stack({text}, s{number})"
+    }
+  }
+
+  "bind {text}\n"
+}
+
+// Returns none if a section has to go inside something that has no center.
+fn make_booklet(output: Str, sections: [Section]) -> List<Leaf>? {
+  var booklet = List<Leaf>()
+  for number, section in sections {
+    var points = print_sheet(output, "s{number}")
+    for action in section.actions() { points = perform(points, action) }
+    leaves = read_leaves(points)
+    booklet = match if number == 0 { Joining.after } else { section.joining } {
+      :around => try insert(leaves, booklet)
+      :inside => try insert(booklet, leaves)
+      :before => leaves + booklet
+      :after => booklet + leaves
+    }
+  }
+
+  booklet
+}
+
+fn insert(outer: [Leaf], inner: [Leaf]) -> List<Leaf>? {
+  if not has_center(outer) { return none }
+  outer[..outer.size / 2] + inner + outer[outer.size / 2..]
+}
+
+fn compile(text: Str) -> Text {
+  source = plan.parse(text)
+  report.sheets(source, impose.impose(source))
+}
+
+const trim_all = "trim top, right, bottom, left\n"
+
+fn check(sections: [Section], blanks: Int) {
+  // A trial run, with the sections in a plain stack, shows how much paper there is.
+  names = List.filled_by(sections.size, number => "s{number}").join(", ")
+  trial = compile("pages 1\n{definitions(sections)}bind stack({names})\n{trim_all}")
+  described = definitions(sections) + bind_statement(sections)
+  dummy = make_booklet(trial, sections) else {
+    expect compile("pages 1\n{described}{trim_all}") fails plan.Mistake { message, .. }
+      and message.starts_with("nothing can be nested")
+    return
+  }
+
+  faces = 2 * dummy.size
+  pages = faces - blanks % faces
+  untrimmed = "pages {pages}\n{described}"
+  output = compile(untrimmed + trim_all)
+  booklet = make_booklet(output, sections) else panic("the same sections nested before")
+  expect booklet.flat_map(leaf => leaf.faces)
+    == List.filled_by(faces, at => if at < pages { "{at + 1}" } else { "blank" })
+
+  for choice in 0..16 {
+    trimmed = Border.all.filter(border => ((choice >> Int(border)) & 1) == 1)
+    opens = booklet.all(leaf => leaf.seams.all(seam => seam.0 == :left or trimmed.has(seam.0)))
+    text = untrimmed + trimmed.map(border => "trim {border.name}\n").join("")
+    printed = compile(text) catch _ { "" }
+    if opens and (trimmed.has(:left) or is_hung(booklet)) {
+      expect printed.cut_text("\nSection").1 == output.cut_text("\nSection").1
+      expect printed.contains("can be stapled") == (has_center(booklet) and not trimmed.has(:left))
+    } else {
+      expect printed == ""
+    }
+  }
+}
+
+test "folding the printed sheets gives the booklet" (
+  first: Section,
+  more: [Section?; 3],
+  blanks: u8,
+) {
+  check([first] + more.filter_map(section => section), blanks)
+}
+
+test "every section of up to three plain steps, around a folio" {
+  set_time_limit(120s)
+  var moves: List<Move?> = [none, :flip, :turn(true), :turn(false)]
+  for border in Border.all { moves.extend([:half(border, true), :half(border, false)]) }
+
+  folio = Section { moves: [none; 3], ends_at_spine: true, joining: :inside }
+  for a in moves {
+    for b in moves {
+      for c in moves {
+        section = Section { moves: [a, b, c], ends_at_spine: false, joining: :after }
+        check([section], 0)
+        check([section, folio], 1)
+      }
+    }
+  }
+}
