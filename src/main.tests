@@ -23,6 +23,7 @@ test "a plan's sheets are printed" with scenarios {
     Blanks: 1 after page 6
     Trim: top
     Spine: can be stapled through the center fold
+    Color: none
 
     An arrow points to the top of its page. Each back is drawn as you see it
     after turning the sheet over like a page. Start folding with the front up.

@@ -2,7 +2,7 @@
 import scan
 import unicode
 import ./paging { Hand, Page, Paging }
-import ./paper { Count, Edge, Fold, Share, Step, Way }
+import ./paper { Count, Edge, Fold, Share, Side, Step, Way }
 
 // A reason to reject a plan. Here and below, `at` is a byte offset in the plan's text.
 pub data Mistake { at: Size?, message: Text }
@@ -17,6 +17,8 @@ pub type Assembly =
 
 pub data Part { assembly: Assembly, at: Size }
 
+pub type ColorRequest = pages(first: Page, last: Page) | side(section: Size, side: Side)
+
 pub data Plan {
   paging: Paging,
   pages_at: Size,
@@ -24,6 +26,7 @@ pub data Plan {
   sections: List<Section>,
   booklet: Part,  // This has every section exactly once.
   trimmed: List<Edge>,
+  color: List<ColorRequest>,
 }
 
 data Mention { page: Page, at: Size }
@@ -42,6 +45,7 @@ type Parser {
   bound: Set<Size> = Set(),
   booklet: Part? = none,
   trimmed: List<Edge> = [],
+  color: List<ColorRequest> = [],
 }
 
 const digits = ascii_set("0123456789")
@@ -220,7 +224,24 @@ fn Parser.trim_statement(edit self) {
   }
 }
 
-type Statement = pages | fold | section | bind | trim | blanks | recto | verso
+// PAGE, PAGE-PAGE, SECTION front or SECTION back
+fn Parser.color_request(edit self) -> ColorRequest {
+  if not @is_at_digit() {
+    (name, at) = @word("a page number or a section")
+    section = @section_named(name, at)
+    return :side(section, @keyword("front or back", word => Side.from_name(word)))
+  }
+
+  first = @page()
+  last = if @input.eat_token("-") { @page() } else { first }
+  if last.page < first.page {
+    fail Mistake { at: first.at, message: "this range runs backward" }
+  }
+
+  :pages(first.page, last.page)
+}
+
+type Statement = pages | fold | section | bind | trim | blanks | recto | verso | color
 
 fn Parser.statement(edit self) {
   at = @next_offset()
@@ -248,6 +269,10 @@ fn Parser.statement(edit self) {
     }
     :recto => @hand_statement(:recto)
     :verso => @hand_statement(:verso)
+    :color => loop {
+      @color.push(@color_request())
+      if not @has_more() { break }
+    }
   }
 }
 
@@ -280,5 +305,6 @@ pub fn parse(text: Str) -> Plan {
     sections: parser.sections,
     booklet,
     trimmed: parser.trimmed,
+    color: parser.color,
   }
 }

@@ -83,3 +83,12 @@ test "missing, repeated and unknown statements" {
   expect complaint("blanks before 1 blanks before 1").ends_with("only one \"blanks\"")
   expect complaint("paginas 4").starts_with("paginas -> expected a statement (pages, fold,")
 }
+
+test "color is asked for by page, by range or by side" {
+  expect parse(start + "bind a color 1, 2-4 color a back").color
+    == [:pages(1, 1), :pages(2, 4), :side(0, :back)]
+  expect complaint(start + "bind a color 3-2") == "3-2 -> this range runs backward"
+  expect complaint(start + "bind a color 3-5") == "5 -> there's no page 5, since the last is 4"
+  expect complaint(start + "color b front") == "b -> no section \"b\" is defined before this"
+  expect complaint(start + "color a") == "<end> -> expected front or back"
+}

@@ -1,6 +1,8 @@
 // Writing a layout out for people to read.
 import ./binding { Binding }
+import ./color
 import ./impose { Layout, Placement, Plate, Spot }
+import ./paging { Page }
 import ./paper { Edge, Grid, Side, Step }
 import ./plan { Plan }
 
@@ -39,7 +41,7 @@ fn diagram(plate: Plate, grid: Grid, spots: Map<Spot, Placement>, width: Int) ->
 }
 
 // Writes rising numbers as in "1, 4-5, 8".
-fn runs(pages: [Int]) -> Text {
+fn runs(pages: [Page]) -> Text {
   var parts = List<Text>(), start = 0
   for at, page in pages {
     if pages.get(at + 1) == page + 1 { continue }
@@ -109,8 +111,27 @@ const legend = """
 
   """
 
+// Lists each color plate, with the pages that asked for color and those that share it.
+fn color_summary(source: Plan, in_color: Set<Plate>, pages_on: Map<Plate, List<Page>>) -> Text {
+  if in_color.is_empty() { return "Color: none\n" }
+
+  var text = "Color: {in_color.size} of {2 * source.sections.size} sides\n"
+  for plate in in_color.keys().sorted_by(plate => (plate.section, Int(plate.side))) {
+    pages = pages_on.get(plate) else []
+    needing = pages.filter(page => color.is_requested(source.color, page))
+    sharing = pages.filter(page => not color.is_requested(source.color, page))
+    var parts = List<Text>()
+    if not needing.is_empty() { parts.push("needed for {runs(needing)}") }
+    if not sharing.is_empty() { parts.push("available to {runs(sharing)}") }
+    if pages.is_empty() { parts.push("no pages") }
+    text.add("  {source.sections[plate.section].name} {plate.side.name}: {parts.join("; ")}\n")
+  }
+
+  text
+}
+
 pub fn sheets(source: Plan, layout: Layout) -> Text {
-  var spots = Map<Spot, Placement>(), pages_on = Map<Plate, List<Int>>()
+  var spots = Map<Spot, Placement>(), pages_on = Map<Plate, List<Page>>()
   for placement in layout.placements {
     if spots.has(placement.spot) { panic("two pages have the same place on a sheet") }
     spots[placement.spot] = placement
@@ -118,7 +139,8 @@ pub fn sheets(source: Plan, layout: Layout) -> Text {
   }
 
   width = max("{source.paging.pages}".size + 2, "blank".size) + 2
-  var text = summary(source, layout) + legend
+  in_color = color.color_plates(source.color, layout.placements)
+  var text = summary(source, layout) + color_summary(source, in_color, pages_on) + legend
   for number, section in source.sections {
     fold = source.folds[section.fold]
     grid = layout.grids[number]
@@ -128,7 +150,8 @@ pub fn sheets(source: Plan, layout: Layout) -> Text {
     for side in Side.all {
       plate = Plate { section: number, side }
       pages = if pages_on.get(plate) is some(listed) { runs(listed) } else { "no pages" }
-      text.add("\n  {section.name} {side.name}: {pages}\n")
+      ink = if in_color.has(plate) { ", in color" } else { "" }
+      text.add("\n  {section.name} {side.name}{ink}: {pages}\n")
       text.add(diagram(plate, grid, spots, width))
     }
   }

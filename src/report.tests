@@ -33,3 +33,27 @@ test "each kind of step is put in words" {
     """)
   expect text.contains("Trim: top, bottom, left\nSpine: is trimmed off")
 }
+
+test "the pages that share a color side" {
+  text = report("""
+    pages 20  fold folio = left over  fold octavo = right over, top over, left over
+    section capa = folio  section miolo = octavo  bind nest(capa, miolo)  trim top, right
+    color 10-11, 3, capa back
+    """)
+  expect text.contains("""
+    Color: 2 of 4 sides
+      capa back: available to 1, 20
+      miolo back: needed for 3, 10-11; available to 6-7, 14-15, 18
+
+    """)
+  expect text.contains("capa front: 2, 19\n") and text.contains("capa back, in color: 1, 20\n")
+  expect text.contains("miolo front: 4-5,") and text.contains("miolo back, in color: 3, 6-7,")
+}
+
+test "color follows a page that a blank has moved" {
+  start = "pages 2 fold f = left over section a = f bind a color 1 "
+  expect report(start).contains("Color: 1 of 2 sides\n  a back: needed for 1\n")
+  expect report(start + "verso 1")
+    .contains("1 of 2 sides\n  a front: needed for 1; available to 2\n")
+  expect report(start + "verso 1 color a back").contains("  a back: no pages\n")
+}

@@ -1,0 +1,24 @@
+// Choosing which plates are printed in color. A press prints a whole side of a sheet at once, so
+// every page on such a plate can use color at no extra cost.
+import ./impose { Placement, Plate }
+import ./paging { Page }
+import ./plan { ColorRequest }
+
+pub fn is_requested(requests: [ColorRequest], page: Page) -> Bool {
+  requests.any(request => request is :pages(first, last) and first <= page <= last)
+}
+
+pub fn color_plates(requests: [ColorRequest], placements: [Placement]) -> Set<Plate> {
+  var plates = Set<Plate>()
+  for request in requests {
+    if request is :side(section, side) { plates.add(Plate { section, side }) }
+  }
+
+  for placement in placements {
+    if placement.page is some(page) and is_requested(requests, page) {
+      plates.add(placement.spot.plate)
+    }
+  }
+
+  plates
+}
