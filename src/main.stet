@@ -1,4 +1,4 @@
-// folds PLAN
+// folds [--csv] PLAN
 //
 // Exits with 1 if the plan is rejected, with 2 for a wrong command line or a file that can't be
 // read, and with 3 if the output was lost.
@@ -13,13 +13,15 @@ import ./report
 // Works out where each page of a booklet goes on the press sheets.
 data Options {
   file: cli.FileOrDash,  // how the sheets are folded, gathered and trimmed, or - for standard input
+  csv: Bool,             // list each page's place and rotation as CSV, in place of the diagrams
 }
 
 Options is cli.Cli { file as "PLAN" }
 
-fn compile(text: Str) -> Text {
+fn compile(text: Str, as_csv: Bool) -> Text {
   source = plan.parse(text)
-  report.sheets(source, impose.impose(source))
+  layout = impose.impose(source)
+  if as_csv { report.csv(source, layout) } else { report.sheets(source, layout) }
 }
 
 fn reject(file: Str, text: Str, mistake: Mistake) -> u8 {
@@ -44,7 +46,7 @@ fn main() -> u8 {
 
   // Editors differ over byte-order marks, and over how they store an accented letter.
   text = unicode.nfc(written.trim_prefix("\u{feff}"))
-  output = compile(text) catch mistake { return reject(name, text, mistake) }
+  output = compile(text, options.csv) catch mistake { return reject(name, text, mistake) }
   io.with_stdout(add => add(output)) catch e {
     return io.report(3, "folds: the output is incomplete: {e}")
   }

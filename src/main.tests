@@ -85,3 +85,25 @@ test "a wrong command line" with scenarios {
     expect run_command("--help").stdout.contains("usage")
   })
 }
+
+test "--csv lists every position in reading order" with scenarios {
+  stdout = """
+    page,section,side,column,row,rotation,color
+    1,miolo,back,2,2,0,no
+    2,miolo,front,1,2,0,yes
+    3,miolo,front,1,1,180,yes
+    4,miolo,back,2,1,180,no
+    5,miolo,back,1,1,180,no
+    6,miolo,front,2,1,180,yes
+    blank,miolo,front,2,2,0,yes
+    7,miolo,back,1,2,0,no
+
+    """
+  sideways = "pages 2 fold f = turn clockwise section a = f bind a trim left"
+  with_tool(() => {
+    expect run_command("--csv -", input: quarto + "trim top color 3") == CommandResult { stdout }
+    expect run_command("--csv -", input: sideways).stdout
+      .ends_with("\n1,a,front,1,1,270,no\n2,a,back,1,1,90,no\n")
+    expect run_command("--csv shut").stdout == ""
+  })
+}

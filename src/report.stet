@@ -158,3 +158,24 @@ pub fn sheets(source: Plan, layout: Layout) -> Text {
 
   text
 }
+
+table degrees_clockwise(head: Edge) -> Int {
+  :top    => 0
+  :right  => 90
+  :bottom => 180
+  :left   => 270
+}
+
+// Has a row for each position, in reading order. A section's name never needs quotes.
+pub fn csv(source: Plan, layout: Layout) -> Text {
+  in_color = color.color_plates(source.color, layout.placements)
+  var text = "page,section,side,column,row,rotation,color\n"
+  for Placement { page, spot, head } in layout.placements {
+    text.add(if page is some(number) { "{number}," } else { "blank," })
+    text.add("{source.sections[spot.plate.section].name},{spot.plate.side.name},")
+    text.add("{spot.column + 1},{spot.row + 1},{degrees_clockwise(head)},")
+    text.add(if in_color.has(spot.plate) { "yes\n" } else { "no\n" })
+  }
+
+  text
+}
