@@ -46,6 +46,7 @@ type Parser {
   booklet: Part? = none,
   trimmed: List<Edge> = [],
   color: List<ColorRequest> = [],
+  color_sides: List<(Text, Size, Side)> = [],  // These sections may be defined later.
 }
 
 const digits = ascii_set("0123456789")
@@ -164,7 +165,7 @@ fn Parser.section_statement(edit self) {
   @symbol("=")
   (fold_name, fold_at) = @word("the name of a fold")
   fold = @fold_numbers.get(fold_name)
-    else fail Mistake { at: fold_at, message: "no fold \"{fold_name}\" is defined before this" }
+    else fail Mistake { at: fold_at, message: "no fold \"{fold_name}\" has been defined" }
 
   for (name, at) in names {
     if @section_numbers.has(name) {
@@ -178,7 +179,7 @@ fn Parser.section_statement(edit self) {
 
 fn Parser.section_named(self, name: Str, at: Size) -> Size {
   @section_numbers.get(name)
-    else fail Mistake { at, message: "no section \"{name}\" is defined before this" }
+    else fail Mistake { at, message: "no section \"{name}\" has been defined" }
 }
 
 // SECTION, nest(PART, ...) or stack(PART, ...)
@@ -225,11 +226,12 @@ fn Parser.trim_statement(edit self) {
 }
 
 // PAGE, PAGE-PAGE, SECTION front or SECTION back
-fn Parser.color_request(edit self) -> ColorRequest {
+fn Parser.color_request(edit self) {
   if not @is_at_digit() {
     (name, at) = @word("a page number or a section")
-    section = @section_named(name, at)
-    return :side(section, @keyword("front or back", word => Side.from_name(word)))
+    side = @keyword("front or back", word => Side.from_name(word))
+    @color_sides.push((name, at, side))
+    return
   }
 
   first = @page()
@@ -238,7 +240,7 @@ fn Parser.color_request(edit self) -> ColorRequest {
     fail Mistake { at: first.at, message: "this range runs backward" }
   }
 
-  :pages(first.page, last.page)
+  @color.push(:pages(first.page, last.page))
 }
 
 type Statement = pages | fold | section | bind | trim | blanks | recto | verso | color
@@ -270,7 +272,7 @@ fn Parser.statement(edit self) {
     :recto => @hand_statement(:recto)
     :verso => @hand_statement(:verso)
     :color => loop {
-      @color.push(@color_request())
+      @color_request()
       if not @has_more() { break }
     }
   }
@@ -296,6 +298,10 @@ pub fn parse(text: Str) -> Plan {
     if not parser.bound.has(number) {
       fail Mistake { at: section.at, message: "section \"{section.name}\" is left out of \"bind\"" }
     }
+  }
+
+  for (name, at, side) in parser.color_sides {
+    parser.color.push(:side(parser.section_named(name, at), side))
   }
 
   Plan {

@@ -56,9 +56,9 @@ test "mistakes in a fold" {
 
 test "each section is defined once and bound once" {
   expect complaint(start + "bind a") == "accepted"
-  expect complaint(start + "section b = g") == "g -> no fold \"g\" is defined before this"
+  expect complaint(start + "section b = g") == "g -> no fold \"g\" has been defined"
   expect complaint(start + "section b, b = f") == "b -> there's already a section \"b\""
-  expect complaint(start + "bind b") == "b -> no section \"b\" is defined before this"
+  expect complaint(start + "bind b") == "b -> no section \"b\" has been defined"
   expect complaint(start + "bind nest(a, a)") == "a) -> section \"a\" is bound twice"
   expect complaint(start + "bind a section b = f") == "b -> section \"b\" is left out of \"bind\""
   expect complaint(start + "bind pile(a)")
@@ -85,10 +85,10 @@ test "missing, repeated and unknown statements" {
 }
 
 test "color is asked for by page, by range or by side" {
-  expect parse(start + "bind a color 1, 2-4 color a back").color
+  expect parse("color 1, 2-4 color a back " + start + "bind a").color
     == [:pages(1, 1), :pages(2, 4), :side(0, :back)]
   expect complaint(start + "bind a color 3-2") == "3-2 -> this range runs backward"
   expect complaint(start + "bind a color 3-5") == "5 -> there's no page 5, since the last is 4"
-  expect complaint(start + "color b front") == "b -> no section \"b\" is defined before this"
+  expect complaint(start + "bind a color b front") == "b -> no section \"b\" has been defined"
   expect complaint(start + "color a") == "<end> -> expected front or back"
 }
