@@ -1,0 +1,42 @@
+#!/bin/sh
+# Runs the built program, $PROGRAM, on the examples and on a very large plan.
+set -eu
+examples=$(dirname "$0")/../examples
+
+# Checks that the plan's CSV has pages 1 to $2 in order, and that no place is used twice.
+check() {
+  "$PROGRAM" --csv "$1" > table
+  seq "$2" > expected
+  sed 1d table | cut -d, -f1 | grep -vx blank | cmp - expected
+  test -z "$(cut -d, -f2-5 table | sort | uniq -d)"
+  "$PROGRAM" "$1" > sheets
+}
+
+check "$examples/caca-palavras.folds" 33
+grep -qx 'Blanks: 1 after page 29, 2 after page 31' sheets
+check "$examples/almanaque.folds" 54
+
+# A hundred of the largest sheet, nested.
+names=$(seq -s ', ' -f 's%g' 100)
+pair='top over, left over'
+cat > large <<END
+pages 204799
+fold largest = $pair, $pair, $pair, $pair, $pair
+section $names = largest
+bind nest($names)
+trim top, right, bottom
+color 1-1000
+END
+check large 204799
+
+code=0
+grep -v '^trim' large | "$PROGRAM" - > sheets 2> errors || code=$?
+test "$code" = 1
+test ! -s sheets
+grep -q 'untrimmed fold' errors
+
+if [ -w /dev/full ]; then
+  code=0
+  "$PROGRAM" large > /dev/full 2> errors || code=$?
+  test "$code" = 3
+fi
