@@ -37,6 +37,13 @@ fn opens_at_center(leaves: [Leaf]) -> Bool {
 
 // Returns none if `outer` has no center to put anything in.
 pub fn nest(outer: [Leaf], inner: [Leaf]) -> List<Leaf>? {
+  // No leaf is lost or repeated.
+  claim if result is some(nested) {
+    every leaf: Leaf {
+      nested.count_of(leaf) == outer.count_of(leaf) + inner.count_of(leaf)
+    }
+  }
+
   if not opens_at_center(outer) { return none }
 
   var leaves = copy outer[..outer.size / 2]
@@ -60,6 +67,13 @@ pub fn closed_edges(leaves: [Leaf], trimmed: [Edge]) -> List<Edge> {
 }
 
 pub fn trim(leaves: [Leaf], trimmed: [Edge]) -> Binding {
+  // It's accepted exactly when no fold is left but the spine's, and no leaf can fall out.
+  claim succeeds == (every leaf in leaves {
+    (every edge: Edge {
+      edge == :left or trimmed.has(edge) or not leaf.has_fold(edge)
+    }) and (trimmed.has(:left) or leaf.has_fold(:left))
+  })
+
   if closed_edges(leaves, trimmed).first() is some(edge) {
     at = leaves.find_where(leaf => leaf.has_fold(edge)) else panic("a closed edge has no fold")
     other = leaves.find_where(leaf => leaves[at].is_joined(leaf, edge))

@@ -9,6 +9,28 @@ pub fn is_requested(requests: [ColorRequest], page: Page) -> Bool {
 }
 
 pub fn color_plates(requests: [ColorRequest], placements: [Placement]) -> Set<Plate> {
+  // A page that's wanted in color gets it.
+  claim every placement in placements {
+    if placement.page is some(page) and is_requested(requests, page) {
+      result.has(placement.spot.plate)
+    }
+  }
+
+  claim every request in requests {
+    if request is :side(section, side) { result.has(Plate { section, side }) }
+  }
+
+  // No other plate is paid for.
+  claim every plate: Plate {
+    if result.has(plate) {
+      requests.has(:side(plate.section, plate.side)) or any placement in placements {
+        placement.spot.plate == plate
+          and placement.page is some(page)
+          and is_requested(requests, page)
+      }
+    }
+  }
+
   var plates = Set<Plate>()
   for request in requests {
     if request is :side(section, side) { plates.add(Plate { section, side }) }
