@@ -23,20 +23,64 @@ fn Paging.allows(self, page: Int, position: Int) -> Bool {
 
 pub type NoRoom = for_pages | for_blanks(Size)
 
+pub spec fn without_blanks(booklet: [Page?]) -> [Int] {
+  booklet.flat_map(slot => if slot is some(page) { [Int(page)] } else { [] })
+}
+
+// Is true if the two are consecutive pages, or either is a blank.
+pub spec fn follows(first: Page?, second: Page?) -> Bool {
+  if first is some(a) and second is some(b) { b == a + 1 } else { true }
+}
+
 // Returns the page at each position, or none for a blank.
 pub fn paginate(paging: Paging, positions: Size) -> List<Page?> {
+  claim if succeeds { result.size == positions }
+
+  // The pages count up from 1 to the last, with none missing or repeated.
+  claim if succeeds { without_blanks(result) == range_list(1, paging.pages + 1) }
+
+  // Pages that follow one another, as on the two faces of a leaf, are consecutive.
+  claim if succeeds {
+    every at in 1..result.size { follows(result[at - 1], result[at]) }
+  }
+
+  // A page that has to be a recto is on the front of its leaf, and a verso is on the back.
+  claim if succeeds {
+    every at, slot in result {
+      if slot is some(page) and paging.hands.get(page) is some(hand) {
+        (hand == :recto) == (at % 2 == 0)
+      }
+    }
+  }
+
   if paging.pages > positions { fail NoRoom.for_pages }
 
   // The pages before the spare positions go as early as they can, and the rest as late as they can.
   split = paging.blanks_before else (paging.pages + 1)
   var front = List<Page?>()
   for page in 1..split {
+    invariant every at in 1..front.size { follows(front[at - 1], front[at]) }
+    invariant (page == 1) == front.is_empty()
+    invariant front.is_empty() or front[front.size - 1] == page - 1
+    invariant without_blanks(front) == range_list(1, page)
+    invariant every at, slot in front {
+      if slot is some(placed) { paging.allows(placed, at) }
+    }
+
     if not paging.allows(page, front.size) { front.push(none) }
     front.push(page)
   }
 
   var back = List<Page?>()
   for page in reverse split..paging.pages + 1 {
+    invariant every at in 1..back.size { follows(back[at], back[at - 1]) }
+    invariant (page == paging.pages + 1) == back.is_empty()
+    invariant back.is_empty() or back[back.size - 1] == page
+    invariant without_blanks(back.reversed()) == range_list(page, paging.pages + 1)
+    invariant every at, slot in back {
+      if slot is some(placed) { paging.allows(placed, positions - 1 - at) }
+    }
+
     if not paging.allows(page, positions - 1 - back.size) { back.push(none) }
     back.push(page)
   }
