@@ -167,13 +167,46 @@ fn Panel.flipped(self, size: Grid) -> Panel {
   Panel { ..@with_pose(@layer.pose.turned_over(:left)), x: size.columns - 1 - @x }
 }
 
+// Is true unless `b` is where the paper runs on to from this edge of `a`, and has come away from
+// it. It has to lie flat beside `a`, or else be folded back on it along that edge.
+spec fn is_untorn(a: Panel, b: Panel, edge: Edge) -> Bool {
+  a.layer.neighbor(edge) != b.layer.cell
+    or (b.x == a.x + edge.dx and b.y == a.y + edge.dy and b.layer.pose == a.layer.pose)
+    or (b.x == a.x and b.y == a.y and b.layer.pose == a.layer.pose.turned_over(edge))
+}
+
+// A panel's place and its pose are worked out separately, and this shows that they agree.
+pub proof fn no_step_tears_the_paper(a: Panel, b: Panel, crease: Crease, size: Grid) {
+  require every edge: Edge { is_untorn(a, b, edge) }
+
+  claim every edge: Edge { is_untorn(a.folded(crease), b.folded(crease), edge) }
+  claim every edge: Edge {
+    is_untorn(a.turned_clockwise(size), b.turned_clockwise(size), edge)
+  }
+
+  claim every edge: Edge { is_untorn(a.flipped(size), b.flipped(size), edge) }
+}
+
 // Where panels are piled in one place, the one that's earlier in the list is on top.
 data Packet { size: Grid, panels: List<Panel> }
 
+spec fn copies(panels: [Panel], cell: Cell) -> Int {
+  panels.count(panel => panel.layer.cell == cell)
+}
+
 fn Packet.flat(size: Grid) -> Packet {
+  claim every cell: Cell { copies(result.panels, cell) == Int(size.has(cell)) }
+
   var panels = List<Panel>()
   for y in 0..size.rows {
+    invariant every cell: Cell { copies(panels, cell) == Int(size.has(cell) and cell.row < y) }
+
     for x in 0..size.columns {
+      invariant every cell: Cell {
+        copies(panels, cell)
+          == Int(size.has(cell) and (cell.row < y or (cell.row == y and cell.column < x)))
+      }
+
       layer = Layer { cell: Cell { column: x, row: y }, pose: Pose { up: :front, head: :top } }
       panels.push(Panel { layer, x, y })
     }
@@ -183,6 +216,8 @@ fn Packet.flat(size: Grid) -> Packet {
 }
 
 fn Packet.folded(self, fold: Fold) -> Packet {
+  claim every cell: Cell { copies(result.panels, cell) == copies(@panels, cell) }
+
   across = @size.across(fold.edge)
   flap = across * fold.share.parts / fold.share.of
   size = @size.with_across(fold.edge, max(flap, across - flap))
@@ -192,7 +227,17 @@ fn Packet.folded(self, fold: Fold) -> Packet {
   lifted = @panels.filter(panel => crease.lifts(panel)).reversed()
   resting = @panels.filter(panel => not crease.lifts(panel))
   pile = if fold.way == :over { lifted + resting } else { resting + lifted }
-  Packet { size, panels: pile.map(panel => panel.folded(crease)) }
+  proof permutation_partition(
+    @panels,
+    panel => crease.lifts(panel),
+    panel => not crease.lifts(panel),
+  )
+  prove is_permutation(pile, @panels)
+  prove every cell: Cell { copies(pile, cell) == copies(@panels, cell) }
+  panels = pile.map(panel => panel.folded(crease))
+  prove every at, panel in panels { panel.layer.cell == pile[at].layer.cell }
+  prove every cell: Cell { copies(panels, cell) == copies(pile, cell) }
+  Packet { size, panels }
 }
 
 fn Packet.turned_clockwise(self) -> Packet {
@@ -204,6 +249,8 @@ fn Packet.flipped(self) -> Packet {
 }
 
 fn Packet.after(self, step: Step) -> Packet {
+  claim every cell: Cell { copies(result.panels, cell) == copies(@panels, cell) }
+
   match step {
     :fold(fold) => @folded(fold)
     :turn_clockwise => @turned_clockwise()
@@ -214,11 +261,20 @@ fn Packet.after(self, step: Step) -> Packet {
 
 // A sheet that's folded down to the size of a page, with its layers from top to bottom.
 pub type Folded { pub readonly grid: Grid, pub readonly layers: List<Layer> }
+  // Every cell of the sheet is exactly one layer.
+  claim every cell: Cell {
+    @layers.count(layer => layer.cell == cell) == Int(@grid.has(cell))
+  }
 
 pub fn fold_sheet(steps: [Step]) -> Folded {
   grid = sheet_grid(steps)
   var packet = Packet.flat(grid)
-  for step in steps { packet = packet.after(step) }
+  for step in steps {
+    invariant every cell: Cell { copies(packet.panels, cell) == Int(grid.has(cell)) }
+
+    packet = packet.after(step)
+  }
+
   if packet.size != Grid { columns: 1, rows: 1 } { panic("the folds didn't end at a page's size") }
 
   Folded { grid, layers: packet.panels.map(panel => panel.layer) }
