@@ -2,7 +2,7 @@
 // numbered and traced back to the flat sheets.
 import ./binding { Binding, Leaf }
 import ./paging { Hand, Page }
-import ./paper { Edge, Folded, Grid, Side }
+import ./paper { Cell, Edge, Folded, Grid, Side }
 import ./plan { FoldSequence, Mistake, Part, Plan }
 
 // One side of one section's sheet.
@@ -127,7 +127,21 @@ fn trim(source: Plan, leaves: [Leaf], pages: [Page?]) -> Binding {
   }
 }
 
+// Returns whether every place on both sides of every sheet is used exactly once.
+pub fn Layout.fills_its_sheets(self) -> Bool {
+  var used = Set<Spot>()
+  for Placement { spot, .. } in @placements {
+    grid = @grids.get(spot.plate.section) else return false
+    if used.has(spot) or not grid.has(Cell { column: spot.column, row: spot.row }) { return false }
+    used.add(spot)
+  }
+
+  used.size == @grids.sum(grid => 2 * grid.columns * grid.rows)
+}
+
 pub fn impose(source: Plan) -> Layout {
+  claim if succeeds { result.fills_its_sheets() }
+
   var sheets = List<Folded>()
   for fold in source.folds { sheets.push(fold_sheet(fold)) }
 
@@ -138,9 +152,13 @@ pub fn impose(source: Plan) -> Layout {
 
   leaves = gather(source.booklet, sections)
   pages = paginate(source, 2 * leaves.size)
-  Layout {
+  layout = Layout {
     grids: source.sections.map(section => sheets[section.fold].grid),
     placements: place_all(pages, leaves),
     binding: trim(source, leaves, pages),
   }
+
+  if not layout.fills_its_sheets() { panic("a place on a sheet is unused, or used twice") }
+
+  layout
 }

@@ -133,7 +133,6 @@ fn color_summary(source: Plan, in_color: Set<Plate>, pages_on: Map<Plate, List<P
 pub fn sheets(source: Plan, layout: Layout) -> Text {
   var spots = Map<Spot, Placement>(), pages_on = Map<Plate, List<Page>>()
   for placement in layout.placements {
-    if spots.has(placement.spot) { panic("two pages have the same place on a sheet") }
     spots[placement.spot] = placement
     if placement.page is some(page) { pages_on.get_or_insert(placement.spot.plate, []).push(page) }
   }
