@@ -107,3 +107,17 @@ test "--csv lists every position in reading order" with scenarios {
     expect run_command("--csv shut").stdout == ""
   })
 }
+
+const example: Str = embed "../examples/almanaque.folds"
+
+test "a plan with any one typo is compiled or rejected, and never panics" {
+  for at in 0..example.size {
+    for typo in ["", " ", "0", "9", "999999999999999999", ",", "-", "/", "(", ")", "#", "é"] {
+      text = example[..at] + typo + example[at + 1..]
+      _ = compile(text, false) catch mistake {
+        expect (mistake.at else 0) <= text.size
+        ""
+      }
+    }
+  }
+}
