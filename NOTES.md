@@ -16,3 +16,7 @@
 ## Other rules
 - A sheet has at most 1,024 leaves. The spec has no limit, but each fold doubles the work, and no press comes near it.
 - Brackets in `bind` go at most 1,000 deep.
+- `trim` cuts the whole gathered booklet, so `trim left` cuts the cover's spine too. A cover that's wrapped around a glued block afterward has the same page positions.
+- Nothing can be nested in a section whose center is held shut by another fold, since trimming comes after gathering.
+- From the `blanks before` page on, pages go as late as they can, so a blank that `recto` or `verso` needs there comes after its page.
+- Only the first mistake in a plan is reported.
