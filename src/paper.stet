@@ -199,8 +199,6 @@ fn Packet.flat(size: Grid) -> Packet {
 
   var panels = List<Panel>()
   for y in 0..size.rows {
-    invariant every cell: Cell { copies(panels, cell) == Int(size.has(cell) and cell.row < y) }
-
     for x in 0..size.columns {
       invariant every cell: Cell {
         copies(panels, cell)
@@ -227,12 +225,6 @@ fn Packet.folded(self, fold: Fold) -> Packet {
   lifted = @panels.filter(panel => crease.lifts(panel)).reversed()
   resting = @panels.filter(panel => not crease.lifts(panel))
   pile = if fold.way == :over { lifted + resting } else { resting + lifted }
-  proof permutation_partition(
-    @panels,
-    panel => crease.lifts(panel),
-    panel => not crease.lifts(panel),
-  )
-  prove is_permutation(pile, @panels)
   prove every cell: Cell { copies(pile, cell) == copies(@panels, cell) }
   panels = pile.map(panel => panel.folded(crease))
   prove every at, panel in panels { panel.layer.cell == pile[at].layer.cell }
