@@ -184,7 +184,7 @@ fn Parser.section_named(self, name: Str, at: Size) -> Size {
 
 // SECTION, nest(PART, ...) or stack(PART, ...)
 fn Parser.part(edit self) -> Part {
-  max_depth 1000
+  max_depth 1001  // That is 1,000 brackets, and the section inside them.
 
   (word, at) = @word("a section, nest(...) or stack(...)")
   if not @input.eat_token("(") {

@@ -67,6 +67,13 @@ test "each section is defined once and bound once" {
   expect complaint(start + "bind " + "nest(".repeat(5000)).contains("too many brackets")
 }
 
+test "brackets go 1,000 deep, and no deeper" {
+  opening = each("nest(", "stack(")
+  expect complaint(start + "bind " + opening.repeat(1000) + "a" + ")".repeat(1000)) == "accepted"
+  expect complaint(start + "bind " + opening.repeat(1001) + "a" + ")".repeat(1001))
+    == "bind -> there are too many brackets inside one another"
+}
+
 test "mistakes in page numbers" {
   expect complaint("pages 0") == "0 -> pages count from 1"
   expect complaint("pages 99999999999999999999").ends_with("this number is too large")

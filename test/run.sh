@@ -1,5 +1,5 @@
 #!/bin/sh
-# Runs the built program, $PROGRAM, on the examples and on a very large plan.
+# Runs the built program, $PROGRAM, on the examples and on very large plans.
 set -eu
 examples=$(dirname "$0")/../examples
 
@@ -15,6 +15,16 @@ check() {
 check "$examples/caca-palavras.folds" 33
 grep -qx 'Blanks: 1 after page 29, 2 after page 31' sheets
 check "$examples/almanaque.folds" 54
+
+# Brackets as deep as they may go, with a section at every level.
+cat > deep <<END
+pages 4004
+fold folio = left over
+section $(seq -s ', ' -f 's%g' 1001) = folio
+bind $(seq -s ' ' -f 'nest(s%g,' 1000) s1001 $(seq 1000 | sed 's/.*/)/')
+END
+check deep 4004
+grep -qx '  s1001 front: 2002-2003' sheets
 
 # A hundred of the largest sheet, nested.
 names=$(seq -s ', ' -f 's%g' 100)
