@@ -1,7 +1,9 @@
 // A model of the bindery, which shares no code with the compiler. It prints the diagrams on paper,
 // as points in space, folds the paper by rotating those points, and reads the booklet that results.
+// It also makes plates from the CSV, which have to be the same as the diagrams.
 //
 // x grows to the right, y toward the reader and z upward. A page is 4 units wide and 4 high.
+import csv
 import ./impose
 import ./plan
 import ./report
@@ -43,6 +45,35 @@ fn read_diagram(output: Str, heading: Str) -> List<List<Text>> {
   }
 
   rows
+}
+
+data Row {
+  page: Text,
+  section: Text,
+  side: Text,
+  column: Int,
+  row: Int,
+  rotation: Int,
+  color: Text,
+}
+
+Row is csv.Csv
+
+// Sets out one side from the CSV, as read_diagram would return it. Every place needs just one row.
+fn make_plate(rows: [Row], section: Str, side: Str) -> List<List<Text>> {
+  var cells = Map<(Int, Int), Text>(), across = 0, down = 0
+  for row in rows {
+    if row.section != section or row.side != side { continue }
+
+    expect not cells.has((row.column, row.row)) and row.rotation % 90 == 0
+    arrow = ["↑", "→", "↓", "←"][row.rotation / 90]
+    cells[(row.column, row.row)] = if row.page == "blank" { "blank" } else { "{row.page} {arrow}" }
+    across = max(across, row.column)
+    down = max(down, row.row)
+  }
+
+  expect cells.size == across * down
+  List.filled_by(down, y => List.filled_by(across, x => copy cells[(x + 1, y + 1)]))
 }
 
 fn print_side(rows: [List<Text>]) -> List<Point> {
@@ -260,12 +291,17 @@ fn compile(text: Str) -> Text {
   report.sheets(source, impose.impose(source))
 }
 
+fn compile_csv(text: Str) -> List<Row> {
+  source = plan.parse(text)
+  csv.decode<Row>(report.csv(source, impose.impose(source)), ',')
+}
+
 const trim_all = "trim top, right, bottom, left\n"
 
 fn check(sections: [Section], blanks: Int) {
   // A trial run, with the sections in a plain stack, shows how much paper there is.
-  names = List.filled_by(sections.size, number => "s{number}").join(", ")
-  trial = compile("pages 1\n{definitions(sections)}bind stack({names})\n{trim_all}")
+  names = List.filled_by(sections.size, number => "s{number}")
+  trial = compile("pages 1\n{definitions(sections)}bind stack({names.join(", ")})\n{trim_all}")
   described = definitions(sections) + bind_statement(sections)
   dummy = make_booklet(trial, sections) else {
     expect compile("pages 1\n{described}{trim_all}") fails plan.Mistake { message, .. }
@@ -280,6 +316,14 @@ fn check(sections: [Section], blanks: Int) {
   booklet = make_booklet(output, sections) else panic("the same sections nested before")
   expect booklet.flat_map(leaf => leaf.faces)
     == List.filled_by(faces, at => if at < pages { "{at + 1}" } else { "blank" })
+
+  rows = compile_csv(untrimmed + trim_all)
+  expect rows.map(row => row.page) == booklet.flat_map(leaf => leaf.faces)
+  for name in names {
+    for side in ["front", "back"] {
+      expect make_plate(rows, name, side) == read_diagram(output, "{name} {side}")
+    }
+  }
 
   for choice in 0..16 {
     trimmed = Border.all.filter(border => ((choice >> Int(border)) & 1) == 1)
