@@ -33,6 +33,26 @@ fn Action.written(self) -> Text {
   }
 }
 
+// Returns the words that tell the bindery to do this.
+fn Action.spoken(self) -> Text {
+  match self {
+    :bend(border, parts, of, is_over) => {
+      common = parts.gcd(of)
+      share = if 2 * parts == of { "half" } else { "{parts / common}/{of / common}" }
+      "fold the {border.name} {share} {if is_over { "over" } else { "under" }}"
+    }
+    :turn(true) => "turn a quarter clockwise"
+    :turn(false) => "turn a quarter counterclockwise"
+    :flip => "turn over, like a page"
+  }
+}
+
+// Returns the steps that are listed above a section's diagrams.
+fn read_instructions(output: Str, name: Str) -> List<Text> {
+  (_, some(rest)) = output.cut_text("\nSection {name}:") else panic("no section {name}")
+  rest.cut_text("\n\n").0.lines()[1..].map(line => "{line.cut_text(". ").1 else line}")
+}
+
 // Returns the text in each cell of the diagram that follows a heading.
 fn read_diagram(output: Str, heading: Str) -> List<List<Text>> {
   (_, some(rest)) = output.cut_text("\n  {heading}") else panic("no diagram for {heading}")
@@ -230,18 +250,47 @@ fn Move.actions(self) -> List<Action> {
 // Where a section goes, compared with all those before it.
 type Joining = around | inside | before | after
 
-data Section { moves: [Move?; 3], ends_at_spine: Bool, joining: Joining }
+data Section { actions: List<Action>, joining: Joining }
 
-fn Section.actions(self) -> List<Action> {
+// A section that's folded in one of the usual ways.
+data Recipe { moves: [Move?; 3], ends_at_spine: Bool, joining: Joining }
+
+fn Recipe.section(self) -> Section {
   var actions = @moves.filter_map(move => move).flat_map(move => move.actions())
   if @ends_at_spine { actions.push(:bend(:left, 1, 2, true)) }
-  actions
+  Section { actions, joining: @joining }
+}
+
+// A step in opening out a folded sheet. Opening a fold adds from one page to the whole width.
+type Undoing = fold(Border, extra: u8, is_flap_wider: Bool, is_over: Bool) | turn(Bool) | flip
+
+// Returns the actions that these undo. Any way to fold a sheet down to a page can be had like this.
+fn undone_by(undoings: [Undoing]) -> Section {
+  var actions = List<Action>(), columns = 1, rows = 1
+  for undoing in undoings {
+    match undoing {
+      :fold(border, extra, is_flap_wider, is_over) => {
+        edit size = if border is :left | :right { columns } else { rows }
+        narrower = size - extra % size
+        flap = if is_flap_wider { size } else { narrower }
+        actions.push(:bend(border, flap, size + narrower, is_over))
+        size += narrower
+      }
+      :turn(is_clockwise) => {
+        actions.push(:turn(is_clockwise))
+        swap(edit columns, edit rows)
+      }
+      :flip => actions.push(:flip)
+    }
+  }
+
+  Section { actions: actions.reversed(), joining: :after }
 }
 
 fn definitions(sections: [Section]) -> Text {
   var text = ""
   for number, section in sections {
-    steps = section.actions().map(action => action.written()).join(", ")
+    steps = section.actions.map(action => action.written()).join(", ")
     text.add("fold f{number} = {if steps.is_empty() { "flat" } else { steps }}\n")
     text.add("section s{number} = f{number}\n")
   }
@@ -268,7 +317,7 @@ fn make_booklet(output: Str, sections: [Section]) -> List<Leaf>? {
   var booklet = List<Leaf>()
   for number, section in sections {
     var points = print_sheet(output, "s{number}")
-    for action in section.actions() { points = perform(points, action) }
+    for action in section.actions { points = perform(points, action) }
     leaves = read_leaves(points)
     booklet = match if number == 0 { Joining.after } else { section.joining } {
       :around => try insert(leaves, booklet)
@@ -319,7 +368,9 @@ fn check(sections: [Section], blanks: Int) {
 
   rows = compile_csv(untrimmed + trim_all)
   expect rows.map(row => row.page) == booklet.flat_map(leaf => leaf.faces)
-  for name in names {
+  for number, name in names {
+    expect read_instructions(output, name)
+      == sections[number].actions.map(action => action.spoken())
     for side in ["front", "back"] {
       expect make_plate(rows, name, side) == read_diagram(output, "{name} {side}")
     }
@@ -340,11 +391,25 @@ fn check(sections: [Section], blanks: Int) {
 }
 
 test "folding the printed sheets gives the booklet" (
-  first: Section,
-  more: [Section?; 3],
+  first: Recipe,
+  more: [Recipe?; 3],
   blanks: u8,
 ) {
-  check([first] + more.filter_map(section => section), blanks)
+  check(([first] + more.filter_map(recipe => recipe)).map(recipe => recipe.section()), blanks)
+}
+
+const folio = Section { actions: [:bend(:left, 1, 2, true)], joining: :inside }
+
+test "any fractions in any order, alone and around a folio" (undoings: [Undoing; 7], blanks: u8) {
+  set_time_limit(120s)
+  for count in 1..=undoings.size { check([undone_by(undoings[..count])], blanks) }
+  check([undone_by([:fold(:left, 0, true, true)] + undoings[..5]), folio], blanks)
+}
+
+test "the largest sheets" {
+  set_time_limit(120s)
+  borders = each<[Border; 2]>([:left, :top], [:right, :left], [:bottom, :top])
+  check([undone_by(List.filled_by(10, at => :fold(borders[at % 2], 0, true, at % 3 == 0)))], 3)
 }
 
 test "every section of up to three plain steps, around a folio" {
@@ -352,11 +417,10 @@ test "every section of up to three plain steps, around a folio" {
   var moves: List<Move?> = [none, :flip, :turn(true), :turn(false)]
   for border in Border.all { moves.extend([:half(border, true), :half(border, false)]) }
 
-  folio = Section { moves: [none; 3], ends_at_spine: true, joining: :inside }
   for a in moves {
     for b in moves {
       for c in moves {
-        section = Section { moves: [a, b, c], ends_at_spine: false, joining: :after }
+        section = Recipe { moves: [a, b, c], ends_at_spine: false, joining: :after }.section()
         check([section], 0)
         check([section, folio], 1)
       }
