@@ -94,13 +94,49 @@ fn Grid.with_across(self, edge: Edge, size: Count) -> Grid {
 
 fn Grid.turned(self) -> Grid { Grid { columns: @rows, rows: @columns } }
 
+// Returns the size of a packet after a step, or none if the crease would run through a page.
+spec fn size_after(size: Grid, step: Step) -> Grid? {
+  match step {
+    :fold(Fold { edge, share, .. }) => {
+      across = size.across(edge)
+      flap = across * share.parts / share.of
+      if flap * share.of != across * share.parts { return none }
+      size.with_across(edge, max(flap, across - flap))
+    }
+    :turn_clockwise | :turn_counterclockwise => size.turned()
+    :flip => size
+  }
+}
+
+// Is true if the steps fold a packet of this size down to one page, creasing only between pages.
+pub spec fn folds_to_a_page(size: Grid, steps: [Step]) -> Bool {
+  if steps.is_empty() { return size.columns == 1 and size.rows == 1 }
+
+  size_after(size, steps[0]) is some(next) and folds_to_a_page(next, steps[1..])
+}
+
+// The arithmetic by which `sheet_grid` undoes a fold.
+proof fn unfolding_is_undone(folded: Count, share: Share, size: Count) {
+  require size * max(share.parts, share.of - share.parts) == folded * share.of
+
+  spec flap = if 2 * share.parts >= share.of { Int(folded) } else { size - folded }
+  claim size * share.parts == flap * share.of
+  claim size * share.parts / share.of == flap
+  claim max(flap, size - flap) == folded
+}
+
 // Each case holds the index of the step at fault.
 pub type FoldError = crease_crosses_page(Size) | too_many_leaves(Size)
 
 // Works out the sheet's size by undoing the steps, from a packet that's the size of one page.
 fn sheet_grid(steps: [Step]) -> Grid {
+  claim if succeeds { folds_to_a_page(result, steps) }
+
   var grid = Grid { columns: 1, rows: 1 }
   for at, step in reverse steps {
+    invariant folds_to_a_page(grid, steps[at..])
+
+    spec folded = grid
     match step {
       :fold(Fold { edge, share, .. }) => {
         // A folded packet is as wide as the flap or the rest, whichever is wider.
@@ -108,12 +144,15 @@ fn sheet_grid(steps: [Step]) -> Grid {
         scaled = grid.across(edge) * share.of
         if scaled % wider != 0 { fail FoldError.crease_crosses_page(at) }
         size = Count.of(scaled / wider) else fail FoldError.too_many_leaves(at)
+        proof unfolding_is_undone(grid.across(edge), share, size)
         grid = grid.with_across(edge, size)
         if grid.columns * grid.rows > max_leaves { fail FoldError.too_many_leaves(at) }
       }
       :turn_clockwise | :turn_counterclockwise => grid = grid.turned()
       :flip => {}
     }
+
+    prove size_after(grid, step) == folded
   }
 
   grid
@@ -241,6 +280,8 @@ fn Packet.flipped(self) -> Packet {
 }
 
 fn Packet.after(self, step: Step) -> Packet {
+  proved require size_after(@size, step) is not none
+  claim result.size == size_after(@size, step)
   claim every cell: Cell { copies(result.panels, cell) == copies(@panels, cell) }
 
   match step {
@@ -259,15 +300,18 @@ pub type Folded { pub readonly grid: Grid, pub readonly layers: List<Layer> }
   }
 
 pub fn fold_sheet(steps: [Step]) -> Folded {
+  claim if succeeds { folds_to_a_page(result.grid, steps) }
+
   grid = sheet_grid(steps)
   var packet = Packet.flat(grid)
-  for step in steps {
+  for at, step in steps {
+    invariant folds_to_a_page(packet.size, steps[at..])
     invariant every cell: Cell { copies(packet.panels, cell) == Int(grid.has(cell)) }
 
     packet = packet.after(step)
   }
 
-  if packet.size != Grid { columns: 1, rows: 1 } { panic("the folds didn't end at a page's size") }
-
+  // The packet is now the size of a page, so its panels are in one pile.
+  prove packet.size == Grid { columns: 1, rows: 1 }
   Folded { grid, layers: packet.panels.map(panel => panel.layer) }
 }
