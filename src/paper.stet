@@ -67,6 +67,12 @@ pub fn Layer.neighbor(self, edge: Edge) -> Cell {
   Cell { column: @cell.column + toward.dx, row: @cell.row + toward.dy }
 }
 
+// The same for claims, with arithmetic that can't overflow.
+pub spec fn Layer.runs_on_to(self, cell: Cell, edge: Edge) -> Bool {
+  toward = @pose.sheet_edge(edge)
+  cell.column == @cell.column + toward.dx and cell.row == @cell.row + toward.dy
+}
+
 pub type Count = Int where 1 <= it <= max_leaves
 pub data Share { parts: Count, of: Count } where parts < of
 pub type Way = over | under
@@ -206,24 +212,33 @@ fn Panel.flipped(self, size: Grid) -> Panel {
   Panel { ..@with_pose(@layer.pose.turned_over(:left)), x: size.columns - 1 - @x }
 }
 
-// Is true unless `b` is where the paper runs on to from this edge of `a`, and has come away from
-// it. It has to lie flat beside `a`, or else be folded back on it along that edge.
-spec fn is_untorn(a: Panel, b: Panel, edge: Edge) -> Bool {
-  a.layer.neighbor(edge) != b.layer.cell
-    or (b.x == a.x + edge.dx and b.y == a.y + edge.dy and b.layer.pose == a.layer.pose)
-    or (b.x == a.x and b.y == a.y and b.layer.pose == a.layer.pose.turned_over(edge))
+spec fn Panel.is_within(self, size: Grid) -> Bool { 0 <= @x < size.columns and 0 <= @y < size.rows }
+
+// Is true unless `b` is where the paper runs on to from an edge of `a`, and has come away from it.
+// It has to lie flat beside `a`, or else be folded back on it along that edge.
+spec fn is_untorn(a: Panel, b: Panel) -> Bool {
+  opaque
+
+  every edge: Edge {
+    not a.layer.runs_on_to(b.layer.cell, edge)
+      or (b.x == a.x + edge.dx and b.y == a.y + edge.dy and b.layer.pose == a.layer.pose)
+      or (b.x == a.x and b.y == a.y and b.layer.pose == a.layer.pose.turned_over(edge))
+  }
 }
 
-// A panel's place and its pose are worked out separately, and this shows that they agree.
-pub proof fn no_step_tears_the_paper(a: Panel, b: Panel, crease: Crease, size: Grid) {
-  require every edge: Edge { is_untorn(a, b, edge) }
+// A panel's place and its pose are worked out separately, and these two show that they agree.
+proof fn a_fold_tears_nothing(a: Panel, b: Panel, crease: Crease) {
+  require a.is_within(crease.before), b.is_within(crease.before), is_untorn(a, b)
+  require 0 <= crease.flap <= max_leaves
 
-  claim every edge: Edge { is_untorn(a.folded(crease), b.folded(crease), edge) }
-  claim every edge: Edge {
-    is_untorn(a.turned_clockwise(size), b.turned_clockwise(size), edge)
-  }
+  claim is_untorn(a.folded(crease), b.folded(crease))
+}
 
-  claim every edge: Edge { is_untorn(a.flipped(size), b.flipped(size), edge) }
+proof fn turning_tears_nothing(a: Panel, b: Panel, size: Grid) {
+  require a.is_within(size), b.is_within(size), is_untorn(a, b)
+
+  claim is_untorn(a.turned_clockwise(size), b.turned_clockwise(size))
+  claim is_untorn(a.flipped(size), b.flipped(size))
 }
 
 // Where panels are piled in one place, the one that's earlier in the list is on top.
@@ -233,7 +248,15 @@ spec fn copies(panels: [Panel], cell: Cell) -> Int {
   panels.count(panel => panel.layer.cell == cell)
 }
 
+// Is true if every panel is within the packet's outline, and none has come away from a neighbor.
+spec fn is_intact(size: Grid, panels: [Panel]) -> Bool {
+  (every panel in panels { panel.is_within(size) }) and every a in panels {
+    every b in panels { is_untorn(a, b) }
+  }
+}
+
 fn Packet.flat(size: Grid) -> Packet {
+  claim is_intact(result.size, result.panels)
   claim every cell: Cell { copies(result.panels, cell) == Int(size.has(cell)) }
 
   var panels = List<Panel>()
@@ -242,6 +265,12 @@ fn Packet.flat(size: Grid) -> Packet {
       invariant every cell: Cell {
         copies(panels, cell)
           == Int(size.has(cell) and (cell.row < y or (cell.row == y and cell.column < x)))
+      }
+
+      invariant every panel in panels {
+        panel.is_within(size)
+          and panel.layer.cell == Cell { column: panel.x, row: panel.y }
+          and panel.layer.pose == Pose { up: :front, head: :top }
       }
 
       layer = Layer { cell: Cell { column: x, row: y }, pose: Pose { up: :front, head: :top } }
@@ -253,6 +282,8 @@ fn Packet.flat(size: Grid) -> Packet {
 }
 
 fn Packet.folded(self, fold: Fold) -> Packet {
+  proved require is_intact(@size, @panels)
+  claim is_intact(result.size, result.panels)
   claim every cell: Cell { copies(result.panels, cell) == copies(@panels, cell) }
 
   across = @size.across(fold.edge)
@@ -268,18 +299,47 @@ fn Packet.folded(self, fold: Fold) -> Packet {
   panels = pile.map(panel => panel.folded(crease))
   prove every at, panel in panels { panel.layer.cell == pile[at].layer.cell }
   prove every cell: Cell { copies(panels, cell) == copies(pile, cell) }
+  prove is_intact(@size, pile)
+  prove every a in pile {
+    every b in pile { is_untorn(a.folded(crease), b.folded(crease)) }
+  } by {
+    a_fold_tears_nothing(a, b, crease)
+  }
+
   Packet { size, panels }
 }
 
 fn Packet.turned_clockwise(self) -> Packet {
+  proved require is_intact(@size, @panels)
+  claim is_intact(result.size, result.panels)
+
+  prove every a in @panels {
+    every b in @panels {
+      is_untorn(a.turned_clockwise(@size), b.turned_clockwise(@size))
+    }
+  } by {
+    turning_tears_nothing(a, b, @size)
+  }
+
   Packet { size: @size.turned(), panels: @panels.map(panel => panel.turned_clockwise(@size)) }
 }
 
 fn Packet.flipped(self) -> Packet {
+  proved require is_intact(@size, @panels)
+  claim is_intact(result.size, result.panels)
+
+  prove every a in @panels {
+    every b in @panels { is_untorn(a.flipped(@size), b.flipped(@size)) }
+  } by {
+    turning_tears_nothing(a, b, @size)
+  }
+
   Packet { size: @size, panels: @panels.reversed().map(panel => panel.flipped(@size)) }
 }
 
 fn Packet.after(self, step: Step) -> Packet {
+  proved require is_intact(@size, @panels)
+  claim is_intact(result.size, result.panels)
   proved require size_after(@size, step) is not none
   claim result.size == size_after(@size, step)
   claim every cell: Cell { copies(result.panels, cell) == copies(@panels, cell) }
@@ -298,6 +358,15 @@ pub type Folded { pub readonly grid: Grid, pub readonly layers: List<Layer> }
   claim every cell: Cell {
     @layers.count(layer => layer.cell == cell) == Int(@grid.has(cell))
   }
+  claim every layer in @layers { @grid.has(layer.cell) }
+  // Nothing is torn: neighbors on the sheet are folded back on each other, along a shared edge.
+  claim every a in @layers {
+    every b in @layers {
+      every edge: Edge {
+        if a.runs_on_to(b.cell, edge) { b.pose == a.pose.turned_over(edge) }
+      }
+    }
+  }
 
 pub fn fold_sheet(steps: [Step]) -> Folded {
   claim if succeeds { folds_to_a_page(result.grid, steps) }
@@ -305,6 +374,7 @@ pub fn fold_sheet(steps: [Step]) -> Folded {
   grid = sheet_grid(steps)
   var packet = Packet.flat(grid)
   for at, step in steps {
+    invariant is_intact(packet.size, packet.panels)
     invariant folds_to_a_page(packet.size, steps[at..])
     invariant every cell: Cell { copies(packet.panels, cell) == Int(grid.has(cell)) }
 
