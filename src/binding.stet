@@ -15,19 +15,60 @@ pub fn Leaf.is_joined(self, other: Leaf, edge: Edge) -> Bool {
   @section == other.section and @layer.neighbor(edge) == other.layer.cell
 }
 
+// Is true if the paper runs from one leaf into the other, around this edge of the booklet.
+pub spec fn share_a_fold(a: Leaf, b: Leaf, edge: Edge) -> Bool {
+  a.section == b.section and a.layer.runs_on_to(b.layer.cell, edge)
+}
+
+// Is true if the leaves pair off around the middle at the spine, and no other fold crosses it.
+pub spec fn has_center(leaves: [Leaf]) -> Bool {
+  opaque
+
+  middle = leaves.size / 2
+  leaves.size % 2 == 0
+    and (every at in 0..middle {
+      share_a_fold(leaves[at], leaves[leaves.size - 1 - at], :left)
+    })
+    and every later in leaves[middle..] {
+      every earlier in leaves[..middle] {
+        every edge: Edge { edge == :left or not share_a_fold(later, earlier, edge) }
+      }
+    }
+}
+
+pub spec fn wrapped(outer: [Leaf], inner: [Leaf]) -> [Leaf] {
+  outer[..outer.size / 2] + inner + outer[outer.size / 2..]
+}
+
 const open_edges: [Edge; 3] = [:top, :right, :bottom]
 
 // Returns whether the leaves can be opened in the middle before they're trimmed, with every spine
 // fold lying around that opening. That's what it takes to insert a section, or to drive a staple.
 fn opens_at_center(leaves: [Leaf]) -> Bool {
+  claim result == has_center(leaves)
+
   if leaves.size % 2 != 0 { return false }
 
   middle = leaves.size / 2
   var front_half = Set<(Size, Cell)>()
   for at, leaf in leaves[..middle] {
+    invariant every done in 0..at {
+      share_a_fold(leaves[done], leaves[leaves.size - 1 - done], :left)
+    }
+
+    invariant every done in 0..at {
+      front_half.has((leaves[done].section, leaves[done].layer.cell))
+    }
+
+    invariant every key in front_half {
+      any done in 0..at { key == (leaves[done].section, leaves[done].layer.cell) }
+    }
+
     if not leaf.is_joined(leaves[leaves.size - 1 - at], :left) { return false }
     front_half.add((leaf.section, leaf.layer.cell))
   }
+
+  prove every edge: Edge { open_edges.has(edge) == (edge != :left) }
 
   // Any other fold from one half to the other would hold the middle shut.
   leaves[middle..].all(leaf => {
@@ -37,6 +78,9 @@ fn opens_at_center(leaves: [Leaf]) -> Bool {
 
 // Returns none if `outer` has no center to put anything in.
 pub fn nest(outer: [Leaf], inner: [Leaf]) -> List<Leaf>? {
+  claim (result is not none) == has_center(outer)
+  claim if result is some(nested) { nested == wrapped(outer, inner) }
+
   // No leaf is lost or repeated.
   claim if result is some(nested) {
     every leaf: Leaf {
@@ -73,6 +117,20 @@ pub fn trim(leaves: [Leaf], trimmed: [Edge]) -> Binding {
       edge == :left or trimmed.has(edge) or not leaf.has_fold(edge)
     }) and (trimmed.has(:left) or leaf.has_fold(:left))
   })
+
+  // A complaint about a fold names two leaves that it joins, and an edge that still needs trimming.
+  claim if fails TrimError.untrimmed_fold(edge, at, other) {
+    at < leaves.size
+      and other < leaves.size
+      and share_a_fold(leaves[at], leaves[other], edge)
+      and edge != :left
+      and not trimmed.has(edge)
+  }
+
+  claim if succeeds { (result == :glue) == trimmed.has(:left) }
+  claim if succeeds {
+    (result == :staples) == (has_center(leaves) and not trimmed.has(:left))
+  }
 
   if closed_edges(leaves, trimmed).first() is some(edge) {
     at = leaves.find_where(leaf => leaf.has_fold(edge)) else panic("a closed edge has no fold")
