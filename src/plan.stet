@@ -17,17 +17,30 @@ pub type Assembly =
 
 pub data Part { assembly: Assembly, at: Size }
 
+// Returns how many times the part names a section.
+pub spec fn Part.uses(self, section: Int) -> Int {
+  claim result >= 0
+
+  match @assembly {
+    :section(number) => Int(number == section)
+    :nest(parts) | :stack(parts) => parts.sum(part => part.uses(section))
+  }
+}
+
 pub type ColorRequest = pages(first: Page, last: Page) | side(section: Size, side: Side)
 
-pub data Plan {
-  paging: Paging,
-  pages_at: Size,
-  folds: List<FoldSequence>,
-  sections: List<Section>,
-  booklet: Part,  // This has every section exactly once.
-  trimmed: List<Edge>,
-  color: List<ColorRequest>,
+pub type Plan {
+  pub readonly paging: Paging,
+  pub readonly pages_at: Size,
+  pub readonly folds: List<FoldSequence>,
+  pub readonly sections: List<Section>,
+  pub readonly booklet: Part,
+  pub readonly trimmed: List<Edge>,
+  pub readonly color: List<ColorRequest>,
 }
+  // The booklet has every section exactly once, and nothing else.
+  claim every number: Size { @booklet.uses(number) == Int(number < @sections.size) }
+  claim every section in @sections { section.fold < @folds.size }
 
 data Mention { page: Page, at: Size }
 
@@ -47,6 +60,17 @@ type Parser {
   trimmed: List<Edge> = [],
   color: List<ColorRequest> = [],
   color_sides: List<(Text, Size, Side)> = [],  // These sections may be defined later.
+}
+  claim every _, number in @fold_numbers { number < @folds.size }
+  claim every section in @sections { section.fold < @folds.size }
+  claim every _, number in @section_numbers { number < @sections.size }
+  claim every number in @bound { number < @sections.size }
+
+// Is true if `bound` has just the sections that the booklet names, and it names none twice.
+spec fn Parser.has_tally(self) -> Bool {
+  every number: Size {
+    Int(@bound.has(number)) == if @booklet is some(part) { part.uses(number) } else { 0 }
+  }
 }
 
 const digits = ascii_set("0123456789")
@@ -185,6 +209,11 @@ fn Parser.section_named(self, name: Str, at: Size) -> Size {
 // SECTION, nest(PART, ...) or stack(PART, ...)
 fn Parser.part(edit self) -> Part {
   max_depth 1001  // That is 1,000 brackets, and the section inside them.
+  claim if succeeds {
+    every number: Size {
+      Int(@bound.has(number)) == Int((old @bound).has(number)) + result.uses(number)
+    }
+  }
 
   (word, at) = @word("a section, nest(...) or stack(...)")
   if not @input.eat_token("(") {
@@ -199,7 +228,15 @@ fn Parser.part(edit self) -> Part {
 
   if word != "nest" and word != "stack" { fail expected(at, "nest or stack, but found \"{word}\"") }
   var parts: List<Part> = [@part()]
-  while @has_more() { parts.push(@part()) }
+  while @has_more() {
+    invariant every number: Size {
+      Int(@bound.has(number))
+        == Int((old @bound).has(number)) + parts.sum(part => part.uses(number))
+    }
+
+    parts.push(@part())
+  }
+
   @symbol(")")
   Part { assembly: if word == "nest" { :nest(parts) } else { :stack(parts) }, at }
 }
@@ -246,6 +283,9 @@ fn Parser.color_request(edit self) {
 type Statement = pages | fold | section | bind | trim | blanks | recto | verso | color
 
 fn Parser.statement(edit self) {
+  proved require @has_tally()
+  claim if succeeds { @has_tally() }
+
   at = @next_offset()
   what = "a statement ({Statement.all.map(statement => statement.name).join(", ")})"
   statement = @keyword(what, name => Statement.from_name(name))
@@ -284,7 +324,11 @@ fn missing(example: Str) -> Mistake {
 
 pub fn parse(text: Str) -> Plan {
   var parser = Parser { input: scan.new(text, scan.Comments { line: "#" }) }
-  while parser.input.skip_to_token() is not none { parser.statement() }
+  while parser.input.skip_to_token() is not none {
+    invariant parser.has_tally()
+
+    parser.statement()
+  }
 
   pages = parser.pages else fail missing("pages 16")
   booklet = parser.booklet else fail missing("bind nest(cover, body)")
