@@ -1,5 +1,7 @@
 // Turning a plan into a layout. The paper is followed forward into a booklet, whose faces are then
 // numbered and traced back to the flat sheets.
+part proofs/gathering
+
 import ./binding { Binding, Leaf }
 import ./paging { Hand, Page }
 import ./paper { Cell, Edge, Folded, Grid, Side }
@@ -60,13 +62,57 @@ fn fold_sheet(fold: FoldSequence) -> Folded {
   }
 }
 
+// Puts each list of leaves in the center of the one before.
+spec fn nested(parts: [[Leaf]]) -> [Leaf] {
+  if parts.is_empty() { [] } else { binding.wrapped(parts[0], nested(parts[1..])) }
+}
+
+// The leaves of a part, from front to back, as README.md defines them.
+spec fn gathered(part: Part, sections: [List<Leaf>]) -> [Leaf] {
+  match part.assembly {
+    :section(number) => sections.get(number) else []
+    :stack(parts) => parts.flat_map(next => gathered(next, sections))
+    :nest(parts) => nested(parts.map(next => gathered(next, sections)))
+  }
+}
+
+// Is true if everything that has something nested in it has a center.
+spec fn can_gather(part: Part, sections: [List<Leaf>]) -> Bool {
+  match part.assembly {
+    :section(_) => true
+    :stack(parts) => every next in parts { can_gather(next, sections) }
+    :nest(parts) => every at, next in parts {
+      can_gather(next, sections)
+        and (at == parts.size - 1 or binding.has_center(gathered(next, sections)))
+    }
+  }
+}
+
+spec fn from_section(leaves: [Leaf], number: Int) -> [Leaf] {
+  leaves.filter(leaf => leaf.section == number)
+}
+
 // `sections` has each section's leaves.
 fn gather(part: Part, sections: [List<Leaf>]) -> List<Leaf> {
+  claim succeeds == can_gather(part, sections)
+  claim if succeeds { result == gathered(part, sections) }
+
   var leaves = List<Leaf>()
   match part.assembly {
     :section(number) => leaves.extend(sections[number])
-    :stack(parts) => for next in parts { leaves.append(gather(next, sections)) }
+    :stack(parts) => for at, next in parts {
+      invariant leaves == parts[..at].flat_map(done => gathered(done, sections))
+      invariant every done in 0..at { can_gather(parts[done], sections) }
+
+      leaves.append(gather(next, sections))
+    }
     :nest(parts) => for at, outer in reverse parts {
+      invariant leaves == nested(parts.map(next => gathered(next, sections))[at..])
+      invariant every done in at..parts.size {
+        can_gather(parts[done], sections)
+          and (done == parts.size - 1 or binding.has_center(gathered(parts[done], sections)))
+      }
+
       around = gather(outer, sections)
       leaves = if at == parts.size - 1 {
         around
