@@ -6,6 +6,7 @@ import ./binding { Binding, Leaf }
 import ./paging { Hand, Page }
 import ./paper { Cell, Edge, Folded, Grid, Side }
 import ./plan { FoldSequence, Mistake, Part, Plan }
+import ./rules
 
 // One side of one section's sheet.
 pub data Plate { section: Size, side: Side }
@@ -186,6 +187,29 @@ pub fn Layout.fills_its_sheets(self) -> Bool {
 }
 
 pub fn impose(source: Plan) -> Layout {
+  // The booklet has every page once, in order, and blanks everywhere else.
+  claim if succeeds {
+    paging.without_blanks(result.placements.map(placement => placement.page))
+      == range_list(1, source.paging.pages + 1)
+  }
+
+  // A leaf's two faces are consecutive pages, printed back to back.
+  claim if succeeds {
+    result.placements.size % 2 == 0 and every leaf in 0..result.placements.size / 2 {
+      front = result.placements[2 * leaf]
+      back = result.placements[2 * leaf + 1]
+      paging.follows(front.page, back.page) and rules.are_back_to_back(result, front, back)
+    }
+  }
+
+  claim if succeeds {
+    every at, placement in result.placements {
+      if placement.page is some(page) and source.paging.hands.get(page) is some(hand) {
+        (hand == :recto) == (at % 2 == 0)
+      }
+    }
+  }
+
   claim if succeeds { result.fills_its_sheets() }
 
   var sheets = List<Folded>()
@@ -193,10 +217,18 @@ pub fn impose(source: Plan) -> Layout {
 
   var sections = List<List<Leaf>>()
   for number, section in source.sections {
+    invariant sections.size == number
+    invariant every done in 0..number {
+      is_cut_from(sections[done], done, sheets[source.sections[done].fold])
+    }
+
     sections.push(binding.leaves_of(number, sheets[section.fold]))
   }
 
   leaves = gather(source.booklet, sections)
+  spec folded = source.sections.map(section => sheets[section.fold])
+  prove are_leaves_of(sections, folded)
+  proof each_leaf_is_gathered_once(source.booklet, sections, folded)
   pages = paginate(source, 2 * leaves.size)
   layout = Layout {
     grids: source.sections.map(section => sheets[section.fold].grid),
@@ -204,6 +236,7 @@ pub fn impose(source: Plan) -> Layout {
     binding: trim(source, leaves, pages),
   }
 
+  prove layout.placements.map(placement => placement.page) == pages
   if not layout.fills_its_sheets() { panic("a place on a sheet is unused, or used twice") }
 
   layout

@@ -52,3 +52,35 @@ proof fn joining_keeps_a_section(piles: [[Leaf]], uses: [Int], own: [Leaf], numb
     prove piles.flat_map(pile => pile) == piles[0] + piles[1..].flat_map(pile => pile)
   }
 }
+
+spec fn is_cut_from(leaves: [Leaf], number: Size, sheet: Folded) -> Bool {
+  leaves == sheet.layers.map(layer => Leaf { section: number, grid: sheet.grid, layer })
+}
+
+// `sheets` has each section's sheet.
+spec fn are_leaves_of(sections: [List<Leaf>], sheets: [Folded]) -> Bool {
+  sections.size == sheets.size
+    and every number, sheet in sheets { is_cut_from(sections[number], number, sheet) }
+}
+
+spec fn comes_from(leaf: Leaf, sheets: [Folded]) -> Bool {
+  sheets.get(leaf.section) is some(sheet)
+    and leaf.grid == sheet.grid
+    and sheet.layers.has(leaf.layer)
+}
+
+proof fn each_leaf_is_gathered_once(booklet: Part, sections: [List<Leaf>], sheets: [Folded]) {
+  require are_leaves_of(sections, sheets)
+  require every number: Size { booklet.uses(number) == Int(number < sheets.size) }
+
+  spec leaves = gathered(booklet, sections)
+  claim every leaf in leaves { comes_from(leaf, sheets) }
+
+  prove every number: Size {
+    from_section(leaves, number) == (sections.get(number) else [])
+  } by {
+    gathering_keeps_a_section(booklet, sections, number)
+  }
+
+  prove every leaf in leaves { from_section(leaves, leaf.section).has(leaf) }
+}

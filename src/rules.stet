@@ -1,0 +1,14 @@
+// The rules that `impose` claims of a finished layout. They look only at the plates, and use none
+// of the code that folds or places, so that a slip there can't change them too.
+import ./impose { Layout, Placement }
+
+// Is true if the two are printed on the same piece of paper, with their heads at the same edge of
+// it. Seen from behind, a sheet's left and right change places.
+pub spec fn are_back_to_back(layout: Layout, a: Placement, b: Placement) -> Bool {
+  a.spot.plate.section == b.spot.plate.section
+    and a.spot.plate.side != b.spot.plate.side
+    and layout.grids.get(a.spot.plate.section) is some(grid)
+    and a.spot.column + b.spot.column == grid.columns - 1
+    and a.spot.row == b.spot.row
+    and (a.head, b.head) is (:top, :top) | (:bottom, :bottom) | (:left, :right) | (:right, :left)
+}
