@@ -1,6 +1,6 @@
 // Turning a plan into a layout. The paper is followed forward into a booklet, whose faces are then
 // numbered and traced back to the flat sheets.
-part proofs/gathering
+part proofs/gathering, proofs/placing
 
 import ./binding { Binding, Leaf }
 import ./paging { Hand, Page }
@@ -174,18 +174,6 @@ fn trim(source: Plan, leaves: [Leaf], pages: [Page?]) -> Binding {
   }
 }
 
-// Returns whether every place on both sides of every sheet is used exactly once.
-pub fn Layout.fills_its_sheets(self) -> Bool {
-  var used = Set<Spot>()
-  for Placement { spot, .. } in @placements {
-    grid = @grids.get(spot.plate.section) else return false
-    if used.has(spot) or not grid.has(Cell { column: spot.column, row: spot.row }) { return false }
-    used.add(spot)
-  }
-
-  used.size == @grids.sum(grid => 2 * grid.columns * grid.rows)
-}
-
 pub fn impose(source: Plan) -> Layout {
   // The booklet has every page once, in order, and blanks everywhere else.
   claim if succeeds {
@@ -210,7 +198,13 @@ pub fn impose(source: Plan) -> Layout {
     }
   }
 
-  claim if succeeds { result.fills_its_sheets() }
+  // Every place on both sides of every sheet is used exactly once, and nothing is off the sheets.
+  claim if succeeds {
+    every spot: Spot {
+      result.placements.count(placement => placement.spot == spot)
+        == Int(rules.is_on_a_sheet(result, spot))
+    }
+  }
 
   var sheets = List<Folded>()
   for fold in source.folds { sheets.push(fold_sheet(fold)) }
@@ -237,7 +231,12 @@ pub fn impose(source: Plan) -> Layout {
   }
 
   prove layout.placements.map(placement => placement.page) == pages
-  if not layout.fills_its_sheets() { panic("a place on a sheet is unused, or used twice") }
+  prove every spot: Spot {
+    layout.placements.count(placement => placement.spot == spot)
+      == Int(rules.is_on_a_sheet(layout, spot))
+  } by {
+    each_place_is_used_once(layout, leaves, folded, spot)
+  }
 
   layout
 }

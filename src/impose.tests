@@ -74,15 +74,3 @@ test "a plan that can't be made says where and why" {
   expect complaint("pages 4 recto 2 section a = folio bind a")
     .ends_with("too few for 4 pages and the 1 blank that recto and verso call for")
 }
-
-test "the final check notices a place that's unused, shared or off the sheet" {
-  var broken = layout("pages 4 section a = folio bind a")
-  match each(0..4) {
-    0 => _ = broken.placements.pop()
-    1 => broken.placements[0].spot = broken.placements[1].spot
-    2 => broken.placements[0].spot.column = 2
-    else => broken.placements[0].spot.plate.section = 1
-  }
-
-  expect not broken.fills_its_sheets()
-}

@@ -69,12 +69,18 @@ spec fn comes_from(leaf: Leaf, sheets: [Folded]) -> Bool {
     and sheet.layers.has(leaf.layer)
 }
 
+// Is true if the booklet is made of just these sheets, with each one's leaves once and in order.
+spec fn is_made_of(leaves: [Leaf], sheets: [Folded]) -> Bool {
+  (every leaf in leaves { comes_from(leaf, sheets) })
+    and every number, sheet in sheets { is_cut_from(from_section(leaves, number), number, sheet) }
+}
+
 proof fn each_leaf_is_gathered_once(booklet: Part, sections: [List<Leaf>], sheets: [Folded]) {
   require are_leaves_of(sections, sheets)
   require every number: Size { booklet.uses(number) == Int(number < sheets.size) }
 
   spec leaves = gathered(booklet, sections)
-  claim every leaf in leaves { comes_from(leaf, sheets) }
+  claim is_made_of(leaves, sheets)
 
   prove every number: Size {
     from_section(leaves, number) == (sections.get(number) else [])
