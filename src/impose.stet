@@ -206,6 +206,25 @@ pub fn impose(source: Plan) -> Layout {
     }
   }
 
+  // No two pages are left joined by a fold, except at the spine.
+  claim if succeeds {
+    every at, a in result.placements {
+      every b in result.placements { rules.are_parted(a, at, b, source.trimmed) }
+    }
+  }
+
+  // No page is turned or placed in a way that would take a tear.
+  claim if succeeds {
+    every a_at, a in result.placements {
+      every b_at, b in result.placements { rules.meet_at_a_fold(a, a_at, b, b_at) }
+    }
+  }
+
+  // No leaf falls out, unless the spine is cut off for gluing.
+  claim if succeeds and not source.trimmed.has(:left) {
+    every at, placement in result.placements { rules.hangs_from_the_spine(result, placement, at) }
+  }
+
   var sheets = List<Folded>()
   for fold in source.folds { sheets.push(fold_sheet(fold)) }
 
@@ -238,5 +257,6 @@ pub fn impose(source: Plan) -> Layout {
     each_place_is_used_once(layout, leaves, folded, spot)
   }
 
+  proof every_fold_is_found(layout, leaves, folded, source.trimmed)
   layout
 }

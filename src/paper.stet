@@ -55,7 +55,7 @@ pub fn Pose.sheet_edge(self, edge: Edge) -> Edge {
 }
 
 // Returns the pose after turning over around a hinge that runs along this edge.
-fn Pose.turned_over(self, hinge: Edge) -> Pose {
+pub fn Pose.turned_over(self, hinge: Edge) -> Pose {
   Pose { up: @up.other(), head: if hinge.is_vertical() { @head } else { @head.opposite() } }
 }
 

@@ -70,3 +70,76 @@ proof fn each_place_is_used_once(layout: Layout, leaves: [Leaf], sheets: [Folded
     prove every leaf in leaves { not holds(leaf, spot) }
   }
 }
+
+spec fn is_trimmed(leaf: Leaf, trimmed: [Edge]) -> Bool {
+  (every edge: Edge {
+    edge == :left or trimmed.has(edge) or not leaf.has_fold(edge)
+  }) and (trimmed.has(:left) or leaf.has_fold(:left))
+}
+
+// A page's border on its plate is the same edge of the paper as the one that trimming looks at.
+proof fn borders_are_edges(placement: Placement, position: Int, leaf: Leaf, border: Edge) {
+  require position >= 0, is_face_of(placement, leaf, position)
+
+  claim leaf.layer.pose.sheet_edge(rules.booklet_edge(placement, position, border))
+    == if placement.spot.plate.side == :front { border } else { border.from_behind() }
+}
+
+proof fn neighbors_share_a_fold(
+  layout: Layout,
+  leaves: [Leaf],
+  sheets: [Folded],
+  a_at: Int,
+  b_at: Int,
+  border: Edge,
+) {
+  require is_made_of(leaves, sheets), is_traced(layout, leaves, sheets)
+  require 0 <= a_at < layout.placements.size, 0 <= b_at < layout.placements.size
+  require rules.is_beside(layout.placements[a_at].spot, layout.placements[b_at].spot, border)
+
+  spec edge = rules.booklet_edge(layout.placements[a_at], a_at, border)
+  claim leaves[a_at / 2].has_fold(edge)
+  claim a_at % 2 != b_at % 2
+  claim edge == rules.booklet_edge(layout.placements[b_at], b_at, border.opposite())
+
+  spec a = leaves[a_at / 2]
+  spec b = leaves[b_at / 2]
+  prove is_face_of(layout.placements[a_at], a, a_at)
+    and is_face_of(layout.placements[b_at], b, b_at)
+  prove comes_from(a, sheets) and comes_from(b, sheets)
+  prove a.grid == b.grid and a.grid.has(a.layer.cell) and a.grid.has(b.layer.cell)
+  borders_are_edges(layout.placements[a_at], a_at, a, border)
+  prove a.layer.runs_on_to(b.layer.cell, edge)
+  prove b.layer.pose == a.layer.pose.turned_over(edge)
+}
+
+proof fn every_fold_is_found(layout: Layout, leaves: [Leaf], sheets: [Folded], trimmed: [Edge]) {
+  require is_made_of(leaves, sheets), is_traced(layout, leaves, sheets)
+  require every leaf in leaves { is_trimmed(leaf, trimmed) }
+
+  claim every a_at, a in layout.placements {
+    every b_at, b in layout.placements {
+      rules.are_parted(a, a_at, b, trimmed) and rules.meet_at_a_fold(a, a_at, b, b_at)
+    }
+  } by {
+    prove is_trimmed(leaves[a_at / 2], trimmed)
+    prove every border: Edge {
+      if rules.is_beside(a.spot, b.spot, border) {
+        edge = rules.booklet_edge(a, a_at, border)
+        leaves[a_at / 2].has_fold(edge)
+          and a_at % 2 != b_at % 2
+          and edge == rules.booklet_edge(b, b_at, border.opposite())
+      }
+    } by {
+      neighbors_share_a_fold(layout, leaves, sheets, a_at, b_at, border)
+    }
+  }
+
+  claim every at, placement in layout.placements {
+    trimmed.has(:left) or rules.hangs_from_the_spine(layout, placement, at)
+  } by {
+    spec leaf = leaves[at / 2]
+    prove is_trimmed(leaf, trimmed) and comes_from(leaf, sheets) and is_face_of(placement, leaf, at)
+    prove leaf.grid.has(leaf.layer.cell)
+  }
+}
