@@ -24,6 +24,31 @@ pub data Layout {
   binding: Binding,
 }
 
+// Is true if the placement is on this face of the leaf, which is its front at an even position.
+spec fn is_face_of(placement: Placement, leaf: Leaf, position: Int) -> Bool {
+  spot = placement.spot
+  pose = leaf.layer.pose
+  spot.plate.section == leaf.section
+    and (spot.plate.side == pose.up) == (position % 2 == 0)
+    and is_at(leaf.layer.cell, spot, leaf.grid)
+    and placement.head
+      == if spot.plate.side == :front { pose.head } else { pose.head.from_behind() }
+}
+
+// Is true if the spot is on one side or the other of this cell.
+spec fn is_at(cell: Cell, spot: Spot, grid: Grid) -> Bool {
+  cell.row == spot.row
+    and cell.column
+      == if spot.plate.side == :front { spot.column } else { grid.columns - 1 - spot.column }
+}
+
+// Is true if the layout is on these sheets, and goes through the faces of these leaves in order.
+spec fn is_traced(layout: Layout, leaves: [Leaf], sheets: [Folded]) -> Bool {
+  layout.grids == sheets.map(sheet => sheet.grid)
+    and layout.placements.size == 2 * leaves.size
+    and every at, placement in layout.placements { is_face_of(placement, leaves[at / 2], at) }
+}
+
 fn place(page: Page?, leaf: Leaf, hand: Hand) -> Placement {
   cell = leaf.layer.cell
   pose = leaf.layer.pose
@@ -61,6 +86,35 @@ fn fold_sheet(fold: FoldSequence) -> Folded {
       :too_many_leaves(step) => fail plan.too_many_leaves(fold.step_offsets[step])
     }
   }
+}
+
+// Returns each section's sheet. A fold that no section uses is checked too.
+fn fold_sections(source: Plan) -> List<Folded> {
+  claim if succeeds {
+    result.size == source.sections.size and every number, section in source.sections {
+      if paper.fold_sheet(source.folds[section.fold].steps) returns sheet {
+        result[number] == sheet
+      }
+    }
+  }
+
+  var sheets = List<Folded>()
+  for at, fold in source.folds {
+    invariant sheets.size == at
+    invariant every done in 0..at {
+      if paper.fold_sheet(source.folds[done].steps) returns sheet { sheets[done] == sheet }
+    }
+
+    sheets.push(fold_sheet(fold))
+  }
+
+  source.sections.map(section => sheets[section.fold])
+}
+
+fn leaves_by_section(sheets: [Folded]) -> List<List<Leaf>> {
+  claim are_leaves_of(result, sheets)
+
+  List.filled_by(sheets.size, number => binding.leaves_of(number, sheets[number]))
 }
 
 // Puts each list of leaves in the center of the one before.
@@ -190,6 +244,7 @@ pub fn impose(source: Plan) -> Layout {
     }
   }
 
+  // A page that has to be a recto is on the front of its leaf, and a verso is on the back.
   claim if succeeds {
     every at, placement in result.placements {
       if placement.page is some(page) and source.paging.hands.get(page) is some(hand) {
@@ -225,26 +280,18 @@ pub fn impose(source: Plan) -> Layout {
     every at, placement in result.placements { rules.hangs_from_the_spine(result, placement, at) }
   }
 
-  var sheets = List<Folded>()
-  for fold in source.folds { sheets.push(fold_sheet(fold)) }
-
-  var sections = List<List<Leaf>>()
-  for number, section in source.sections {
-    invariant sections.size == number
-    invariant every done in 0..number {
-      is_cut_from(sections[done], done, sheets[source.sections[done].fold])
-    }
-
-    sections.push(binding.leaves_of(number, sheets[section.fold]))
+  // The pages follow the leaves that the plan's folds make, in the order that `bind` puts them.
+  claim if succeeds and fold_sections(source) returns sheets {
+    is_traced(result, gathered(source.booklet, leaves_by_section(sheets)), sheets)
   }
 
+  sheets = fold_sections(source)
+  sections = leaves_by_section(sheets)
   leaves = gather(source.booklet, sections)
-  spec folded = source.sections.map(section => sheets[section.fold])
-  prove are_leaves_of(sections, folded)
-  proof each_leaf_is_gathered_once(source.booklet, sections, folded)
+  proof each_leaf_is_gathered_once(source.booklet, sections, sheets)
   pages = paginate(source, 2 * leaves.size)
   layout = Layout {
-    grids: source.sections.map(section => sheets[section.fold].grid),
+    grids: sheets.map(sheet => sheet.grid),
     placements: place_all(pages, leaves),
     binding: trim(source, leaves, pages),
   }
@@ -254,9 +301,9 @@ pub fn impose(source: Plan) -> Layout {
     layout.placements.count(placement => placement.spot == spot)
       == Int(rules.is_on_a_sheet(layout, spot))
   } by {
-    each_place_is_used_once(layout, leaves, folded, spot)
+    each_place_is_used_once(layout, leaves, sheets, spot)
   }
 
-  proof every_fold_is_found(layout, leaves, folded, source.trimmed)
+  proof every_fold_is_found(layout, leaves, sheets, source.trimmed)
   layout
 }

@@ -1,29 +1,6 @@
 // Why the rules about a layout's plates follow from those about its leaves.
 part of impose
 
-// Is true if the placement is on this face of the leaf, which is its front at an even position.
-spec fn is_face_of(placement: Placement, leaf: Leaf, position: Int) -> Bool {
-  spot = placement.spot
-  pose = leaf.layer.pose
-  spot.plate.section == leaf.section
-    and (spot.plate.side == pose.up) == (position % 2 == 0)
-    and is_at(leaf.layer.cell, spot, leaf.grid)
-    and placement.head
-      == if spot.plate.side == :front { pose.head } else { pose.head.from_behind() }
-}
-
-spec fn is_at(cell: Cell, spot: Spot, grid: Grid) -> Bool {
-  cell.row == spot.row
-    and cell.column
-      == if spot.plate.side == :front { spot.column } else { grid.columns - 1 - spot.column }
-}
-
-spec fn is_traced(layout: Layout, leaves: [Leaf], sheets: [Folded]) -> Bool {
-  layout.grids == sheets.map(sheet => sheet.grid)
-    and layout.placements.size == 2 * leaves.size
-    and every at, placement in layout.placements { is_face_of(placement, leaves[at / 2], at) }
-}
-
 spec fn holds(leaf: Leaf, spot: Spot) -> Bool {
   leaf.section == spot.plate.section and is_at(leaf.layer.cell, spot, leaf.grid)
 }
