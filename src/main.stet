@@ -19,6 +19,8 @@ data Options {
 Options is cli.Cli { file as "PLAN" }
 
 fn compile(text: Str, as_csv: Bool) -> Text {
+  claim if succeeds { impose.impose returned _ }
+
   source = plan.parse(text)
   layout = impose.impose(source)
   if as_csv { report.csv(source, layout) } else { report.sheets(source, layout) }
@@ -35,6 +37,11 @@ fn reject(file: Str, text: Str, mistake: Mistake) -> u8 {
 }
 
 fn main() -> u8 {
+  // A rejected plan prints no sheets. The calls of cli only print help, and never see a plan.
+  claim before io.with_stdout(_) { compile returned _ }
+  claim never uses Stdout except [io.with_stdout, cli.read, cli.report]
+  claim if compile failed _ { result == 1 }
+
   options = cli.read<Options>("folds") catch e { return cli.report(e) }
   bytes = io.reader_or_stdin(options.file.path()).read_all() catch e {
     return io.report(2, "folds: {e}")
