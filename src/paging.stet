@@ -32,6 +32,23 @@ pub spec fn follows(first: Page?, second: Page?) -> Bool {
   if first is some(a) and second is some(b) { b == a + 1 } else { true }
 }
 
+// Is true if these would do as the positions of page 1, page 2 and so on.
+pub spec fn is_arrangement(places: [Int], paging: Paging, positions: Int) -> Bool {
+  places.size == paging.pages and every at, place in places {
+    0 <= place < positions
+      and (at == 0 or places[at - 1] < place)
+      and if paging.hands.get(at + 1) is some(hand) { (hand == :recto) == (place % 2 == 0) }
+  }
+}
+
+proof fn places_rise(places: [Int], paging: Paging, positions: Int, at: Int) {
+  require is_arrangement(places, paging, positions), 0 <= at < places.size
+
+  claim places[at] >= at
+
+  if at > 0 { places_rise(places, paging, positions, at - 1) }
+}
+
 // Returns the page at each position, or none for a blank.
 pub fn paginate(paging: Paging, positions: Size) -> List<Page?> {
   claim if succeeds { result.size == positions }
@@ -53,6 +70,17 @@ pub fn paginate(paging: Paging, positions: Size) -> List<Page?> {
     }
   }
 
+  // Pages are refused only if no arrangement of blanks would fit them.
+  claim if fails {
+    every places: List<Int> { not is_arrangement(places, paging, positions) }
+  }
+
+  prove every places: List<Int> {
+    if is_arrangement(places, paging, positions) { places[paging.pages - 1] >= paging.pages - 1 }
+  } by {
+    places_rise(places, paging, positions, paging.pages - 1)
+  }
+
   if paging.pages > positions { fail NoRoom.for_pages }
 
   // The pages before the spare positions go as early as they can, and the rest as late as they can.
@@ -60,6 +88,12 @@ pub fn paginate(paging: Paging, positions: Size) -> List<Page?> {
   var front = List<Page?>()
   for page in 1..split {
     invariant every at in 1..front.size { follows(front[at - 1], front[at]) }
+    invariant every places: List<Int> {
+      if page > 1 and is_arrangement(places, paging, positions) {
+        front.size - 1 <= places[page - 2]
+      }
+    }
+
     invariant (page == 1) == front.is_empty()
     invariant front.is_empty() or front[front.size - 1] == page - 1
     invariant without_blanks(front) == range_list(1, page)
@@ -74,6 +108,12 @@ pub fn paginate(paging: Paging, positions: Size) -> List<Page?> {
   var back = List<Page?>()
   for page in reverse split..paging.pages + 1 {
     invariant every at in 1..back.size { follows(back[at], back[at - 1]) }
+    invariant every places: List<Int> {
+      if page <= paging.pages and is_arrangement(places, paging, positions) {
+        positions - back.size >= places[page - 1]
+      }
+    }
+
     invariant (page == paging.pages + 1) == back.is_empty()
     invariant back.is_empty() or back[back.size - 1] == page
     invariant without_blanks(back.reversed()) == range_list(page, paging.pages + 1)
