@@ -73,4 +73,6 @@ test "a plan that can't be made says where and why" {
     == "5 -> the sections hold 4 pages, which is too few for 5 pages"
   expect complaint("pages 4 recto 2 section a = folio bind a")
     .ends_with("too few for 4 pages and the 1 blank that recto and verso call for")
+  expect complaint("pages 4 recto 2 verso 3 blanks before 3 recto 4 section a = folio bind a")
+    .ends_with("too few for 4 pages and the 2 blanks that recto and verso call for")
 }

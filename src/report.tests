@@ -57,3 +57,48 @@ test "color follows a page that a blank has moved" {
     .contains("1 of 2 sides\n  a front: needed for 1; available to 2\n")
   expect report(start + "verso 1 color a back").contains("  a back: no pages\n")
 }
+
+test "blanks go only where they're needed or spare, and are all listed" (
+  hands: [(u8, Bool)?; 4],
+  count: u8,
+  before: u8?,
+) {
+  pages = 60 - count % 60
+  split = if before is some(back) { pages - back % pages } else { pages + 1 }
+  var text = "pages {pages} fold f = left over{", top over".repeat(4)} section a = f bind a "
+  text.add("trim top, right, bottom, left ")
+  if before is not none { text.add("blanks before {split} ") }
+
+  var is_recto = Map<Int, Bool>()
+  for (number, wish) in hands.filter_map(hand => hand) {
+    page = pages - number % pages
+    text.add("{if is_recto.get_or_insert(page, wish) { "recto" } else { "verso" }} {page} ")
+  }
+
+  // Pages are dealt from the front up to the split, and then from the back down to it.
+  var booklet = List<Int?>.filled(64, none), next = 0
+  for page in 1..split {
+    if is_recto.get(page) == (next % 2 == 1) { next += 1 }
+    booklet[next] = page
+    next += 1
+  }
+
+  next = 63
+  for page in reverse split..=pages {
+    if is_recto.get(page) == (next % 2 == 1) { next -= 1 }
+    booklet[next] = page
+    next -= 1
+  }
+
+  source = plan.parse(text)
+  layout = impose.impose(source)
+  expect csv(source, layout).lines()[1..].map(line => line.cut(',').0.to_int()) == booklet
+
+  var listed = List<Text>()
+  for page, blanks in booklet.split_where(slot => slot is not none) {
+    if blanks.is_empty() { continue }
+    listed.push("{blanks.size} {if page == 0 { "before page 1" } else { "after page {page}" }}")
+  }
+
+  expect sheets(source, layout).contains("\nBlanks: {listed.join(", ")}\n")
+}
