@@ -76,3 +76,23 @@ test "a plan that can't be made says where and why" {
   expect complaint("pages 4 recto 2 verso 3 blanks before 3 recto 4 section a = folio bind a")
     .ends_with("too few for 4 pages and the 2 blanks that recto and verso call for")
 }
+
+test "a complaint names the section at fault, when that isn't the first" {
+  expect complaint("pages 12 section a = folio section b = quarto bind nest(a, b)")
+    == "b -> an untrimmed fold at the top of section \"b\" joins page 4 to page 5; add \"trim top\""
+  expect complaint("pages 6 fold f = flat section a = folio section b = f bind nest(a, b)")
+    .starts_with("b -> the leaf of section \"b\" with page 3 and page 4 would fall out")
+}
+
+// Returns the steps that roll up a strip of this many leaves, one at a time.
+fn rolled(edge: Str, leaves: Int) -> Text {
+  List.filled_by(leaves - 1, done => "{edge} 1/{leaves - done} over").join(", ")
+}
+
+test "a sheet can have 1,024 leaves, and not 1,025" {
+  rest = " section a = f bind a trim top, right, bottom, left"
+  expect layout("pages 1 fold f = {rolled("left", 1024)}" + rest).grids
+    == [Grid { columns: 1024, rows: 1 }]
+  expect complaint("pages 1 fold f = {rolled("left", 25)}, {rolled("top", 41)}" + rest)
+    == "left -> this needs a sheet of more than 1,024 leaves"
+}

@@ -48,9 +48,12 @@ test "mistakes in a fold" {
   expect complaint("fold f = left") == "<end> -> expected over or under"
   expect complaint("fold f = left up") == "up -> expected over or under, but found \"up\""
   expect complaint("fold f = turn 90") == "90 -> expected clockwise or counterclockwise"
+  expect complaint("fold f = turn left")
+    == "left -> expected clockwise or counterclockwise, but found \"left\""
   expect complaint("fold f = spin").starts_with("spin -> expected a step")
   expect complaint("fold f = left {each("0/2", "2/2", "1/0")} over").contains("between 0 and 1")
   expect complaint("fold f = left 1/1025 over").contains("more than 1,024 leaves")
+  expect complaint(start + "bind a fold g = left 1000/2000 over") == "accepted"
   expect complaint(start + "fold f = flat") == "f -> there's already a fold \"f\""
 }
 
@@ -88,6 +91,7 @@ test "missing, repeated and unknown statements" {
   expect complaint(start + "pages 4") == "pages -> a plan can have only one \"pages\""
   expect complaint(start + "bind a bind a") == "bind -> a plan can have only one \"bind\""
   expect complaint("blanks before 1 blanks before 1").ends_with("only one \"blanks\"")
+  expect complaint("blanks after 1") == "after -> expected \"before\", but found \"after\""
   expect complaint("paginas 4").starts_with("paginas -> expected a statement (pages, fold,")
 }
 

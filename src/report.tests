@@ -50,6 +50,26 @@ test "the pages that share a color side" {
   expect text.contains("miolo front: 4-5,") and text.contains("miolo back, in color: 3, 6-7,")
 }
 
+test "color sides are listed in the order of the diagrams" {
+  expect report("pages 8 fold f = left over section a, b = f bind nest(b, a) color 1-3")
+    .contains("""
+      Color: 3 of 4 sides
+        a back: needed for 3; available to 6
+        b front: needed for 2; available to 7
+        b back: needed for 1; available to 8
+
+      """)
+}
+
+test "a diagram's cells widen for long page numbers" {
+  text = report("""
+    pages 1024  fold f = left over{", top over".repeat(8)}  section a = f
+    bind a  trim top, right, bottom, left
+    """)
+  expect text.contains("│ 1024 ↑ │")
+  expect text.lines().filter(line => line.contains("│")).all(line => line.char_count() == 21)
+}
+
 test "color follows a page that a blank has moved" {
   start = "pages 2 fold f = left over section a = f bind a color 1 "
   expect report(start).contains("Color: 1 of 2 sides\n  a back: needed for 1\n")
