@@ -156,17 +156,12 @@ fn gather(part: Part, sections: [List<Leaf>]) -> List<Leaf> {
   match part.assembly {
     :section(number) => leaves.extend(sections[number])
     :stack(parts) => for at, next in parts {
-      invariant leaves == parts[..at].flat_map(done => gathered(done, sections))
       invariant every done in 0..at { can_gather(parts[done], sections) }
 
       leaves.append(gather(next, sections))
     }
     :nest(parts) => for at, outer in reverse parts {
       invariant leaves == nested(parts.map(next => gathered(next, sections))[at..])
-      invariant every done in at..parts.size {
-        can_gather(parts[done], sections)
-          and (done == parts.size - 1 or binding.has_center(gathered(parts[done], sections)))
-      }
 
       around = gather(outer, sections)
       leaves = if at == parts.size - 1 {

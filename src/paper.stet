@@ -226,19 +226,12 @@ spec fn is_untorn(a: Panel, b: Panel) -> Bool {
   }
 }
 
-// A panel's place and its pose are worked out separately, and these two show that they agree.
+// A panel's place and its pose are worked out separately, and this shows that they agree.
 proof fn a_fold_tears_nothing(a: Panel, b: Panel, crease: Crease) {
   require a.is_within(crease.before), b.is_within(crease.before), is_untorn(a, b)
   require 0 <= crease.flap <= max_leaves
 
   claim is_untorn(a.folded(crease), b.folded(crease))
-}
-
-proof fn turning_tears_nothing(a: Panel, b: Panel, size: Grid) {
-  require a.is_within(size), b.is_within(size), is_untorn(a, b)
-
-  claim is_untorn(a.turned_clockwise(size), b.turned_clockwise(size))
-  claim is_untorn(a.flipped(size), b.flipped(size))
 }
 
 // Where panels are piled in one place, the one that's earlier in the list is on top.
@@ -313,14 +306,6 @@ fn Packet.turned_clockwise(self) -> Packet {
   proved require is_intact(@size, @panels)
   claim is_intact(result.size, result.panels)
 
-  prove every a in @panels {
-    every b in @panels {
-      is_untorn(a.turned_clockwise(@size), b.turned_clockwise(@size))
-    }
-  } by {
-    turning_tears_nothing(a, b, @size)
-  }
-
   Packet { size: @size.turned(), panels: @panels.map(panel => panel.turned_clockwise(@size)) }
 }
 
@@ -330,8 +315,6 @@ fn Packet.flipped(self) -> Packet {
 
   prove every a in @panels {
     every b in @panels { is_untorn(a.flipped(@size), b.flipped(@size)) }
-  } by {
-    turning_tears_nothing(a, b, @size)
   }
 
   Packet { size: @size, panels: @panels.reversed().map(panel => panel.flipped(@size)) }

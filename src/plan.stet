@@ -228,14 +228,7 @@ fn Parser.part(edit self) -> Part {
 
   if word != "nest" and word != "stack" { fail expected(at, "nest or stack, but found \"{word}\"") }
   var parts: List<Part> = [@part()]
-  while @has_more() {
-    invariant every number: Size {
-      Int(@bound.has(number))
-        == Int((old @bound).has(number)) + parts.sum(part => part.uses(number))
-    }
-
-    parts.push(@part())
-  }
+  while @has_more() { parts.push(@part()) }
 
   @symbol(")")
   Part { assembly: if word == "nest" { :nest(parts) } else { :stack(parts) }, at }
@@ -324,11 +317,7 @@ fn missing(example: Str) -> Mistake {
 
 pub fn parse(text: Str) -> Plan {
   var parser = Parser { input: scan.new(text, scan.Comments { line: "#" }) }
-  while parser.input.skip_to_token() is not none {
-    invariant parser.has_tally()
-
-    parser.statement()
-  }
+  while parser.input.skip_to_token() is not none { parser.statement() }
 
   pages = parser.pages else fail missing("pages 16")
   booklet = parser.booklet else fail missing("bind nest(cover, body)")

@@ -17,7 +17,6 @@ pub proof fn gathering_keeps_a_section(part: Part, sections: [List<Leaf>], numbe
     spec own = sections.get(number) else []
     spec piles = parts.map(next => gathered(next, sections))
     spec uses = parts.map(next => next.uses(number))
-    prove every next in parts { next.uses(number) <= 1 }
     prove every next in parts {
       from_section(gathered(next, sections), number)
         == if next.uses(number) == 1 { own } else { [] }

@@ -14,10 +14,6 @@ proof fn one_face_is_on_each_side(placements: [Placement], leaves: [Leaf], spot:
 
   if count > 0 {
     one_face_is_on_each_side(placements, leaves, spot, count - 1)
-    spec front = placements[2 * count - 2]
-    spec back = placements[2 * count - 1]
-    prove is_face_of(front, leaves[count - 1], 0) and is_face_of(back, leaves[count - 1], 1)
-    prove placements[..2 * count] == placements[..2 * count - 2] + [front, back]
   }
 }
 
@@ -28,8 +24,6 @@ proof fn each_place_is_used_once(layout: Layout, leaves: [Leaf], sheets: [Folded
     == Int(rules.is_on_a_sheet(layout, spot))
 
   one_face_is_on_each_side(layout.placements, leaves, spot, leaves.size)
-  prove layout.placements.count(placement => placement.spot == spot)
-    == leaves.count(leaf => holds(leaf, spot))
   if rules.is_on_a_sheet(layout, spot) {
     spec sheet = sheets[spot.plate.section]
     spec column = if spot.plate.side == :front {
@@ -40,11 +34,8 @@ proof fn each_place_is_used_once(layout: Layout, leaves: [Leaf], sheets: [Folded
 
     spec cell = Cell { column, row: spot.row }
     spec own = from_section(leaves, spot.plate.section)
-    prove leaves.count(leaf => holds(leaf, spot)) == own.count(leaf => holds(leaf, spot))
     prove is_cut_from(own, spot.plate.section, sheet)
     prove own.count(leaf => holds(leaf, spot)) == sheet.layers.count(layer => layer.cell == cell)
-  } else {
-    prove every leaf in leaves { not holds(leaf, spot) }
   }
 }
 
@@ -83,8 +74,9 @@ proof fn neighbors_share_a_fold(
   spec b = leaves[b_at / 2]
   prove is_face_of(layout.placements[a_at], a, a_at)
     and is_face_of(layout.placements[b_at], b, b_at)
+
+  // Both are layers of one folded sheet, so Folded's claim that nothing is torn applies to them.
   prove comes_from(a, sheets) and comes_from(b, sheets)
-  prove a.grid == b.grid and a.grid.has(a.layer.cell) and a.grid.has(b.layer.cell)
   borders_are_edges(layout.placements[a_at], a_at, a, border)
   prove a.layer.runs_on_to(b.layer.cell, edge)
   prove b.layer.pose == a.layer.pose.turned_over(edge)
@@ -99,7 +91,6 @@ proof fn every_fold_is_found(layout: Layout, leaves: [Leaf], sheets: [Folded], t
       rules.are_parted(a, a_at, b, trimmed) and rules.meet_at_a_fold(a, a_at, b, b_at)
     }
   } by {
-    prove is_trimmed(leaves[a_at / 2], trimmed)
     prove every border: Edge {
       if rules.is_beside(a.spot, b.spot, border) {
         edge = rules.booklet_edge(a, a_at, border)
@@ -114,9 +105,5 @@ proof fn every_fold_is_found(layout: Layout, leaves: [Leaf], sheets: [Folded], t
 
   claim every at, placement in layout.placements {
     trimmed.has(:left) or rules.hangs_from_the_spine(layout, placement, at)
-  } by {
-    spec leaf = leaves[at / 2]
-    prove is_trimmed(leaf, trimmed) and comes_from(leaf, sheets) and is_face_of(placement, leaf, at)
-    prove leaf.grid.has(leaf.layer.cell)
   }
 }
