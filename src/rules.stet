@@ -54,10 +54,11 @@ pub spec fn are_parted(a: Placement, a_at: Int, b: Placement, trimmed: [Edge]) -
 // Is true unless the two are neighbors on a plate that no fold could bring into their positions.
 // They have to be a recto and a verso, and meet head to head, foot to foot or side to same side.
 pub spec fn meet_at_a_fold(a: Placement, a_at: Int, b: Placement, b_at: Int) -> Bool {
-  every border: Edge {
-    if is_beside(a.spot, b.spot, border) {
-      a_at % 2 != b_at % 2
-        and booklet_edge(a, a_at, border) == booklet_edge(b, b_at, border.opposite())
+  every a_border: Edge {
+    every b_border: Edge {
+      if is_beside(a.spot, b.spot, a_border) and is_beside(b.spot, a.spot, b_border) {
+        a_at % 2 != b_at % 2 and booklet_edge(a, a_at, a_border) == booklet_edge(b, b_at, b_border)
+      }
     }
   }
 }
