@@ -19,4 +19,5 @@
 - `trim` cuts the whole gathered booklet, so `trim left` cuts the cover's spine too. A cover that's wrapped around a glued block afterward has the same page positions.
 - Nothing can be nested in a section whose center is held shut by another fold, since trimming comes after gathering.
 - From the `blanks before` page on, pages go as late as they can, so a blank that `recto` or `verso` needs there comes after its page.
+- A fold that can't be made gets the plan rejected, even if no section uses it.
 - Only the first mistake in a plan is reported.

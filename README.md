@@ -74,15 +74,31 @@ The sheet starts on the table with its front up. After the last step, what lies 
 A plan is also rejected if the pages don't fit, if a crease would run through a page, if something is nested in a part that has no single center fold, or if a leaf has no fold at the spine and the spine isn't cut off for gluing.
 
 ## How sure it is
-**Proved**
-- Numbering the booklet puts in every page exactly once, in order. Two pages on the faces of a leaf are consecutive, and `recto` and `verso` are obeyed.
-- Folding makes each part of a sheet into exactly one leaf, and no step pulls neighboring parts away from each other. Nesting one part in another neither loses nor repeats a leaf.
-- Trimming is accepted exactly when no fold is left except at the spine, and either every leaf has a fold there or the spine is cut off. Finding the folds is only tested.
-- A side is chosen for color exactly when it was asked for, or holds a page that was.
+The proofs start from the plan as it's been read, and end at the *layout*: the list of each page's sheet, side, place and rotation, from which the diagrams and the CSV are written. They cover the runs that finish without a panic.
 
-**Checked on every run:** each place on each side of each sheet is used exactly once.
+**Proved of every layout** (the claims on `impose`, in the terms of src/rules.stet)
+- It has every page exactly once, in order, and `recto` and `verso` are obeyed.
+- A leaf's two faces are back to back on one sheet, with their heads at the same edge. They're consecutive pages, unless one is a blank.
+- Each place on each side of each sheet has exactly one page or blank.
+- Wherever two pages are neighbors on a side, the border between them is in the spine or at an edge that's trimmed. Unless the spine is cut off, every leaf has a fold there.
+- Such neighbors are a recto and a verso, and meet head to head, foot to foot, spine to spine or outer edge to outer edge, so folding them takes no tear.
+- The pages follow the leaves of each section's own fold, nested and stacked as `bind` says. Gathering never loses, repeats or reorders a section's leaves. The order and facing that folding gives those leaves is only tested.
+
+**Also proved**
+- An accepted fold ends at the size of one page, and creases only between pages.
+- An accepted plan binds each section exactly once.
+- Gathering is refused exactly when something is nested in a part that has no center: its leaves don't pair off around its middle at the spine, or another fold holds the middle shut.
+- Staples are chosen exactly when the whole booklet has a center and the spine isn't cut off, and glue exactly when it is.
+- Pages are refused only if no arrangement of blanks would fit them.
+- Trimming finds an untrimmed fold only where two leaves are really joined, at an edge that isn't trimmed.
+- A side is chosen for color exactly when it was asked for, or holds a page that was.
+- A rejected plan prints no sheets, and the command exits with 1.
+
+No rule rests on a check at run time.
 
 **Only tested**
-- That the folded, gathered sheets read in order with every page upright. A separate model prints the diagrams on simulated paper, folds it in three dimensions and reads the booklet, and also says which plans have to be rejected for their nesting or trimming. It's run on every sequence of up to three half folds, turns and flips, and on generated booklets. The printers' usual 4-, 8- and 16-page schemes are tested too.
-- That pages are refused only if no arrangement of blanks would fit them.
-- Reading the plan, including which pages a `color` range covers, and writing the report and the CSV.
+- **That real paper folds as the compiler thinks:** which layer ends up on top, and which way it faces. So reading order and upright pages rest on this too. A separate model prints the diagrams on simulated paper, folds it in three dimensions and reads the booklet. It's run on every sequence of up to three half folds, turns and flips, on generated booklets, on generated sequences of up to seven steps with any fractions, and on sheets of 1,024 leaves. The printers' usual 4-, 8- and 16-page schemes are tested too.
+- **That a good plan is accepted.** The model says which of its plans have to be, under every choice of trimming. The limits on leaves and brackets are tested on both sides.
+- **Writing the diagrams and the CSV.** For every booklet that the model folds, plates that are made from the CSV have to match the diagrams, and the printed instructions have to match its folds. Generated plans check the color that's shown in the summary, the diagrams and the CSV.
+- **Where the blanks go,** including `blanks before`, and how they're listed.
+- **Reading the plan,** the wording of messages, and that no plan causes a panic.
