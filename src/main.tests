@@ -77,6 +77,13 @@ test "files from other editors" with scenarios {
   })
 }
 
+test "a comment ends at a lone carriage return" with scenarios {
+  with_tool(() => {
+    input = "pages 4\rfold f = left over\rsection a = f\rbind a\r# the cover\rcolor 1\r"
+    expect run_command("-", input: input).stdout.contains("  a back: needed for 1;")
+  })
+}
+
 test "a wrong command line" with scenarios {
   with_tool(() => {
     expect run_command("x")
