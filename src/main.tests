@@ -84,6 +84,32 @@ test "a comment ends at a lone carriage return" with scenarios {
   })
 }
 
+// Every way to end a line that Unicode has.
+table Ending          | text: Str {
+  lf                  | "\n"
+  cr_lf               | "\r\n"
+  cr                  | "\r"
+  vertical_tab        | "\u{b}"
+  form_feed           | "\u{c}"
+  next_line           | "\u{85}"
+  line_separator      | "\u{2028}"
+  paragraph_separator | "\u{2029}"
+}
+
+test "comments and line endings change neither the sheets nor the place of a mistake" (
+  layout: [(Bool, Ending); 8],
+) with scenarios {
+  lines = quarto.lines() + ["trim top", "verso 1", each("color 1", "color 8")]
+  var written = ""
+  for at, (has_comment, ending) in layout {
+    written.add("{lines[at]}{if has_comment { " # not color 3" } else { "" }}{ending.text}")
+  }
+
+  with_tool(() => {
+    expect run_command("-", input: written) == run_command("-", input: lines.join("\n"))
+  })
+}
+
 test "a wrong command line" with scenarios {
   with_tool(() => {
     expect run_command("x")
