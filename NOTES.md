@@ -20,4 +20,5 @@
 - Nothing can be nested in a section whose center is held shut by another fold, since trimming comes after gathering.
 - From the `blanks before` page on, pages go as late as they can, so a blank that `recto` or `verso` needs there comes after its page.
 - A fold that can't be made gets the plan rejected, even if no section uses it.
+- A line, and so a comment, ends at any of Unicode's line endings: LF, CR LF, CR, VT, FF, NEL, LS or PS.
 - Only the first mistake in a plan is reported.

@@ -18,6 +18,17 @@ data Options {
 
 Options is cli.Cli { file as "PLAN" }
 
+// Unicode's line endings, apart from LF. CR LF comes first, so that it counts as one.
+const line_endings: List<Text> = ["\r\n", "\r", "\u{b}", "\u{c}", "\u{85}", "\u{2028}", "\u{2029}"]
+
+// Editors differ over byte-order marks, how they store an accented letter, and how they end a line.
+// Comments and line numbers go by LF alone.
+fn normalized(written: Str) -> Text {
+  var text = unicode.nfc(written.trim_prefix("\u{feff}"))
+  for ending in line_endings { text = text.replace(ending, "\n") }
+  text
+}
+
 fn compile(text: Str, as_csv: Bool) -> Text {
   claim if succeeds { impose.impose returned _ }
 
@@ -51,8 +62,7 @@ fn main() -> u8 {
   written = bytes.utf8()
     else return reject(name, "", Mistake { at: none, message: "the plan has to be saved as UTF-8" })
 
-  // Editors differ over byte-order marks, and over how they store an accented letter.
-  text = unicode.nfc(written.trim_prefix("\u{feff}"))
+  text = normalized(written)
   output = compile(text, options.csv) catch mistake { return reject(name, text, mistake) }
   io.with_stdout(add => add(output)) catch e {
     return io.report(3, "folds: the output is incomplete: {e}")
