@@ -18,6 +18,14 @@ test "blanks at the start, in the middle and at the end" {
   expect text.contains("b front: no pages\n")
 }
 
+test "a roll fold's spine has no folds side by side" {
+  text = report("""
+    pages 8  fold roll = right 1/4 over, right 1/3 over, left over  section a = roll
+    bind a  trim right
+    """)
+  expect text.contains("Spine: has one center fold, but can't be opened there until it's trimmed\n")
+}
+
 test "each kind of step is put in words" {
   text = report("""
     pages 6  fold f = flip, top 1/3 under, turn clockwise, left over, turn counterclockwise
