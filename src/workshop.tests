@@ -219,6 +219,19 @@ fn has_center(leaves: [Leaf]) -> Bool {
 
 fn is_hung(leaves: [Leaf]) -> Bool { leaves.all(leaf => leaf.seams.any(seam => seam.0 == :left)) }
 
+// Is true if, going through the booklet, one spine fold ends before another begins.
+fn has_folds_side_by_side(leaves: [Leaf]) -> Bool {
+  var begun = Set<Text>(), has_one_ended = false
+  for (border, name) in leaves.flat_map(leaf => leaf.seams) {
+    if border != :left { continue }
+
+    if begun.has(name) { has_one_ended = true } else if has_one_ended { return true }
+    begun.add(name)
+  }
+
+  false
+}
+
 // Ways to fold that always end on a page's boundary. Each Bool is true for over.
 type Move =
   | half(Border, Bool)
@@ -384,7 +397,15 @@ fn check(sections: [Section], blanks: Int) {
     printed = compile(text) catch _ { "" }
     if opens and (trimmed.has(:left) or is_hung(booklet)) {
       expect printed.cut_text("\nSection").1 == output.cut_text("\nSection").1
-      expect printed.contains("can be stapled") == (has_center(booklet) and not trimmed.has(:left))
+
+      // Whatever is said of the spine is true of the paper.
+      is_cut = trimmed.has(:left)
+      is_side_by_side = has_folds_side_by_side(booklet)
+      expect printed.contains("can be stapled") == (has_center(booklet) and not is_cut)
+      expect printed.contains("has to be glued") == is_cut
+      expect printed.contains("has folds side by side") == (is_side_by_side and not is_cut)
+      expect printed.contains("can't be opened there")
+        == (not is_cut and not is_side_by_side and not has_center(booklet))
     } else {
       expect printed == ""
     }
@@ -427,6 +448,15 @@ test "every section of up to three plain steps, around a folio" {
       }
     }
   }
+}
+
+test "every roll fold, alone and inside a folio" {
+  set_time_limit(120s)
+  either = [true, false]
+  move = Move.rolled(each(Border.all), each(either), each(either), each(either), each(either))
+  section = Section { actions: move.actions(), joining: :after }
+  check([section], 0)
+  check([folio, Section { ..section, joining: :inside }], 0)
 }
 
 // Returns the numbers in a list such as "1, 4-5, 8".
