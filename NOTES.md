@@ -17,7 +17,7 @@
 - A sheet has at most 1,024 leaves. The spec has no limit, but each fold doubles the work, and no press comes near it.
 - Brackets in `bind` go at most 1,000 deep.
 - `trim` cuts the whole gathered booklet, so `trim left` cuts the cover's spine too. A cover that's wrapped around a glued block afterward has the same page positions.
-- Nothing can be nested in a section whose center is held shut by another fold, since trimming comes after gathering.
+- Nothing can be nested in a section whose center is held shut by another fold, since trimming comes after gathering. A booklet with such a center, as a roll fold has, is accepted, and the summary says that it can't be opened there until it's trimmed.
 - From the `blanks before` page on, pages go as late as they can, so a blank that `recto` or `verso` needs there comes after its page.
 - A fold that can't be made gets the plan rejected, even if no section uses it.
 - A line, and so a comment, ends at any of Unicode's line endings: LF, CR LF, CR, VT, FF, NEL, LS or PS.

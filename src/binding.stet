@@ -20,20 +20,23 @@ pub spec fn share_a_fold(a: Leaf, b: Leaf, edge: Edge) -> Bool {
   a.section == b.section and a.layer.runs_on_to(b.layer.cell, edge)
 }
 
-// Is true if the leaves pair off around the middle at the spine, and no other fold crosses it.
+// Is true if the leaves pair off around the middle, with each pair joined at the spine.
+spec fn pairs_off(leaves: [Leaf]) -> Bool {
+  leaves.size % 2 == 0 and every at in 0..leaves.size / 2 {
+    share_a_fold(leaves[at], leaves[leaves.size - 1 - at], :left)
+  }
+}
+
+// Is true if the leaves pair off around the middle, and no other fold crosses it.
 pub spec fn has_center(leaves: [Leaf]) -> Bool {
   opaque
 
   middle = leaves.size / 2
-  leaves.size % 2 == 0
-    and (every at in 0..middle {
-      share_a_fold(leaves[at], leaves[leaves.size - 1 - at], :left)
-    })
-    and every later in leaves[middle..] {
-      every earlier in leaves[..middle] {
-        every edge: Edge { edge == :left or not share_a_fold(later, earlier, edge) }
-      }
+  pairs_off(leaves) and every later in leaves[middle..] {
+    every earlier in leaves[..middle] {
+      every edge: Edge { edge == :left or not share_a_fold(later, earlier, edge) }
     }
+  }
 }
 
 pub spec fn wrapped(outer: [Leaf], inner: [Leaf]) -> [Leaf] {
@@ -42,20 +45,33 @@ pub spec fn wrapped(outer: [Leaf], inner: [Leaf]) -> [Leaf] {
 
 const open_edges: [Edge; 3] = [:top, :right, :bottom]
 
+// Returns whether every leaf has a spine fold, and those folds all lie inside one another.
+fn has_one_spine_fold(leaves: [Leaf]) -> Bool {
+  claim result == pairs_off(leaves)
+
+  if leaves.size % 2 != 0 { return false }
+
+  for at, leaf in leaves[..leaves.size / 2] {
+    invariant every done in 0..at {
+      share_a_fold(leaves[done], leaves[leaves.size - 1 - done], :left)
+    }
+
+    if not leaf.is_joined(leaves[leaves.size - 1 - at], :left) { return false }
+  }
+
+  true
+}
+
 // Returns whether the leaves can be opened in the middle before they're trimmed, with every spine
 // fold lying around that opening. That's what it takes to insert a section, or to drive a staple.
 fn opens_at_center(leaves: [Leaf]) -> Bool {
   claim result == has_center(leaves)
 
-  if leaves.size % 2 != 0 { return false }
+  if not has_one_spine_fold(leaves) { return false }
 
   middle = leaves.size / 2
   var front_half = Set<(Size, Cell)>()
   for at, leaf in leaves[..middle] {
-    invariant every done in 0..at {
-      share_a_fold(leaves[done], leaves[leaves.size - 1 - done], :left)
-    }
-
     invariant every done in 0..at {
       front_half.has((leaves[done].section, leaves[done].layer.cell))
     }
@@ -64,7 +80,6 @@ fn opens_at_center(leaves: [Leaf]) -> Bool {
       any done in 0..at { key == (leaves[done].section, leaves[done].layer.cell) }
     }
 
-    if not leaf.is_joined(leaves[leaves.size - 1 - at], :left) { return false }
     front_half.add((leaf.section, leaf.layer.cell))
   }
 
@@ -98,9 +113,10 @@ pub fn nest(outer: [Leaf], inner: [Leaf]) -> List<Leaf>? {
 
 // What can hold the trimmed booklet together.
 pub type Binding =
-  | staples  // All the spine folds lie inside one another.
-  | thread   // The spine has folds side by side.
-  | glue     // The spine is trimmed off.
+  | staples                 // All the spine folds lie inside one another.
+  | staples_after_trimming  // They do, but another fold holds the center shut until it's cut off.
+  | thread                  // The spine has folds side by side.
+  | glue                    // The spine is trimmed off.
 
 // Leaves are given by their positions in the booklet.
 pub type TrimError = untrimmed_fold(edge: Edge, leaf: Size, other: Size) | loose_leaf(Size)
@@ -132,6 +148,10 @@ pub fn trim(leaves: [Leaf], trimmed: [Edge]) -> Binding {
     (result == :staples) == (has_center(leaves) and not trimmed.has(:left))
   }
 
+  claim if succeeds {
+    (result == :thread) == (not pairs_off(leaves) and not trimmed.has(:left))
+  }
+
   if closed_edges(leaves, trimmed).first() is some(edge) {
     at = leaves.find_where(leaf => leaf.has_fold(edge)) else panic("a closed edge has no fold")
     other = leaves.find_where(leaf => leaves[at].is_joined(leaf, edge))
@@ -144,5 +164,6 @@ pub fn trim(leaves: [Leaf], trimmed: [Edge]) -> Binding {
     fail TrimError.loose_leaf(at)
   }
 
-  if opens_at_center(leaves) { :staples } else { :thread }
+  if not has_one_spine_fold(leaves) { return :thread }
+  if opens_at_center(leaves) { :staples } else { :staples_after_trimming }
 }

@@ -65,9 +65,10 @@ fn instruction(step: Step) -> Text {
 }
 
 table binding_advice(binding: Binding) -> Str {
-  :staples => "can be stapled through the center fold"
-  :thread  => "has folds side by side, so it can't be stapled through the center"
-  :glue    => "is trimmed off, so it has to be glued"
+  :staples                => "can be stapled through the center fold"
+  :staples_after_trimming => "has one center fold, but can't be opened there until it's trimmed"
+  :thread                 => "has folds side by side, so it can't be stapled through the center"
+  :glue                   => "is trimmed off, so it has to be glued"
 }
 
 // Says where each run of blanks falls, as in "2 after page 5".
