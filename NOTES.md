@@ -4,6 +4,8 @@
 - **Is the spine an "untrimmed fold"?** Taken to be no, since it's what holds the booklet together. A fold that's left at any other edge gets the plan rejected.
 - **Does a blank use up a page number?** Taken to be no: the numbers are those of the editor's pages, 1 to the last. So after an odd number of blanks, odd pages are on the left, unless the plan says otherwise.
 - **How does the press turn the sheet to print its back?** Taken to be left to right, like a page. For a press that tumbles it head to foot, the back's diagram has to be rotated by 180°.
+- **Should `verso 28` alone keep pages 28 and 29 facing each other?** Taken to be no. If `blanks before` names an earlier page, a blank can land between them, and the summary lists it. Adding `recto 29` keeps them together. The alternative is a statement for spreads.
+- **Should a sheet with no pages on it be rejected?** Taken to be no: it's drawn as all blanks, so a `pages` that's far too low shows only in the list of blanks.
 
 ## Rules that must always hold
 1. When I fold, gather and trim the printed sheets as I described, I get every page exactly once, in reading order.

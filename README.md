@@ -56,8 +56,8 @@ A plan needs one `pages` and one `bind`. Line breaks don't matter, and `#` start
 | `bind PART` | How the sections are gathered. Each is used exactly once. |
 | `trim top, right, bottom` | The edges that are cut off the gathered booklet. `left` cuts off the spine, for gluing. |
 | `color 1, 10-11, capa back` | Pages, or whole sides, that need color. |
-| `recto 3, 30` and `verso 28` | These must be right-hand, or left-hand, pages. A blank is added where that takes one. |
-| `blanks before 44` | Spare blanks go here, and not at the very end. |
+| `recto 3, 30` and `verso 28` | These must be right-hand, or left-hand, pages. A blank is added where that takes one. For a spread, give both pages, as in `verso 28  recto 29`. |
+| `blanks before 44` | Spare blanks go here, and not at the very end. From this page on, a blank for `recto` or `verso` comes after its page. |
 
 A part is a section, `nest(OUTER, ..., INNER)`, where each goes in the center of the one before, or `stack(FIRST, ..., LAST)`.
 
@@ -84,11 +84,11 @@ The proofs start from the plan as it's been read, and end at the *layout*: the l
 - Such neighbors are a recto and a verso, and meet head to head, foot to foot, spine to spine or outer edge to outer edge, so folding them takes no tear.
 - The pages follow the leaves of each section's own fold, nested and stacked as `bind` says. Gathering never loses, repeats or reorders a section's leaves. The order and facing that folding gives those leaves is only tested.
 
-**Also proved**
+**Also proved,** each of the step that decides it. That the step is given the right input, and that its answer is the one that's shown, is only tested.
 - An accepted fold ends at the size of one page, and creases only between pages.
 - An accepted plan binds each section exactly once.
 - Gathering is refused exactly when something is nested in a part that has no center: its leaves don't pair off around its middle at the spine, or another fold holds the middle shut.
-- Staples are chosen exactly when the whole booklet has a center and the spine isn't cut off, and glue exactly when it is.
+- Glue is chosen exactly when the spine is cut off. Otherwise, staples are chosen exactly when the whole booklet has a center, and its folds are called side by side exactly when its leaves don't pair off around its middle.
 - Pages are refused only if no arrangement of blanks would fit them.
 - Trimming finds an untrimmed fold only where two leaves are really joined, at an edge that isn't trimmed.
 - A side is chosen for color exactly when it was asked for, or holds a page that was.
@@ -99,6 +99,6 @@ No rule rests on a check at run time.
 **Only tested**
 - **That real paper folds as the compiler thinks:** which layer ends up on top, and which way it faces. So reading order and upright pages rest on this too. A separate model prints the diagrams on simulated paper, folds it in three dimensions and reads the booklet. It's run on every sequence of up to three half folds, turns and flips, on generated booklets, on generated sequences of up to seven steps with any fractions, and on sheets of 1,024 leaves. The printers' usual 4-, 8- and 16-page schemes are tested too.
 - **That a good plan is accepted.** The model says which of its plans have to be, under every choice of trimming. The limits on leaves and brackets are tested on both sides.
-- **Writing the diagrams and the CSV.** For every booklet that the model folds, plates that are made from the CSV have to match the diagrams, and the printed instructions have to match its folds. Generated plans check the color that's shown in the summary, the diagrams and the CSV.
+- **Writing the diagrams and the CSV.** For every booklet that the model folds, plates that are made from the CSV have to match the diagrams, and the printed instructions, and what's said of the spine, have to match its folds. Generated plans check the color that's shown in the summary, the diagrams and the CSV.
 - **Where the blanks go,** including `blanks before`, and how they're listed.
-- **Reading the plan,** the wording of messages, and that no plan causes a panic.
+- **Reading the plan,** with any line endings, the wording of messages, and that no plan causes a panic.
