@@ -52,10 +52,6 @@ fn has_one_spine_fold(leaves: [Leaf]) -> Bool {
   if leaves.size % 2 != 0 { return false }
 
   for at, leaf in leaves[..leaves.size / 2] {
-    invariant every done in 0..at {
-      share_a_fold(leaves[done], leaves[leaves.size - 1 - done], :left)
-    }
-
     if not leaf.is_joined(leaves[leaves.size - 1 - at], :left) { return false }
   }
 

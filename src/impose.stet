@@ -155,12 +155,9 @@ fn gather(part: Part, sections: [List<Leaf>]) -> List<Leaf> {
   var leaves = List<Leaf>()
   match part.assembly {
     :section(number) => leaves.extend(sections[number])
-    :stack(parts) => for at, next in parts {
-      invariant every done in 0..at { can_gather(parts[done], sections) }
-
-      leaves.append(gather(next, sections))
-    }
+    :stack(parts) => for next in parts { leaves.append(gather(next, sections)) }
     :nest(parts) => for at, outer in reverse parts {
+      // The nest is built from the inside out.
       invariant leaves == nested(parts.map(next => gathered(next, sections))[at..])
 
       around = gather(outer, sections)

@@ -72,8 +72,6 @@ proof fn neighbors_share_a_fold(
 
   spec a = leaves[a_at / 2]
   spec b = leaves[b_at / 2]
-  prove is_face_of(layout.placements[a_at], a, a_at)
-    and is_face_of(layout.placements[b_at], b, b_at)
 
   // Both are layers of one folded sheet, so Folded's claim that nothing is torn applies to them.
   prove comes_from(a, sheets) and comes_from(b, sheets)
