@@ -3,6 +3,7 @@ import scan
 import unicode
 import ./paging { Hand, Page, Paging }
 import ./paper { Count, Edge, Fold, Share, Side, Step, Way }
+import ./press { Dimensions, Length, Mm, Sizes, Stock }
 
 // A reason to reject a plan. Here and below, `at` is a byte offset in the plan's text.
 pub data Mistake { at: Size?, message: Text }
@@ -37,10 +38,12 @@ pub type Plan {
   pub readonly booklet: Part,
   pub readonly trimmed: List<Edge>,
   pub readonly color: List<ColorRequest>,
+  pub readonly sizes: Sizes?,
 }
   // The booklet has every section exactly once, and nothing else.
   claim every number: Size { @booklet.uses(number) == Int(number < @sections.size) }
   claim every section in @sections { section.fold < @folds.size }
+  claim if @sizes is some(sizes) { sizes.stocks.size == @sections.size }
 
 data Mention { page: Page, at: Size }
 
@@ -60,6 +63,11 @@ type Parser {
   trimmed: List<Edge> = [],
   color: List<ColorRequest> = [],
   color_sides: List<(Text, Size, Side)> = [],  // These sections may be defined later.
+  page_size: Dimensions? = none,
+  allowance: Length? = none,
+  stocks: Map<Text, Stock> = Map(),
+  section_stocks: Map<Size, Stock> = Map(),
+  without_size: Mistake? = none,  // This is what's wrong if `size` never comes.
 }
   claim every _, number in @fold_numbers { number < @folds.size }
   claim every section in @sections { section.fold < @folds.size }
@@ -90,13 +98,22 @@ fn Parser.symbol(edit self, symbol: Str) {
 
 fn Parser.is_at_digit(edit self) -> Bool { @input.skip_to_token() is some('0'..='9') }
 
+fn continues_a_word(c: Char) -> Bool { unicode.is_letter(c) or c is '0'..='9' | '_' | '-' }
+
 // Reads a keyword or a name. `what` says what belongs here, in case there's neither.
 fn Parser.word(edit self, what: Str) -> (Text, Size) {
   at = @next_offset()
   if @input.peek() is not some(first) or not unicode.is_letter(first) { fail expected(at, what) }
 
-  word = @input.eat_chars_while(c => unicode.is_letter(c) or c is '0'..='9' | '_' | '-')
+  word = @input.eat_chars_while(continues_a_word)
   (word, at)
+}
+
+// Reads this keyword only if it comes next, and isn't the start of a longer word.
+fn Parser.eat_word(edit self, keyword: Str) -> Bool {
+  _ = @input.skip_to_token()
+  var ahead = copy @input
+  ahead.eat_chars_while(continues_a_word) == keyword and @input.eat(keyword)
 }
 
 fn Parser.keyword<T: Owned>(edit self, what: Str, meaning: fn(Str) -> T?) -> T {
@@ -116,6 +133,33 @@ fn Parser.page(edit self) -> Mention {
   page = Page.of(@number("a page number")) else fail Mistake { at, message: "pages count from 1" }
   @mentions.push(Mention { page, at })
   Mention { page, at }
+}
+
+fn Parser.length(edit self) -> Length {
+  at = @next_offset()
+  if not @is_at_digit() { fail expected(at, "a length in millimeters") }
+
+  @input.skip_while(digits)
+  if @input.eat(".") and not (1 <= @input.eat_while(digits).size <= 3) {
+    fail expected(at, "one to three digits after the decimal point")
+  }
+
+  too_long = Mistake { at, message: "a length can be at most {press.max_length.with_commas()} mm" }
+  Length.of(Mm.read(@input.text_since(at)) else fail too_long) else fail too_long
+}
+
+fn Parser.length_above_zero(edit self, what: Str) -> Length {
+  at = @next_offset()
+  length = @length()
+  if length == 0 { fail Mistake { at, message: "a {what} can't be 0" } }
+  length
+}
+
+// WIDTH x HEIGHT
+fn Parser.dimensions(edit self) -> Dimensions {
+  width = @length_above_zero("width")
+  @symbol("x")
+  Dimensions { width, height: @length_above_zero("height") }
 }
 
 fn Parser.has_more(edit self) -> Bool { @input.eat_token(",") }
@@ -178,7 +222,42 @@ fn Parser.fold_statement(edit self) {
   @folds.push(fold)
 }
 
-// section NAME, ... = FOLD
+type PaperOption = gripper | thickness | tumble
+
+// paper NAME = WIDTH x HEIGHT, OPTION, ...
+fn Parser.paper_statement(edit self) {
+  (name, at) = @word("a name for the paper")
+  if @stocks.has(name) {
+    fail Mistake { at, message: "there's already a paper \"{name}\"" }
+  }
+
+  @symbol("=")
+
+  var stock = Stock { name, size: @dimensions() }, given = List<PaperOption>()
+  while @has_more() {
+    option_at = @next_offset()
+    option = @keyword("gripper, thickness or tumble", word => PaperOption.from_name(word))
+    if given.has(option) {
+      fail Mistake { at: option_at, message: "a paper can have only one \"{option.name}\"" }
+    }
+
+    given.push(option)
+    match option {
+      :gripper => stock.gripper = @length()
+      :thickness => stock.thickness = @length()
+      :tumble => stock.turn = :tumble
+    }
+  }
+
+  @stocks[name] = stock
+}
+
+fn Parser.stock(edit self) -> Stock {
+  (name, at) = @word("the name of a paper")
+  @stocks.get(name) else fail Mistake { at, message: "no paper \"{name}\" has been defined" }
+}
+
+// section NAME, ... = FOLD, which may be followed by: on PAPER
 fn Parser.section_statement(edit self) {
   var names = List<(Text, Size)>()
   loop {
@@ -190,12 +269,14 @@ fn Parser.section_statement(edit self) {
   (fold_name, fold_at) = @word("the name of a fold")
   fold = @fold_numbers.get(fold_name)
     else fail Mistake { at: fold_at, message: "no fold \"{fold_name}\" has been defined" }
+  stock: Stock? = if @eat_word("on") { @stock() } else { none }
 
   for (name, at) in names {
     if @section_numbers.has(name) {
       fail Mistake { at, message: "there's already a section \"{name}\"" }
     }
 
+    if stock is some(named) { @section_stocks[@sections.size] = named }
     @section_numbers[name] = @sections.size
     @sections.push(Section { name, fold, at })
   }
@@ -273,7 +354,19 @@ fn Parser.color_request(edit self) {
   @color.push(:pages(first.page, last.page))
 }
 
-type Statement = pages | fold | section | bind | trim | blanks | recto | verso | color
+type Statement =
+  | pages
+  | fold
+  | section
+  | bind
+  | trim
+  | blanks
+  | recto
+  | verso
+  | color
+  | size
+  | allowance
+  | paper
 
 fn Parser.statement(edit self) {
   proved require @has_tally()
@@ -283,6 +376,11 @@ fn Parser.statement(edit self) {
   what = "a statement ({Statement.all.map(statement => statement.name).join(", ")})"
   statement = @keyword(what, name => Statement.from_name(name))
   repeated = Mistake { at, message: "a plan can have only one \"{statement.name}\"" }
+  if statement is :allowance | :paper and @without_size is none {
+    message = "\"{statement.name}\" needs a statement such as \"size 135 x 205\""
+    @without_size = Mistake { at, message }
+  }
+
   match statement {
     :pages => {
       if @pages is not none { fail repeated }
@@ -308,7 +406,35 @@ fn Parser.statement(edit self) {
       @color_request()
       if not @has_more() { break }
     }
+    :size => {
+      if @page_size is not none { fail repeated }
+      @page_size = @dimensions()
+    }
+    :allowance => {
+      if @allowance is not none { fail repeated }
+      @allowance = @length()
+    }
+    :paper => @paper_statement()
   }
+}
+
+fn Parser.sizes(self) -> Sizes? {
+  page = @page_size else {
+    if @without_size is some(mistake) { fail mistake }
+    return none
+  }
+
+  var stocks = List<Stock>()
+  for number, section in @sections {
+    stock = @section_stocks.get(number) else fail Mistake {
+      at: section.at,
+      message: "section \"{section.name}\" needs a paper, since the plan has a size; add \"on\" and a paper's name after its fold",
+    }
+
+    stocks.push(stock)
+  }
+
+  Sizes { page, allowance: @allowance else 0, stocks }
 }
 
 fn missing(example: Str) -> Mistake {
@@ -337,6 +463,7 @@ pub fn parse(text: Str) -> Plan {
     parser.color.push(:side(parser.section_named(name, at), side))
   }
 
+  sizes = parser.sizes()
   Plan {
     paging: Paging { pages: pages.page, blanks_before: parser.blanks_before, hands: parser.hands },
     pages_at: pages.at,
@@ -345,5 +472,6 @@ pub fn parse(text: Str) -> Plan {
     booklet,
     trimmed: parser.trimmed,
     color: parser.color,
+    sizes,
   }
 }

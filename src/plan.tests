@@ -103,3 +103,99 @@ test "color is asked for by page, by range or by side" {
   expect complaint(start + "bind a color b front") == "b -> no section \"b\" has been defined"
   expect complaint(start + "color a") == "<end> -> expected front or back"
 }
+
+test "sizes and papers, with options in any order or left out" {
+  plan = parse("""
+    pages 4  fold f = left over
+    paper jornal = 660x480.5, tumble, thickness 0.07, gripper 12
+    paper couchê = 330 x240
+    paper unused = 1x 1, gripper 5
+    section a, b = f on jornal
+    section c = f  # the cover
+                on couchê
+    bind nest(c, a, b)
+    allowance 2.5  size 135 x 205
+    """)
+
+  jornal = Stock {
+    name: "jornal",
+    size: Dimensions { width: 660, height: 480.5 },
+    gripper: 12,
+    thickness: 0.07,
+    turn: :tumble,
+  }
+
+  couche = Stock { name: "couchê", size: Dimensions { width: 330, height: 240 } }
+  page = Dimensions { width: 135, height: 205 }
+  expect plan.sizes == Sizes { page, allowance: 2.5, stocks: [jornal, jornal, couche] }
+  expect parse(start + "bind a").sizes is none
+}
+
+const on_paper = "pages 4 size 1 x 2 paper p = 3 x 4 fold f = left over section a = f on p bind a "
+
+test "a length is exact, from 0 to 10,000, with up to three decimals" {
+  (written, length) = each<(Str, Length)>(
+    ("", 0),
+    ("allowance 0", 0),
+    ("allowance 0.001", 0.001),
+    ("allowance 007.50", 7.5),
+    ("allowance 10000.000", 10_000),
+  )
+  expect parse(on_paper + written).sizes?.allowance == length
+}
+
+test "mistakes in a length" {
+  before = each("allowance", "size 1 x", "paper p =", "paper p = 1 x 1, gripper")
+  expect complaint("{before} {each("10000.001", "10001", "9".repeat(30))}")
+    .ends_with(" -> a length can be at most 10,000 mm")
+  expect complaint("{before} {each("1.0001", "1.2500", "1.", "1. 5")}")
+    .ends_with(" -> expected one to three digits after the decimal point")
+  expect complaint("{before} {each("", "-1", ".5", "x")}")
+    .ends_with(" -> expected a length in millimeters")
+}
+
+test "mistakes in a width and height" {
+  before = each("size", "paper p =")
+  expect complaint("{before} 0 x 1") == "0 -> a width can't be 0"
+  expect complaint("{before} 1 x 0.000") == "0.000 -> a height can't be 0"
+  expect complaint("{before} 1 2") == "2 -> expected \"x\""
+  expect complaint("{before} 1,5 x 2") == ",5 -> expected \"x\""
+}
+
+test "a size goes with a paper for every section" {
+  expect complaint(on_paper) == "accepted"
+  expect complaint(start + "bind a size 1 x 1").starts_with("a -> section \"a\" needs a paper")
+  expect complaint(
+    "pages 4 size 1x1 paper p = 1x1 fold f = flat section a = f on p section b = f "
+      + "bind stack(a, b)"
+  ).starts_with("b -> section \"b\" needs a paper")
+  expect complaint(start + "bind a allowance 0 paper p = 1 x 1")
+    == "allowance -> \"allowance\" needs a statement such as \"size 135 x 205\""
+  expect complaint(start + "bind a paper p = 1 x 1")
+    == "paper -> \"paper\" needs a statement such as \"size 135 x 205\""
+  expect complaint(start + "on q paper q = 1 x 1") == "q -> no paper \"q\" has been defined"
+  expect complaint(start + "on") == "<end> -> expected the name of a paper"
+}
+
+test "a size, an allowance, a paper or an option is given only once" {
+  expect complaint(on_paper + "size 1 x 2") == "size -> a plan can have only one \"size\""
+  expect complaint("allowance 0 allowance 0")
+    == "allowance -> a plan can have only one \"allowance\""
+  expect complaint(on_paper + "paper p = 3 x 4") == "p -> there's already a paper \"p\""
+  option = each("gripper 0", "thickness 0", "tumble")
+  name = option.cut(' ').0
+  expect complaint("paper p = 1 x 1, {option}, {option}")
+    == "{name} -> a paper can have only one \"{name}\""
+  expect complaint("paper p = 1 x 1, turn")
+    == "turn -> expected gripper, thickness or tumble, but found \"turn\""
+}
+
+test "the new words can still be names, and \"on\" is a whole word" {
+  expect complaint("pages 2 fold on = flat section size, paper = on bind stack(size, paper)")
+    == "accepted"
+  expect complaint("pages 2 size 1x1 paper on = 1x1 fold on = flat section on = on on on bind on")
+    == "accepted"
+  name = each("p", "ça")
+  expect complaint("paper {name} = 1 x 1 " + start + "on{name}")
+    .starts_with("on{name} -> expected a statement")
+}

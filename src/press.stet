@@ -1,0 +1,29 @@
+// Putting pages on real paper, in millimeters.
+
+// A plan's lengths have three decimal places, and centering one takes a fourth.
+pub type Mm = Decimal(4)
+
+pub const max_length = 10_000
+
+// A length that a plan can give.
+pub type Length = Mm where 0 <= it <= Mm(max_length) and it.units % 10 == 0
+
+pub data Dimensions { width: Length, height: Length } where width > 0 and height > 0
+
+// How the press turns a sheet over to print its back. To tumble is to turn head to foot.
+pub type Turn = like_a_page | tumble
+
+// What a plan calls a paper. `gripper` is the height of a strip along the bottom that takes no ink.
+pub data Stock {
+  name: Text,
+  size: Dimensions,
+  gripper: Length = 0,
+  thickness: Length = 0,
+  turn: Turn = :like_a_page,
+}
+
+pub data Sizes {
+  page: Dimensions,     // once it's trimmed
+  allowance: Length,    // what's cut off at each trimmed edge
+  stocks: List<Stock>,  // for each section
+}
