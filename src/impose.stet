@@ -6,13 +6,14 @@ import ./binding { Binding, Leaf }
 import ./paging { Hand, Page }
 import ./paper { Cell, Edge, Folded, Grid, Side }
 import ./plan { FoldSequence, Mistake, Part, Plan }
+import ./press { Turn }
 import ./rules
 
 // One side of one section's sheet.
 pub data Plate { section: Size, side: Side }
 
 // A place on a plate, counted from 0 at the top left as the plate is seen by someone facing it. The
-// back is seen by turning the sheet over like a page.
+// back is seen after the sheet has been turned as the press turns it.
 pub data Spot { plate: Plate, column: Int, row: Int }
 
 // `head` is the edge of the plate that the top of the page points to. A blank has no page.
@@ -20,36 +21,42 @@ pub data Placement { page: Page?, spot: Spot, head: Edge }
 
 pub data Layout {
   grids: List<Grid>,            // for each section
+  turns: List<Turn>,            // for each section
   placements: List<Placement>,  // in reading order
   binding: Binding,
 }
 
 // Is true if the placement is on this face of the leaf, which is its front at an even position.
-spec fn is_face_of(placement: Placement, leaf: Leaf, position: Int) -> Bool {
+spec fn is_face_of(placement: Placement, leaf: Leaf, position: Int, turns: [Turn]) -> Bool {
   spot = placement.spot
+  turn = turns.get(leaf.section) else return false
   pose = leaf.layer.pose
   spot.plate.section == leaf.section
     and (spot.plate.side == pose.up) == (position % 2 == 0)
-    and is_at(leaf.layer.cell, spot, leaf.grid)
-    and placement.head
-      == if spot.plate.side == :front { pose.head } else { pose.head.from_behind() }
+    and is_at(leaf.layer.cell, spot, leaf.grid, turn)
+    and placement.head == if spot.plate.side == :front { pose.head } else { turn.moves(pose.head) }
 }
 
 // Is true if the spot is on one side or the other of this cell.
-spec fn is_at(cell: Cell, spot: Spot, grid: Grid) -> Bool {
-  cell.row == spot.row
-    and cell.column
-      == if spot.plate.side == :front { spot.column } else { grid.columns - 1 - spot.column }
+spec fn is_at(cell: Cell, spot: Spot, grid: Grid, turn: Turn) -> Bool {
+  match (spot.plate.side, turn) {
+    (:front, _) => cell.column == spot.column and cell.row == spot.row
+    (:back, :like_a_page) => cell.column == grid.columns - 1 - spot.column and cell.row == spot.row
+    (:back, :tumble) => cell.column == spot.column and cell.row == grid.rows - 1 - spot.row
+  }
 }
 
 // Is true if the layout is on these sheets, and goes through the faces of these leaves in order.
 spec fn is_traced(layout: Layout, leaves: [Leaf], sheets: [Folded]) -> Bool {
   layout.grids == sheets.map(sheet => sheet.grid)
+    and layout.turns.size == sheets.size
     and layout.placements.size == 2 * leaves.size
-    and every at, placement in layout.placements { is_face_of(placement, leaves[at / 2], at) }
+    and every at, placement in layout.placements {
+      is_face_of(placement, leaves[at / 2], at, layout.turns)
+    }
 }
 
-fn place(page: Page?, leaf: Leaf, hand: Hand) -> Placement {
+fn place(page: Page?, leaf: Leaf, hand: Hand, turn: Turn) -> Placement {
   cell = leaf.layer.cell
   pose = leaf.layer.pose
   plate = Plate {
@@ -64,16 +71,23 @@ fn place(page: Page?, leaf: Leaf, hand: Hand) -> Placement {
       head: pose.head,
     }
     :back => {
-      spot = Spot { plate, column: leaf.grid.columns - 1 - cell.column, row: cell.row }
-      Placement { page, spot, head: pose.head.from_behind() }
+      spot = match turn {
+        :like_a_page => Spot { plate, column: leaf.grid.columns - 1 - cell.column, row: cell.row }
+        :tumble => Spot { plate, column: cell.column, row: leaf.grid.rows - 1 - cell.row }
+      }
+
+      Placement { page, spot, head: turn.moves(pose.head) }
     }
   }
 }
 
-fn place_all(pages: [Page?], leaves: [Leaf]) -> List<Placement> {
+fn place_all(pages: [Page?], leaves: [Leaf], turns: [Turn]) -> List<Placement> {
   require pages.size == 2 * leaves.size
 
-  List.filled_by(pages.size, at => place(pages[at], leaves[at / 2], paging.hand_at(at)))
+  List.filled_by(pages.size, at => {
+    leaf = leaves[at / 2]
+    place(pages[at], leaf, paging.hand_at(at), turns[leaf.section])
+  })
 }
 
 fn fold_sheet(fold: FoldSequence) -> Folded {
@@ -227,6 +241,13 @@ pub fn impose(source: Plan) -> Layout {
       == range_list(1, source.paging.pages + 1)
   }
 
+  // A sheet is tumbled exactly when its section's paper says so.
+  claim if succeeds {
+    result.turns.size == source.sections.size and every number, turn in result.turns {
+      (turn == :tumble) == (source.sizes is some(sizes) and sizes.stocks[number].turn == :tumble)
+    }
+  }
+
   // A leaf's two faces are consecutive pages, printed back to back.
   claim if succeeds {
     result.placements.size % 2 == 0 and every leaf in 0..result.placements.size / 2 {
@@ -282,9 +303,11 @@ pub fn impose(source: Plan) -> Layout {
   leaves = gather(source.booklet, sections)
   proof each_leaf_is_gathered_once(source.booklet, sections, sheets)
   pages = paginate(source, 2 * leaves.size)
+  turns = source.turns()
   layout = Layout {
     grids: sheets.map(sheet => sheet.grid),
-    placements: place_all(pages, leaves),
+    turns,
+    placements: place_all(pages, leaves, turns),
     binding: trim(source, leaves, pages),
   }
 

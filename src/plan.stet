@@ -3,7 +3,7 @@ import scan
 import unicode
 import ./paging { Hand, Page, Paging }
 import ./paper { Count, Edge, Fold, Share, Side, Step, Way }
-import ./press { Dimensions, Length, Mm, Sizes, Stock }
+import ./press { Dimensions, Length, Mm, Sizes, Stock, Turn }
 
 // A reason to reject a plan. Here and below, `at` is a byte offset in the plan's text.
 pub data Mistake { at: Size?, message: Text }
@@ -44,6 +44,12 @@ pub type Plan {
   claim every number: Size { @booklet.uses(number) == Int(number < @sections.size) }
   claim every section in @sections { section.fold < @folds.size }
   claim if @sizes is some(sizes) { sizes.stocks.size == @sections.size }
+
+// Returns how each section's sheet is turned to print its back.
+pub fn Plan.turns(self) -> List<Turn> {
+  sizes = @sizes else return List.filled(@sections.size, Turn.like_a_page)
+  sizes.stocks.map(stock => stock.turn)
+}
 
 data Mention { page: Page, at: Size }
 

@@ -1,4 +1,5 @@
 // Putting pages on real paper, in millimeters.
+import ./paper { Edge }
 
 // A plan's lengths have three decimal places, and centering one takes a fourth.
 pub type Mm = Decimal(4)
@@ -12,6 +13,14 @@ pub data Dimensions { width: Length, height: Length } where width > 0 and height
 
 // How the press turns a sheet over to print its back. To tumble is to turn head to foot.
 pub type Turn = like_a_page | tumble
+
+// Returns where an edge of the sheet's front is, once the sheet has been turned.
+pub fn Turn.moves(self, edge: Edge) -> Edge {
+  match self {
+    :like_a_page => edge.from_behind()
+    :tumble => edge.from_behind().opposite()
+  }
+}
 
 // What a plan calls a paper. `gripper` is the height of a strip along the bottom that takes no ink.
 pub data Stock {

@@ -112,6 +112,9 @@ const legend = """
 
   """
 
+const tumble_legend =
+  "A tumbled back is drawn as you see it after turning the sheet head to foot.\n"
+
 // Lists each color plate, with the pages that asked for color and those that share it.
 fn color_summary(source: Plan, in_color: Set<Plate>, pages_on: Map<Plate, List<Page>>) -> Text {
   if in_color.is_empty() { return "Color: none\n" }
@@ -141,6 +144,8 @@ pub fn sheets(source: Plan, layout: Layout) -> Text {
   width = max("{source.paging.pages}".size + 2, "blank".size) + 2
   in_color = color.color_plates(source.color, layout.placements)
   var text = summary(source, layout) + color_summary(source, in_color, pages_on) + legend
+  if layout.turns.has(:tumble) { text.add(tumble_legend) }
+
   for number, section in source.sections {
     fold = source.folds[section.fold]
     grid = layout.grids[number]
@@ -150,8 +155,9 @@ pub fn sheets(source: Plan, layout: Layout) -> Text {
     for side in Side.all {
       plate = Plate { section: number, side }
       pages = if pages_on.get(plate) is some(listed) { runs(listed) } else { "no pages" }
+      turned = if side == :back and layout.turns[number] == :tumble { ", tumbled" } else { "" }
       ink = if in_color.has(plate) { ", in color" } else { "" }
-      text.add("\n  {section.name} {side.name}{ink}: {pages}\n")
+      text.add("\n  {section.name} {side.name}{turned}{ink}: {pages}\n")
       text.add(diagram(plate, grid, spots, width))
     }
   }

@@ -130,3 +130,24 @@ test "blanks go only where they're needed or spare, and are all listed" (
 
   expect sheets(source, layout).contains("\nBlanks: {listed.join(", ")}\n")
 }
+
+test "only a tumbled back says so, and the legend explains it only if there is one" {
+  start = """
+    pages 8  fold f = left over  size 1 x 1  paper plain = 2 x 1  paper turned = 2 x 1, tumble
+    section a = f on plain  section b = f on
+    """
+  text = report(start + " turned bind nest(a, b) color 3")
+  expect text.contains("""
+    Start folding with the front up.
+    A tumbled back is drawn as you see it after turning the sheet head to foot.
+
+    Section a:
+    """)
+  expect text.contains("  a back: 1, 8\n") and text.contains("  b front: 4-5\n")
+  expect text.contains("""
+      b back, tumbled, in color: 3, 6
+      ┌───────┬───────┐
+      │  3 ↓  │  6 ↓  │
+    """)
+  expect not report(start + " plain bind nest(a, b)").contains("tumbled")
+}

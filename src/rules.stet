@@ -11,14 +11,26 @@ pub spec fn is_on_a_sheet(layout: Layout, spot: Spot) -> Bool {
 }
 
 // Is true if the two are printed on the same piece of paper, with their heads at the same edge of
-// it. Seen from behind, a sheet's left and right change places.
+// it. Turning a sheet like a page swaps its left and right, and tumbling swaps its top and bottom.
 pub spec fn are_back_to_back(layout: Layout, a: Placement, b: Placement) -> Bool {
   a.spot.plate.section == b.spot.plate.section
     and a.spot.plate.side != b.spot.plate.side
     and layout.grids.get(a.spot.plate.section) is some(grid)
-    and a.spot.column + b.spot.column == grid.columns - 1
-    and a.spot.row == b.spot.row
-    and (a.head, b.head) is (:top, :top) | (:bottom, :bottom) | (:left, :right) | (:right, :left)
+    and layout.turns.get(a.spot.plate.section) is some(turn)
+    and match turn {
+      :like_a_page => a.spot.column + b.spot.column == grid.columns - 1
+        and a.spot.row == b.spot.row
+        and (a.head, b.head) is (:top, :top)
+          | (:bottom, :bottom)
+          | (:left, :right)
+          | (:right, :left)
+      :tumble => a.spot.column == b.spot.column
+        and a.spot.row + b.spot.row == grid.rows - 1
+        and (a.head, b.head) is (:top, :bottom)
+          | (:bottom, :top)
+          | (:left, :left)
+          | (:right, :right)
+    }
 }
 
 // Is true if `b` is the next place to `a` on the same plate, toward this edge of the plate.

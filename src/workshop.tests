@@ -117,11 +117,20 @@ fn print_side(rows: [List<Text>]) -> List<Point> {
   points
 }
 
-fn print_sheet(output: Str, name: Str) -> List<Point> {
+// Returns where points that were printed on the back are, once the sheet is front up again.
+fn turned_back(points: [Point], width: Int, height: Int, is_tumbled: Bool) -> List<Point> {
+  points.map(p => if is_tumbled {
+    Point { ..p, y: height - p.y, z: -p.z }
+  } else {
+    Point { ..p, x: width - p.x, z: -p.z }
+  })
+}
+
+fn print_sheet(output: Str, name: Str, is_tumbled: Bool) -> List<Point> {
   front = read_diagram(output, "{name} front")
   columns = front[0].size
   back = print_side(read_diagram(output, "{name} back"))
-  var points = print_side(front) + back.map(p => Point { ..p, x: 4 * columns - p.x, z: -p.z })
+  var points = print_side(front) + turned_back(back, 4 * columns, 4 * front.size, is_tumbled)
   for row in 0..front.size {
     for column in 0..columns {
       x = 4 * column
@@ -264,7 +273,7 @@ fn Move.actions(self) -> List<Action> {
 // Where a section goes, compared with all those before it.
 type Joining = around | inside | before | after
 
-data Section { actions: List<Action>, joining: Joining }
+data Section { actions: List<Action>, joining: Joining, is_tumbled: Bool = false }
 
 // A section that's folded in one of the usual ways.
 data Recipe { moves: [Move?; 3], ends_at_spine: Bool, joining: Joining }
@@ -301,12 +310,18 @@ fn undone_by(undoings: [Undoing]) -> Section {
   Section { actions: actions.reversed(), joining: :after }
 }
 
+// Only a paper can tumble, so if any section does, they all get a paper with room to spare.
 fn definitions(sections: [Section]) -> Text {
-  var text = ""
+  has_papers = sections.any(section => section.is_tumbled)
+  var text = if has_papers { "size 1 x 1\n" } else { "" }
   for number, section in sections {
     steps = section.actions.map(action => action.written()).join(", ")
     text.add("fold f{number} = {if steps.is_empty() { "flat" } else { steps }}\n")
-    text.add("section s{number} = f{number}\n")
+    if has_papers {
+      text.add("paper p{number} = 1024 x 1024{if section.is_tumbled { ", tumble" } else { "" }}\n")
+    }
+
+    text.add("section s{number} = f{number}{if has_papers { " on p{number}" } else { "" }}\n")
   }
 
   text
@@ -330,7 +345,7 @@ fn bind_statement(sections: [Section]) -> Text {
 fn make_booklet(output: Str, sections: [Section]) -> List<Leaf>? {
   var booklet = List<Leaf>()
   for number, section in sections {
-    var points = print_sheet(output, "s{number}")
+    var points = print_sheet(output, "s{number}", section.is_tumbled)
     for action in section.actions { points = perform(points, action) }
     leaves = read_leaves(points)
     booklet = match if number == 0 { Joining.after } else { section.joining } {
@@ -418,6 +433,15 @@ test "folding the printed sheets gives the booklet" (
   blanks: u8,
 ) {
   check(([first] + more.filter_map(recipe => recipe)).map(recipe => recipe.section()), blanks)
+}
+
+test "folding the printed sheets gives the booklet, whichever of them are tumbled" (
+  first: Recipe,
+  more: [(Recipe, Bool)?; 3],
+  blanks: u8,
+) {
+  chosen = [(first, true)] + more.filter_map(choice => choice)
+  check(chosen.map(((recipe, is_tumbled)) => Section { ..recipe.section(), is_tumbled }), blanks)
 }
 
 const folio = Section { actions: [:bend(:left, 1, 2, true)], joining: :inside }

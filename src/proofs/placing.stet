@@ -1,19 +1,27 @@
 // Why the rules about a layout's plates follow from those about its leaves.
 part of impose
 
-spec fn holds(leaf: Leaf, spot: Spot) -> Bool {
-  leaf.section == spot.plate.section and is_at(leaf.layer.cell, spot, leaf.grid)
+spec fn holds(leaf: Leaf, spot: Spot, turns: [Turn]) -> Bool {
+  leaf.section == spot.plate.section
+    and turns.get(leaf.section) is some(turn)
+    and is_at(leaf.layer.cell, spot, leaf.grid, turn)
 }
 
-proof fn one_face_is_on_each_side(placements: [Placement], leaves: [Leaf], spot: Spot, count: Int) {
+proof fn one_face_is_on_each_side(
+  placements: [Placement],
+  leaves: [Leaf],
+  turns: [Turn],
+  spot: Spot,
+  count: Int,
+) {
   require placements.size == 2 * leaves.size, 0 <= count <= leaves.size
-  require every at, placement in placements { is_face_of(placement, leaves[at / 2], at) }
+  require every at, placement in placements { is_face_of(placement, leaves[at / 2], at, turns) }
 
   claim placements[..2 * count].count(placement => placement.spot == spot)
-    == leaves[..count].count(leaf => holds(leaf, spot))
+    == leaves[..count].count(leaf => holds(leaf, spot, turns))
 
   if count > 0 {
-    one_face_is_on_each_side(placements, leaves, spot, count - 1)
+    one_face_is_on_each_side(placements, leaves, turns, spot, count - 1)
   }
 }
 
@@ -23,19 +31,19 @@ proof fn each_place_is_used_once(layout: Layout, leaves: [Leaf], sheets: [Folded
   claim layout.placements.count(placement => placement.spot == spot)
     == Int(rules.is_on_a_sheet(layout, spot))
 
-  one_face_is_on_each_side(layout.placements, leaves, spot, leaves.size)
+  one_face_is_on_each_side(layout.placements, leaves, layout.turns, spot, leaves.size)
   if rules.is_on_a_sheet(layout, spot) {
     spec sheet = sheets[spot.plate.section]
-    spec column = if spot.plate.side == :front {
-      spot.column
-    } else {
-      sheet.grid.columns - 1 - spot.column
+    spec cell = match (spot.plate.side, layout.turns[spot.plate.section]) {
+      (:front, _) => Cell { column: spot.column, row: spot.row }
+      (:back, :like_a_page) => Cell { column: sheet.grid.columns - 1 - spot.column, row: spot.row }
+      (:back, :tumble) => Cell { column: spot.column, row: sheet.grid.rows - 1 - spot.row }
     }
 
-    spec cell = Cell { column, row: spot.row }
     spec own = from_section(leaves, spot.plate.section)
     prove is_cut_from(own, spot.plate.section, sheet)
-    prove own.count(leaf => holds(leaf, spot)) == sheet.layers.count(layer => layer.cell == cell)
+    prove own.count(leaf => holds(leaf, spot, layout.turns))
+      == sheet.layers.count(layer => layer.cell == cell)
   }
 }
 
@@ -46,11 +54,17 @@ spec fn is_trimmed(leaf: Leaf, trimmed: [Edge]) -> Bool {
 }
 
 // A page's border on its plate is the same edge of the paper as the one that trimming looks at.
-proof fn borders_are_edges(placement: Placement, position: Int, leaf: Leaf, border: Edge) {
-  require position >= 0, is_face_of(placement, leaf, position)
+proof fn borders_are_edges(
+  placement: Placement,
+  position: Int,
+  leaf: Leaf,
+  turns: [Turn],
+  border: Edge,
+) {
+  require position >= 0, is_face_of(placement, leaf, position, turns)
 
   claim leaf.layer.pose.sheet_edge(rules.booklet_edge(placement, position, border))
-    == if placement.spot.plate.side == :front { border } else { border.from_behind() }
+    == if placement.spot.plate.side == :front { border } else { turns[leaf.section].moves(border) }
 }
 
 proof fn neighbors_share_a_fold(
@@ -75,7 +89,7 @@ proof fn neighbors_share_a_fold(
 
   // Both are layers of one folded sheet, so Folded's claim that nothing is torn applies to them.
   prove comes_from(a, sheets) and comes_from(b, sheets)
-  borders_are_edges(layout.placements[a_at], a_at, a, border)
+  borders_are_edges(layout.placements[a_at], a_at, a, layout.turns, border)
   prove a.layer.runs_on_to(b.layer.cell, edge)
   prove b.layer.pose == a.layer.pose.turned_over(edge)
 }
