@@ -3,6 +3,7 @@
 part proofs/gathering, proofs/placing
 
 import ./binding { Binding, Leaf }
+import ./measure { Measures }
 import ./paging { Hand, Page }
 import ./paper { Cell, Edge, Folded, Grid, Side }
 import ./plan { FoldSequence, Mistake, Part, Plan }
@@ -24,6 +25,7 @@ pub data Layout {
   turns: List<Turn>,            // for each section
   placements: List<Placement>,  // in reading order
   binding: Binding,
+  measures: Measures?,  // if the plan has a size
 }
 
 // Is true if the placement is on this face of the leaf, which is its front at an even position.
@@ -234,6 +236,29 @@ fn trim(source: Plan, leaves: [Leaf], pages: [Page?]) -> Binding {
   }
 }
 
+fn put_on_paper(
+  source: Plan,
+  sheets: [Folded],
+  leaves: [Leaf],
+  placements: [Placement],
+) -> Measures? {
+  sizes = try source.sizes
+  measure.measure(sizes, source.trimmed, sheets, leaves, placements) catch problem {
+    match problem {
+      :paper_too_small(number, needs) => {
+        section = source.sections[number]
+        stock = sizes.stocks[number]
+        needed = press.written_size(needs.width, needs.height)
+        given = press.written_size(stock.size.width, stock.size.height)
+        fail Mistake {
+          at: section.at,
+          message: "section \"{section.name}\" needs {needed} mm, but paper \"{stock.name}\" is {given} mm",
+        }
+      }
+    }
+  }
+}
+
 pub fn impose(source: Plan) -> Layout {
   // The booklet has every page once, in order, and blanks everywhere else.
   claim if succeeds {
@@ -304,11 +329,15 @@ pub fn impose(source: Plan) -> Layout {
   proof each_leaf_is_gathered_once(source.booklet, sections, sheets)
   pages = paginate(source, 2 * leaves.size)
   turns = source.turns()
+  placements = place_all(pages, leaves, turns)
+  spine = trim(source, leaves, pages)
+  measures = put_on_paper(source, sheets, leaves, placements)
   layout = Layout {
     grids: sheets.map(sheet => sheet.grid),
     turns,
-    placements: place_all(pages, leaves, turns),
-    binding: trim(source, leaves, pages),
+    placements,
+    binding: spine,
+    measures,
   }
 
   prove layout.placements.map(placement => placement.page) == pages

@@ -96,3 +96,34 @@ test "a sheet can have 1,024 leaves, and not 1,025" {
   expect complaint("pages 1 fold f = {rolled("left", 25)}, {rolled("top", 41)}" + rest)
     == "left -> this needs a sheet of more than 1,024 leaves"
 }
+
+test "a block and its strips may fill the paper, but not exceed it or be turned to fit" {
+  start = "pages 4 size 100 x 150 allowance 1 trim top, right paper p = "
+  rest = " section a = folio on p bind a"
+  expect complaint(
+    start + each("202 x 151", "202x161, gripper 10", "202x171, gripper 10, tumble") + rest
+  ) == "accepted"
+  expect complaint(start + "151 x 202" + rest)
+    == "a -> section \"a\" needs 202 x 151 mm, but paper \"p\" is 151 x 202 mm"
+  expect complaint(start + each("201.999 x 151", "202 x 150.999") + rest)
+    .contains("needs 202 x 151 mm")
+  expect complaint(start + "202 x 160.999, gripper 10" + rest).contains("needs 202 x 161 mm")
+  expect complaint(start + "202 x 170.999, gripper 10, tumble" + rest)
+    .contains("needs 202 x 171 mm")
+}
+
+test "a paper that's too small comes after other mistakes, and the first such section is named" {
+  start = "size 10 x 10 paper big = 99 x 99 paper small = 1 x 1 section a = folio on big "
+    + "section b, c = quarto on small bind nest(c, b, a) "
+  expect complaint(start + "pages 21 trim top").contains("too few")
+  expect complaint(start + "pages 20").contains("untrimmed fold")
+  expect complaint(start + "pages 20 trim top").starts_with("b, -> section \"b\" needs 20 x 20 mm")
+}
+
+test "a block can need far more than the longest length" {
+  expect complaint("""
+    pages 1  size 10000 x 10000  allowance 10000  paper p = 10000 x 10000, gripper 10000, tumble
+    fold f = {rolled("left", 1024)}  section a = f on p  bind a  trim top, right, bottom, left
+    """)
+    .contains("needs 30720000 x 50000 mm")
+}

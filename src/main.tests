@@ -154,3 +154,105 @@ test "a plan with any one typo is compiled or rejected, and never panics" {
     }
   }
 }
+
+test "with a size, the CSV has each page's rectangle" with scenarios {
+  input = """
+    pages 4
+    fold folio = left over
+    size 135 x 205
+    allowance 3
+    paper couche = 330 x 240, gripper 10
+    section capa = folio on couche
+    bind capa
+    trim top, right, bottom
+    """
+  stdout = """
+    page,section,side,column,row,rotation,color,x,y,width,height
+    1,capa,back,2,1,0,no,165,22,135,205
+    2,capa,front,1,1,0,no,30,22,135,205
+    3,capa,front,2,1,0,no,165,22,135,205
+    4,capa,back,1,1,0,no,30,22,135,205
+
+    """
+  with_tool(() => {
+    expect run_command("--csv -", input: input) == CommandResult { stdout }
+  })
+}
+
+test "pages on their sides, a trimmed spine, an exact fit and a fourth decimal" with scenarios {
+  input = """
+    pages 10
+    fold deitado = left over, top over, turn counterclockwise
+    fold solta = flat
+    size 100 x 150
+    allowance 2.5
+    paper justo = 305 x 218, gripper 8, thickness 0.1
+    paper cartao = 120.001 x 160
+    section a = deitado on justo
+    section cupom = solta on cartao
+    bind stack(a, cupom)
+    trim right, bottom, left
+    """
+  stdout = """
+    page,section,side,column,row,rotation,color,x,y,width,height
+    1,a,back,1,1,270,no,0,2.5,150,100
+    2,a,front,2,1,90,no,155,2.5,150,100
+    3,a,front,1,1,270,no,0,2.5,150,100
+    4,a,back,2,1,90,no,155,2.5,150,100
+    5,a,back,2,2,90,no,155,107.5,150,100
+    6,a,front,1,2,270,no,0,107.5,150,100
+    7,a,front,2,2,90,no,155,107.5,150,100
+    8,a,back,1,2,270,no,0,107.5,150,100
+    9,cupom,front,1,1,0,no,10.0005,7.5,100,150
+    10,cupom,back,1,1,0,no,10.0005,7.5,100,150
+
+    """
+  with_tool(() => {
+    expect run_command("--csv -", input: input) == CommandResult { stdout }
+  })
+}
+
+test "an edge that isn't trimmed has no allowance" with scenarios {
+  input = """
+    pages 8
+    fold quarto = top over, left over
+    size 100 x 150
+    allowance 4
+    paper p = 210 x 320, thickness 0.2
+    section a = quarto on p
+    bind a
+    trim top
+    """
+  stdout = """
+    page,section,side,column,row,rotation,color,x,y,width,height
+    1,a,back,2,2,0,no,105,170,100,150
+    2,a,front,1,2,0,no,5,170,100,150
+    3,a,front,1,1,180,no,5,12,100,150
+    4,a,back,2,1,180,no,105,12,100,150
+    5,a,back,1,1,180,no,5,12,100,150
+    6,a,front,2,1,180,no,105,12,100,150
+    7,a,front,2,2,0,no,105,170,100,150
+    8,a,back,1,2,0,no,5,170,100,150
+
+    """
+  with_tool(() => {
+    expect run_command("--csv -", input: input) == CommandResult { stdout }
+  })
+}
+
+test "a section that doesn't fit its paper is rejected" with scenarios {
+  input = """
+    pages 16
+    fold octavo = right over, top over, left over
+    size 135 x 205
+    allowance 3
+    paper jornal = 660 x 445, gripper 12, tumble
+    section miolo = octavo on jornal
+    bind miolo
+    trim top, right, bottom
+    """
+  stderr = "-:6:9: section \"miolo\" needs 552 x 446 mm, but paper \"jornal\" is 660 x 445 mm\n"
+  with_tool(() => {
+    expect run_command("-", input: input) == CommandResult { exit_code: 1, stderr }
+  })
+}

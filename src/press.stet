@@ -4,6 +4,10 @@ import ./paper { Edge }
 // A plan's lengths have three decimal places, and centering one takes a fourth.
 pub type Mm = Decimal(4)
 
+pub fn written(length: Mm) -> Text { length.text().without_trailing_zeros() }
+
+pub fn written_size(width: Mm, height: Mm) -> Text { "{written(width)} x {written(height)}" }
+
 pub const max_length = 10_000
 
 // A length that a plan can give.

@@ -5,6 +5,7 @@ import ./impose { Layout, Placement, Plate, Spot }
 import ./paging { Page }
 import ./paper { Edge, Grid, Side, Step }
 import ./plan { Plan }
+import ./press { written, written_size }
 
 table arrow(head: Edge) -> Str {
   :top    => "↑"
@@ -91,6 +92,19 @@ fn blank_runs(placements: [Placement]) -> List<Text> {
   found
 }
 
+fn size_lines(source: Plan) -> Text {
+  sizes = source.sizes else return ""
+  "Size: {written_size(sizes.page.width, sizes.page.height)} mm\n"
+}
+
+fn paper_line(source: Plan, layout: Layout, section: Size) -> Text {
+  (some(sizes), some(measures)) = (source.sizes, layout.measures) else return ""
+  stock = sizes.stocks[section]
+  needs = measures.needs[section]
+  needed = written_size(needs.width, needs.height)
+  "  Paper {stock.name}: needs {needed} of {written_size(stock.size.width, stock.size.height)} mm\n"
+}
+
 fn summary(source: Plan, layout: Layout) -> Text {
   blanks = blank_runs(layout.placements)
   trimmed = Edge.all.filter(edge => source.trimmed.has(edge)).map(edge => edge.name)
@@ -100,7 +114,7 @@ fn summary(source: Plan, layout: Layout) -> Text {
     {pages} in a booklet of {layout.placements.size.with_commas()}, on {sheets}
     Blanks: {if blanks.is_empty() { "none" } else { blanks.join(", ") }}
     Trim: {if trimmed.is_empty() { "none" } else { trimmed.join(", ") }}
-    Spine: {binding_advice(layout.binding)}
+    {size_lines(source)}Spine: {binding_advice(layout.binding)}
 
     """
 }
@@ -150,6 +164,7 @@ pub fn sheets(source: Plan, layout: Layout) -> Text {
     fold = source.folds[section.fold]
     grid = layout.grids[number]
     text.add("\nSection {section.name}: {fold.name}, {grid.columns} across and {grid.rows} down\n")
+    text.add(paper_line(source, layout, number))
     for at, step in fold.steps { text.add("  {at + 1}. {instruction(step)}\n") }
 
     for side in Side.all {
@@ -175,12 +190,19 @@ table degrees_clockwise(head: Edge) -> Int {
 // Has a row for each position, in reading order. A section's name never needs quotes.
 pub fn csv(source: Plan, layout: Layout) -> Text {
   in_color = color.color_plates(source.color, layout.placements)
-  var text = "page,section,side,column,row,rotation,color\n"
-  for Placement { page, spot, head } in layout.placements {
+  var text = "page,section,side,column,row,rotation,color"
+  text.add(if layout.measures is none { "\n" } else { ",x,y,width,height\n" })
+  for at, Placement { page, spot, head } in layout.placements {
     text.add(if page is some(number) { "{number}," } else { "blank," })
     text.add("{source.sections[spot.plate.section].name},{spot.plate.side.name},")
     text.add("{spot.column + 1},{spot.row + 1},{degrees_clockwise(head)},")
-    text.add(if in_color.has(spot.plate) { "yes\n" } else { "no\n" })
+    text.add(if in_color.has(spot.plate) { "yes" } else { "no" })
+    if layout.measures is some(measures) {
+      area = measures.areas[at]
+      for length in [area.x, area.y, area.width, area.height] { text.add(",{written(length)}") }
+    }
+
+    text.add("\n")
   }
 
   text

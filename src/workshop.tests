@@ -50,7 +50,8 @@ fn Action.spoken(self) -> Text {
 // Returns the steps that are listed above a section's diagrams.
 fn read_instructions(output: Str, name: Str) -> List<Text> {
   (_, some(rest)) = output.cut_text("\nSection {name}:") else panic("no section {name}")
-  rest.cut_text("\n\n").0.lines()[1..].map(line => "{line.cut_text(". ").1 else line}")
+  lines = rest.cut_text("\n\n").0.lines()[1..].filter(line => not line.starts_with("  Paper "))
+  lines.map(line => "{line.cut_text(". ").1 else line}")
 }
 
 // Returns the text in each cell of the diagram that follows a heading.

@@ -1,0 +1,120 @@
+// Working out where each page lies on its paper.
+//
+// A leaf's place is its page, plus the allowance at each trimmed edge. A sheet's places butt
+// together in one block, which is centered on the front and stands on the gripper margin.
+import ./binding { Leaf }
+import ./impose { Placement }
+import ./paper { Edge, Folded, Grid }
+import ./press { Length, Mm, Sizes, Stock }
+
+pub data Extent { width: Mm, height: Mm }
+
+// A rectangle on one side of a paper, from that side's top left corner.
+pub data Area { x: Mm, y: Mm, width: Mm, height: Mm }
+
+pub data Measures {
+  needs: List<Extent>,  // for each section: its block and gripper strips
+  areas: List<Area>,    // for each placement: the finished page
+}
+
+// Returns what's left when a strip is cut off this edge.
+fn Area.without(self, edge: Edge, strip: Mm) -> Area {
+  match edge {
+    :top => Area { ..self, y: @y + strip, height: @height - strip }
+    :right => Area { ..self, width: @width - strip }
+    :bottom => Area { ..self, height: @height - strip }
+    :left => Area { ..self, x: @x + strip, width: @width - strip }
+  }
+}
+
+// Returns the same piece of paper, as it's seen from the back.
+fn Area.from_behind(self, stock: Stock) -> Area {
+  match stock.turn {
+    :like_a_page => Area { ..self, x: stock.size.width - @x - @width }
+    :tumble => Area { ..self, y: stock.size.height - @y - @height }
+  }
+}
+
+fn allowance_at(edge: Edge, sizes: Sizes, trimmed: [Edge]) -> Length {
+  if trimmed.has(edge) { sizes.allowance } else { 0 }
+}
+
+// Returns the size of a place as it lies on the sheet, for a page whose top points to `head`.
+fn place_extent(head: Edge, sizes: Sizes, trimmed: [Edge]) -> Extent {
+  width =
+    sizes.page.width + allowance_at(:left, sizes, trimmed) + allowance_at(:right, sizes, trimmed)
+  height =
+    sizes.page.height + allowance_at(:top, sizes, trimmed) + allowance_at(:bottom, sizes, trimmed)
+  if head.is_vertical() {
+    Extent { width: height, height: width }
+  } else {
+    Extent { width, height }
+  }
+}
+
+// Returns where a sheet's block lies on the front of its paper.
+fn block_area(grid: Grid, place: Extent, stock: Stock) -> Area {
+  width = place.width * grid.columns
+  height = place.height * grid.rows
+
+  // Halving rounds nothing, since a plan's lengths leave the last decimal place free.
+  x = (stock.size.width - width).div(2, :down)
+  Area { x, y: stock.size.height - stock.gripper - height, width, height }
+}
+
+// Returns where a leaf lies on the front of its paper.
+fn leaf_area(leaf: Leaf, sizes: Sizes, trimmed: [Edge]) -> Area {
+  pose = leaf.layer.pose
+  place = place_extent(pose.head, sizes, trimmed)
+  block = block_area(leaf.grid, place, sizes.stocks[leaf.section])
+  var area = Area {
+    x: block.x + place.width * leaf.layer.cell.column,
+    y: block.y + place.height * leaf.layer.cell.row,
+    width: place.width,
+    height: place.height,
+  }
+
+  for edge in Edge.all {
+    area = area.without(pose.sheet_edge(edge), allowance_at(edge, sizes, trimmed))
+  }
+
+  area
+}
+
+// A tumbled sheet is gripped at one end for its front, and at the other for its back.
+fn room_needed(sheet: Folded, stock: Stock, sizes: Sizes, trimmed: [Edge]) -> Extent {
+  // A sheet's pages are all on their sides or none is, so any one gives the size of its places.
+  place = place_extent(sheet.layers[0].pose.head, sizes, trimmed)
+  block = block_area(sheet.grid, place, stock)
+  strips = if stock.turn == :tumble { 2 } else { 1 }
+  Extent { width: block.width, height: block.height + stock.gripper * strips }
+}
+
+pub type Misfit = paper_too_small(section: Size, needs: Extent)
+
+pub fn measure(
+  sizes: Sizes,
+  trimmed: [Edge],
+  sheets: [Folded],
+  leaves: [Leaf],
+  placements: [Placement],
+) -> Measures {
+  var needs = List<Extent>()
+  for section, sheet in sheets {
+    stock = sizes.stocks[section]
+    room = room_needed(sheet, stock, sizes, trimmed)
+    if room.width > stock.size.width or room.height > stock.size.height {
+      fail Misfit.paper_too_small(section, room)
+    }
+
+    needs.push(room)
+  }
+
+  areas = List.filled_by(placements.size, at => {
+    plate = placements[at].spot.plate
+    front = leaf_area(leaves[at / 2], sizes, trimmed)
+    if plate.side == :front { front } else { front.from_behind(sizes.stocks[plate.section]) }
+  })
+
+  Measures { needs, areas }
+}
