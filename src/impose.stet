@@ -255,6 +255,15 @@ fn put_on_paper(
           message: "section \"{section.name}\" needs {needed} mm, but paper \"{stock.name}\" is {given} mm",
         }
       }
+      :no_width(leaf, creep) => {
+        section = source.sections[leaves[leaf].section]
+        page = page_name(placements[2 * leaf].page else placements[2 * leaf + 1].page)
+        fail Mistake {
+          at: section.at,
+          message: "a creep of {press.written(creep)} mm leaves {page} of section \"{section.name}\" no width, "
+            + "since a page is {press.written(sizes.page.width)} mm wide",
+        }
+      }
     }
   }
 }

@@ -127,3 +127,23 @@ test "a block can need far more than the longest length" {
     """)
     .contains("needs 30720000 x 50000 mm")
 }
+
+// Three folios, one inside another, whose pages are 1 mm wide. The inner one has a creep of 1 mm.
+const thick = """
+  size 1 x 1  paper p = 2 x 1, thickness 0.5  section a, b, c = folio on p  bind nest(a, b, c)
+
+  """
+
+test "creep has to leave every leaf some width, even a blank one" {
+  expect complaint(thick + "pages 12 trim right")
+    == "c -> a creep of 1 mm leaves page 5 of section \"c\" no width, since a page is 1 mm wide"
+  expect complaint(thick + "pages 5 verso 5 trim right").contains("leaves page 5 of")
+  expect complaint(thick + "pages 4 trim right").contains("leaves a blank of")
+  expect complaint(thick.replace("0.5", "0.499") + "pages 12 trim right") == "accepted"
+  expect complaint(thick + "pages 12 trim right allowance 1").contains("needs 4 x 1 mm")
+}
+
+test "there's creep only when the outer edge is trimmed and the spine isn't" {
+  trim = each("", "trim top, bottom", "trim left", "trim left, right")
+  expect layout(thick + "pages 12 " + trim).measures?.creeps == List.filled(6, press.Mm(0))
+}

@@ -256,3 +256,153 @@ test "a section that doesn't fit its paper is rejected" with scenarios {
     expect run_command("-", input: input) == CommandResult { exit_code: 1, stderr }
   })
 }
+
+const on_two_papers = """
+  pages 19
+  blanks before 19
+  fold folio = left over
+  fold octavo = right over, top over, left over
+  size 135 x 205
+  allowance 3
+  paper couche = 330 x 240, gripper 10, thickness 0.12
+  paper jornal = 660 x 480, gripper 12, thickness 0.07, tumble
+  section capa = folio on couche
+  section miolo = octavo on jornal
+  bind nest(capa, miolo)
+  trim top, right, bottom
+  color 1, 10-11
+  """
+
+test "inner leaves lose their creep at the outer edge" with scenarios {
+  stdout = """
+    page,section,side,column,row,rotation,color,x,y,width,height
+    1,capa,back,2,1,0,yes,165,22,135,205
+    2,capa,front,1,1,0,no,30,22,135,205
+    3,miolo,back,1,1,180,yes,57.12,15,134.88,205
+    4,miolo,front,1,2,0,no,57.12,260,134.88,205
+    5,miolo,front,4,2,0,no,468,260,134.81,205
+    6,miolo,back,4,1,180,yes,468,15,134.81,205
+    7,miolo,back,4,2,0,yes,468,226,134.74,205
+    8,miolo,front,4,1,180,no,468,49,134.74,205
+    9,miolo,front,1,1,180,no,57.33,49,134.67,205
+    10,miolo,back,1,2,0,yes,57.33,226,134.67,205
+    11,miolo,back,2,2,0,yes,192,226,134.67,205
+    12,miolo,front,2,1,180,no,192,49,134.67,205
+    13,miolo,front,3,1,180,no,333.26,49,134.74,205
+    14,miolo,back,3,2,0,yes,333.26,226,134.74,205
+    15,miolo,back,3,1,180,yes,333.19,15,134.81,205
+    16,miolo,front,3,2,0,no,333.19,260,134.81,205
+    17,miolo,front,2,2,0,no,192,260,134.88,205
+    18,miolo,back,2,1,180,yes,192,15,134.88,205
+    blank,capa,front,2,1,0,no,165,22,135,205
+    19,capa,back,1,1,0,yes,30,22,135,205
+
+    """
+  with_tool(() => {
+    expect run_command("--csv -", input: on_two_papers) == CommandResult { stdout }
+  })
+}
+
+test "the sheets of a plan with a size" with scenarios {
+  stdout = """
+    19 pages in a booklet of 20, on 2 sheets
+    Blanks: 1 after page 18
+    Trim: top, right, bottom
+    Size: 135 x 205 mm
+    Creep: up to 0.33 mm
+    Spine: can be stapled through the center fold
+    Color: 2 of 4 sides
+      capa back: needed for 1; available to 19
+      miolo back: needed for 10-11; available to 3, 6-7, 14-15, 18
+
+    An arrow points to the top of its page. Each back is drawn as you see it
+    after turning the sheet over like a page. Start folding with the front up.
+    A tumbled back is drawn as you see it after turning the sheet head to foot.
+
+    Section capa: folio, 2 across and 1 down
+      Paper couche: needs 276 x 221 of 330 x 240 mm
+      1. fold the left half over
+
+      capa front: 2
+      ┌───────┬───────┐
+      │  2 ↑  │ blank │
+      └───────┴───────┘
+
+      capa back, in color: 1, 19
+      ┌───────┬───────┐
+      │  19 ↑ │  1 ↑  │
+      └───────┴───────┘
+
+    Section miolo: octavo, 4 across and 2 down
+      Paper jornal: needs 552 x 446 of 660 x 480 mm
+      1. fold the right half over
+      2. fold the top half over
+      3. fold the left half over
+
+      miolo front: 4-5, 8-9, 12-13, 16-17
+      ┌───────┬───────┬───────┬───────┐
+      │  9 ↓  │  12 ↓ │  13 ↓ │  8 ↓  │
+      ├───────┼───────┼───────┼───────┤
+      │  4 ↑  │  17 ↑ │  16 ↑ │  5 ↑  │
+      └───────┴───────┴───────┴───────┘
+
+      miolo back, tumbled, in color: 3, 6-7, 10-11, 14-15, 18
+      ┌───────┬───────┬───────┬───────┐
+      │  3 ↓  │  18 ↓ │  15 ↓ │  6 ↓  │
+      ├───────┼───────┼───────┼───────┤
+      │  10 ↑ │  11 ↑ │  14 ↑ │  7 ↑  │
+      └───────┴───────┴───────┴───────┘
+
+    """
+  with_tool(() => {
+    expect run_command("-", input: on_two_papers) == CommandResult { stdout }
+  })
+}
+
+test "folds side by side add nothing to each other's creep" with scenarios {
+  input = """
+    pages 16
+    fold folio = left over
+    fold quarto = left over, top over, turn counterclockwise
+    size 100 x 150
+    allowance 2
+    paper grosso = 220 x 170, gripper 10, thickness 0.3
+    paper fino = 320 x 240, gripper 10, thickness 0.065, tumble
+    section capa = folio on grosso
+    section a = quarto on fino
+    section b = folio on fino
+    bind nest(capa, stack(a, b))
+    trim top, right, bottom
+    """
+  stdout = """
+    page,section,side,column,row,rotation,color,x,y,width,height
+    1,capa,back,2,1,0,no,110,8,100,150
+    2,capa,front,1,1,0,no,10,8,100,150
+    3,a,back,2,2,90,no,162,112,150,99.7
+    4,a,front,2,1,90,no,162,28.3,150,99.7
+    5,a,front,1,1,270,no,8,28.365,150,99.635
+    6,a,back,1,2,270,no,8,112,150,99.635
+    7,a,back,1,1,270,no,8,12.365,150,99.635
+    8,a,front,1,2,270,no,8,128,150,99.635
+    9,a,front,2,2,90,no,162,128,150,99.7
+    10,a,back,2,1,90,no,162,12.3,150,99.7
+    11,b,back,1,1,180,no,60.3,12,99.7,150
+    12,b,front,1,1,0,no,60.3,78,99.7,150
+    13,b,front,2,1,0,no,160,78,99.7,150
+    14,b,back,2,1,180,no,160,12,99.7,150
+    15,capa,front,2,1,0,no,110,8,100,150
+    16,capa,back,1,1,0,no,10,8,100,150
+
+    """
+  with_tool(() => {
+    expect run_command("--csv -", input: input) == CommandResult { stdout }
+  })
+}
+
+test "a section with no paper is named" with scenarios {
+  stderr = "-:10:9: section \"miolo\" needs a paper, since the plan has a size; add \"on\" and a paper's name after its fold\n"
+  with_tool(() => {
+    expect run_command("--csv -", input: on_two_papers.replace(" on jornal", ""))
+      == CommandResult { exit_code: 1, stderr }
+  })
+}

@@ -4,7 +4,7 @@
 // together in one block, which is centered on the front and stands on the gripper margin.
 import ./binding { Leaf }
 import ./impose { Placement }
-import ./paper { Edge, Folded, Grid }
+import ./paper { Cell, Edge, Folded, Grid }
 import ./press { Length, Mm, Sizes, Stock }
 
 pub data Extent { width: Mm, height: Mm }
@@ -14,6 +14,7 @@ pub data Area { x: Mm, y: Mm, width: Mm, height: Mm }
 
 pub data Measures {
   needs: List<Extent>,  // for each section: its block and gripper strips
+  creeps: List<Mm>,     // for each leaf
   areas: List<Area>,    // for each placement: the finished page
 }
 
@@ -62,8 +63,8 @@ fn block_area(grid: Grid, place: Extent, stock: Stock) -> Area {
   Area { x, y: stock.size.height - stock.gripper - height, width, height }
 }
 
-// Returns where a leaf lies on the front of its paper.
-fn leaf_area(leaf: Leaf, sizes: Sizes, trimmed: [Edge]) -> Area {
+// Returns where a leaf lies on the front of its paper, once it's trimmed.
+fn leaf_area(leaf: Leaf, creep: Mm, sizes: Sizes, trimmed: [Edge]) -> Area {
   pose = leaf.layer.pose
   place = place_extent(pose.head, sizes, trimmed)
   block = block_area(leaf.grid, place, sizes.stocks[leaf.section])
@@ -78,7 +79,7 @@ fn leaf_area(leaf: Leaf, sizes: Sizes, trimmed: [Edge]) -> Area {
     area = area.without(pose.sheet_edge(edge), allowance_at(edge, sizes, trimmed))
   }
 
-  area
+  area.without(pose.sheet_edge(:right), creep)
 }
 
 // A tumbled sheet is gripped at one end for its front, and at the other for its back.
@@ -90,7 +91,25 @@ fn room_needed(sheet: Folded, stock: Stock, sizes: Sizes, trimmed: [Edge]) -> Ex
   Extent { width: block.width, height: block.height + stock.gripper * strips }
 }
 
-pub type Misfit = paper_too_small(section: Size, needs: Extent)
+// Returns how much each leaf loses at its outer edge: the thickness of the spine folds around it.
+fn creeps_of(leaves: [Leaf], stocks: [Stock], trimmed: [Edge]) -> List<Mm> {
+  if trimmed.has(:left) or not trimmed.has(:right) { return List.filled(leaves.size, Mm(0)) }
+
+  // Going through the booklet, each spine fold begins at one leaf and ends at a later one.
+  var creeps = List<Mm>(), passed = Set<(Size, Cell)>(), around = Mm(0)
+  for leaf in leaves {
+    thickness = stocks[leaf.section].thickness
+    ends_a_fold = passed.has((leaf.section, leaf.layer.neighbor(:left)))
+    if ends_a_fold { around -= thickness }
+    creeps.push(around)
+    if not ends_a_fold { around += thickness }
+    passed.add((leaf.section, leaf.layer.cell))
+  }
+
+  creeps
+}
+
+pub type Misfit = paper_too_small(section: Size, needs: Extent) | no_width(leaf: Size, creep: Mm)
 
 pub fn measure(
   sizes: Sizes,
@@ -110,11 +129,16 @@ pub fn measure(
     needs.push(room)
   }
 
+  creeps = creeps_of(leaves, sizes.stocks, trimmed)
+  if creeps.find_where(creep => creep >= sizes.page.width) is some(leaf) {
+    fail Misfit.no_width(leaf, creeps[leaf])
+  }
+
   areas = List.filled_by(placements.size, at => {
     plate = placements[at].spot.plate
-    front = leaf_area(leaves[at / 2], sizes, trimmed)
+    front = leaf_area(leaves[at / 2], creeps[at / 2], sizes, trimmed)
     if plate.side == :front { front } else { front.from_behind(sizes.stocks[plate.section]) }
   })
 
-  Measures { needs, areas }
+  Measures { needs, creeps, areas }
 }

@@ -92,9 +92,11 @@ fn blank_runs(placements: [Placement]) -> List<Text> {
   found
 }
 
-fn size_lines(source: Plan) -> Text {
-  sizes = source.sizes else return ""
-  "Size: {written_size(sizes.page.width, sizes.page.height)} mm\n"
+fn size_lines(source: Plan, layout: Layout) -> Text {
+  (some(sizes), some(measures)) = (source.sizes, layout.measures) else return ""
+  most = measures.creeps.max() else panic("a booklet has no leaves")
+  creep = if most == 0 { "none" } else { "up to {written(most)} mm" }
+  "Size: {written_size(sizes.page.width, sizes.page.height)} mm\nCreep: {creep}\n"
 }
 
 fn paper_line(source: Plan, layout: Layout, section: Size) -> Text {
@@ -114,7 +116,7 @@ fn summary(source: Plan, layout: Layout) -> Text {
     {pages} in a booklet of {layout.placements.size.with_commas()}, on {sheets}
     Blanks: {if blanks.is_empty() { "none" } else { blanks.join(", ") }}
     Trim: {if trimmed.is_empty() { "none" } else { trimmed.join(", ") }}
-    {size_lines(source)}Spine: {binding_advice(layout.binding)}
+    {size_lines(source, layout)}Spine: {binding_advice(layout.binding)}
 
     """
 }

@@ -157,6 +157,6 @@ test "the size is in the summary, and each section says how much of its paper it
     pages 2  size 100.50 x 150  paper p = 110 x 160.125, gripper 0.010  fold f = flat
     section a = f on p  bind a  trim left
     """)
-  expect text.contains("Trim: left\nSize: 100.5 x 150 mm\n")
+  expect text.contains("Trim: left\nSize: 100.5 x 150 mm\nCreep: none\nSpine: ")
   expect text.contains("1 down\n  Paper p: needs 100.5 x 150.01 of 110 x 160.125 mm\n\n")
 }
