@@ -2,6 +2,8 @@
 // as points in space, folds the paper by rotating those points, and reads the booklet that results.
 // It also makes plates from the CSV, which have to be the same as the diagrams.
 //
+// With a size, it also prints the CSV's rectangles, and checks where folding takes them.
+//
 // x grows to the right, y toward the reader and z upward. A page is 4 units wide and 4 high.
 import csv
 import ./impose
@@ -313,16 +315,23 @@ fn undone_by(undoings: [Undoing]) -> Section {
 
 // Only a paper can tumble, so if any section does, they all get a paper with room to spare.
 fn definitions(sections: [Section]) -> Text {
-  has_papers = sections.any(section => section.is_tumbled)
-  var text = if has_papers { "size 1 x 1\n" } else { "" }
+  if not sections.any(section => section.is_tumbled) { return sections_on(sections, none) }
+
+  "size 1 x 1\n" + sections_on(sections, List.filled(sections.size, "1024 x 1024"))
+}
+
+fn sections_on(sections: [Section], papers: List<Text>?) -> Text {
+  var text = ""
   for number, section in sections {
     steps = section.actions.map(action => action.written()).join(", ")
     text.add("fold f{number} = {if steps.is_empty() { "flat" } else { steps }}\n")
-    if has_papers {
-      text.add("paper p{number} = 1024 x 1024{if section.is_tumbled { ", tumble" } else { "" }}\n")
+    if papers is some(given) {
+      text.add(
+        "paper p{number} = {given[number]}{if section.is_tumbled { ", tumble" } else { "" }}\n"
+      )
     }
 
-    text.add("section s{number} = f{number}{if has_papers { " on p{number}" } else { "" }}\n")
+    text.add("section s{number} = f{number}{if papers is none { "" } else { " on p{number}" }}\n")
   }
 
   text
@@ -377,10 +386,18 @@ fn compile_csv(text: Str) -> List<Row> {
 
 const trim_all = "trim top, right, bottom, left\n"
 
+fn names_of(sections: [Section]) -> List<Text> {
+  List.filled_by(sections.size, number => "s{number}")
+}
+
+// A trial run, with the sections in a plain stack, shows how much paper there is.
+fn trial_run(sections: [Section]) -> Text {
+  compile("pages 1\n{definitions(sections)}bind stack({names_of(sections).join(", ")})\n{trim_all}")
+}
+
 fn check(sections: [Section], blanks: Int) {
-  // A trial run, with the sections in a plain stack, shows how much paper there is.
-  names = List.filled_by(sections.size, number => "s{number}")
-  trial = compile("pages 1\n{definitions(sections)}bind stack({names.join(", ")})\n{trim_all}")
+  names = names_of(sections)
+  trial = trial_run(sections)
   described = definitions(sections) + bind_statement(sections)
   dummy = make_booklet(trial, sections) else {
     expect compile("pages 1\n{described}{trim_all}") fails plan.Mistake { message, .. }
@@ -482,6 +499,255 @@ test "every roll fold, alone and inside a folio" {
   section = Section { actions: move.actions(), joining: :after }
   check([section], 0)
   check([folio, Section { ..section, joining: :inside }], 0)
+}
+
+// On real paper, a millimeter is this many units. So every length is a multiple of 4, and `outline`
+// is exact.
+const millimeter: Int = 40_000
+const thousandth: Int = millimeter / 1000
+
+fn in_mm(units: Int) -> Text {
+  var digits = (units % millimeter / 4).zero_pad(4)
+  while digits.ends_with("0") { _ = digits.pop() }
+  "{units / millimeter}{if digits.is_empty() { "" } else { "." }}{digits}"
+}
+
+fn in_units(text: Str) -> Int {
+  (whole, fraction) = text.cut('.')
+  units = 4 * ("{whole}{(fraction else "").pad_end(4, '0')}".to_int() else panic("not a length"))
+  expect in_mm(units) == text
+  units
+}
+
+data Span { x: Int, y: Int }
+
+fn Span.written(self) -> Text { "{in_mm(@x)} x {in_mm(@y)}" }
+
+// These are in thousandths of a millimeter. The spare is what a paper has beyond what's needed.
+data Supply { spare_x: u16, spare_y: u16, gripper: u16, thickness: u8 }
+
+data Job {
+  extra_width: u8,
+  extra_height: u16,
+  allowance: u8,
+  trims: [Bool; 4],
+  supplies: [Supply; 4],
+}
+
+// A sheet of paper, and the block of places that's cut out of it.
+data Sheet { columns: Int, rows: Int, place: Span, needs: Span, paper: Span, gripper: Int }
+
+data Rectangle { section: Text, side: Text, x: Text, y: Text, width: Text, height: Text }
+
+Rectangle is csv.Csv
+
+// Returns, for each leaf, the thickness of every spine fold that has both ends of its own inside.
+fn creeps_in(booklet: [Leaf], supplies: [Supply]) -> List<Int> {
+  var folds = Map<Text, List<Int>>()
+  for at, leaf in booklet {
+    for (border, name) in leaf.seams {
+      if border == :left { folds.get_or_insert(name, []).push(at) }
+    }
+  }
+
+  var creeps = List.filled(booklet.size, 0)
+  for _, inner in folds {
+    for name, outer in folds {
+      if not (outer[0] < inner[0] and inner[1] < outer[1]) { continue }
+
+      number = name.cut(' ').0[1..].to_int() else panic("a seam doesn't name its section")
+      for at in inner { creeps[at] += thousandth * supplies[number].thickness }
+    }
+  }
+
+  creeps
+}
+
+// Prints a rectangle, cuts out the block and folds it. Returns the rectangle's left, right, top and
+// bottom, from the top left of the folded section.
+fn fold_rectangle(rectangle: Rectangle, sheet: Sheet, section: Section) -> (Int, Int, Int, Int) {
+  (x, y) = (in_units(rectangle.x), in_units(rectangle.y))
+  (right, bottom) = (x + in_units(rectangle.width), y + in_units(rectangle.height))
+  expect 0 <= x < right <= sheet.paper.x and 0 <= y < bottom <= sheet.paper.y - sheet.gripper
+
+  var points: List<Point> = [
+    Point { x, y, z: 1, mark: :ink("") },
+    Point { x: right, y: bottom, z: 1, mark: :ink("") },
+  ]
+  if rectangle.side == "back" {
+    points = turned_back(points, sheet.paper.x, sheet.paper.y, section.is_tumbled)
+  }
+
+  // Every line between places gets a point, so that the packet's outline is always marked.
+  block_x = (sheet.paper.x - sheet.columns * sheet.place.x) / 2
+  block_y = sheet.paper.y - sheet.gripper - sheet.rows * sheet.place.y
+  for line in 0..=max(sheet.columns, sheet.rows) {
+    points.push(Point {
+      x: block_x + min(line, sheet.columns) * sheet.place.x,
+      y: block_y + min(line, sheet.rows) * sheet.place.y,
+      z: 0,
+      mark: :seam(""),
+    })
+  }
+
+  for action in section.actions { points = perform(points, action) }
+  (packet_left, _, packet_top, _) = outline(points[2..])
+  outline(points[..2].map(p => Point { ..p, x: p.x - packet_left, y: p.y - packet_top }))
+}
+
+fn check_on_paper(sections: [Section], job: Job) {
+  trial = trial_run(sections)
+  dummy = make_booklet(trial, sections) else return
+
+  // The job's edges are trimmed, and so is any other that has to be.
+  trimmed = Border.all.filter(
+    border => job.trims[Int(border)] or match border {
+      :left => not is_hung(dummy)
+      else => dummy.any(leaf => leaf.seams.any(seam => seam.0 == border))
+    }
+  )
+  cut = Border.all.map(border => if trimmed.has(border) { thousandth * job.allowance } else { 0 })
+  [cut_top, cut_right, cut_bottom, cut_left] = cut else panic("a page has four borders")
+
+  has_creep = trimmed.has(:right) and not trimmed.has(:left)
+  creeps = if has_creep { creeps_in(dummy, job.supplies) } else { List.filled(dummy.size, 0) }
+  most = creeps.max() else panic("no leaves")
+  page = Span {
+    x: most + thousandth * (1 + 17 * Int(job.extra_width)),
+    y: thousandth * (2 + Int(job.extra_height)),
+  }
+
+  sheets = List.filled_by(sections.size, number => {
+    front = read_diagram(trial, "s{number} front")
+    var place = Span { x: cut_left + page.x + cut_right, y: cut_top + page.y + cut_bottom }
+    for action in sections[number].actions {
+      if action is :turn(_) { place = Span { x: place.y, y: place.x } }
+    }
+
+    supply = job.supplies[number]
+    gripper = thousandth * supply.gripper
+    strips = if sections[number].is_tumbled { 2 * gripper } else { gripper }
+    needs = Span { x: front[0].size * place.x, y: front.size * place.y + strips }
+    paper = Span {
+      x: needs.x + thousandth * supply.spare_x,
+      y: needs.y + thousandth * supply.spare_y,
+    }
+
+    Sheet { columns: front[0].size, rows: front.size, place, needs, paper, gripper }
+  })
+
+  faces = 2 * dummy.size
+  rest =
+    "pages {faces - 1}\n{bind_statement(sections)}allowance {in_mm(thousandth * job.allowance)}\n"
+      + trimmed.map(border => "trim {border.name}\n").join("")
+  text = "size {page.written()}\n" + on_sheets(sections, sheets, job) + rest
+
+  output = compile(text)
+  booklet = make_booklet(output, sections) else panic("the same sections nested before")
+  expect booklet.flat_map(leaf => leaf.faces)
+    == List.filled_by(faces, at => if at < faces - 1 { "{at + 1}" } else { "blank" })
+  creep = if most == 0 { "none" } else { "up to {in_mm(most)} mm" }
+  expect output.contains("\nSize: {page.written()} mm\nCreep: {creep}\n")
+  for number, sheet in sheets {
+    expect output.contains(
+      "  Paper p{number}: needs {sheet.needs.written()} of {sheet.paper.written()} mm\n"
+    )
+  }
+
+  source = plan.parse(text)
+  table_text = report.csv(source, impose.impose(source))
+  rows = csv.decode<Row>(table_text, ',')
+  rectangles = csv.decode<Rectangle>(table_text, ',')
+  expect rectangles.size == faces
+  for at, rectangle in rectangles {
+    number = rectangle.section[1..].to_int() else panic("not a section")
+    sheet = sheets[number]
+
+    // Once it's folded, the rectangle is just what the knife leaves.
+    expect fold_rectangle(rectangle, sheet, sections[number])
+      == (cut_left, cut_left + page.x - creeps[at / 2], cut_top, cut_top + page.y)
+
+    // It starts in the place where the diagram has its page.
+    is_tumbled_back = rectangle.side == "back" and sections[number].is_tumbled
+    block_x = (sheet.paper.x - sheet.needs.x) / 2
+    block_y = if is_tumbled_back {
+      sheet.gripper
+    } else {
+      sheet.paper.y - sheet.gripper - sheet.rows * sheet.place.y
+    }
+
+    expect rows[at].column == 1 + (in_units(rectangle.x) - block_x) / sheet.place.x
+    expect rows[at].row == 1 + (in_units(rectangle.y) - block_y) / sheet.place.y
+  }
+
+  // A thousandth less than is needed, of a paper or of the page's width, is refused.
+  for number, sheet in sheets {
+    needs = sheet.needs
+    for paper in [
+      Span { ..needs, x: needs.x - thousandth },
+      Span { ..needs, y: needs.y - thousandth },
+    ] {
+      if paper.x == 0 or paper.y == 0 { continue }
+
+      var smaller = copy sheets
+      smaller[number].paper = paper
+      expect compile(
+        "size {page.written()}\n" + on_sheets(sections, smaller, job) + rest
+      ) fails plan.Mistake { message, .. }
+        and message.starts_with("section \"s{number}\" needs {needs.written()} mm")
+    }
+  }
+
+  if most > 0 {
+    narrow = Span { ..page, x: most }
+    expect compile(
+      "size {narrow.written()}\n" + on_sheets(sections, sheets, job) + rest
+    ) fails plan.Mistake { message, .. } and message.starts_with("a creep of {in_mm(most)} mm")
+  }
+}
+
+fn on_sheets(sections: [Section], sheets: [Sheet], job: Job) -> Text {
+  sections_on(sections, List.filled_by(sheets.size, number => {
+    thickness = in_mm(thousandth * job.supplies[number].thickness)
+    "{sheets[number].paper.written()}, thickness {thickness}, gripper {in_mm(sheets[number].gripper)}"
+  }))
+}
+
+test "printed, folded and trimmed, each page is exactly its rectangle" (
+  first: (Recipe, Bool),
+  more: [(Recipe, Bool)?; 3],
+  job: Job,
+) {
+  set_time_limit(120s)
+  chosen = [first] + more.filter_map(choice => choice)
+  sections = chosen.map(((recipe, is_tumbled)) => Section { ..recipe.section(), is_tumbled })
+  check_on_paper(sections, job)
+
+  // Few of those have creep, since it takes a last fold at the spine, and a spine that isn't
+  // trimmed.
+  hung = chosen.map(((recipe, is_tumbled)) => Section {
+    ..Recipe { ..recipe, ends_at_spine: true }.section(),
+    is_tumbled,
+  })
+
+  check_on_paper(hung, Job { ..job, trims: [false, true, false, false] })
+}
+
+test "each page is exactly its rectangle, with any fractions in any order" (
+  undoings: [Undoing; 6],
+  is_tumbled: Bool,
+  job: Job,
+) {
+  set_time_limit(120s)
+  check_on_paper([Section { ..undone_by(undoings), is_tumbled }], job)
+
+  inner = Section {
+    ..undone_by([:fold(:left, 0, true, true)] + undoings[..5]),
+    is_tumbled,
+    joining: :inside,
+  }
+
+  check_on_paper([folio, inner], Job { ..job, trims: [false, true, false, false] })
 }
 
 // Returns the numbers in a list such as "1, 4-5, 8".
