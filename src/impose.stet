@@ -1,6 +1,6 @@
 // Turning a plan into a layout. The paper is followed forward into a booklet, whose faces are then
 // numbered and traced back to the flat sheets.
-part proofs/gathering, proofs/placing
+part proofs/gathering, proofs/placing, proofs/pairing
 
 import ./binding { Binding, Leaf }
 import ./measure { Measures }
@@ -242,6 +242,8 @@ fn put_on_paper(
   leaves: [Leaf],
   placements: [Placement],
 ) -> Measures? {
+  proved require source.trimmed.has(:left) or measure.are_paired(leaves)
+
   sizes = try source.sizes
   measure.measure(sizes, source.trimmed, sheets, leaves, placements) catch problem {
     match problem {
@@ -332,6 +334,16 @@ pub fn impose(source: Plan) -> Layout {
     is_traced(result, gathered(source.booklet, leaves_by_section(sheets)), sheets)
   }
 
+  // A leaf's creep is the thickness of the spine folds that have an end on each side of it.
+  claim if succeeds and source.sizes is some(sizes) and fold_sections(source) returns sheets {
+    leaves = gathered(source.booklet, leaves_by_section(sheets))
+    result.measures is some(measures)
+      and measures.creeps.size == leaves.size
+      and every at, creep in measures.creeps {
+        creep.units == measure.creep_at(at, leaves, sizes.stocks, source.trimmed)
+      }
+  }
+
   sheets = fold_sections(source)
   sections = leaves_by_section(sheets)
   leaves = gather(source.booklet, sections)
@@ -340,6 +352,7 @@ pub fn impose(source: Plan) -> Layout {
   turns = source.turns()
   placements = place_all(pages, leaves, turns)
   spine = trim(source, leaves, pages)
+  proof spine_folds_pair_the_leaves(leaves, sheets, source.trimmed)
   measures = put_on_paper(source, sheets, leaves, placements)
   layout = Layout {
     grids: sheets.map(sheet => sheet.grid),

@@ -2,6 +2,8 @@
 //
 // A leaf's place is its page, plus the allowance at each trimmed edge. A sheet's places butt
 // together in one block, which is centered on the front and stands on the gripper margin.
+part proofs/creeping
+
 import ./binding { Leaf }
 import ./impose { Placement }
 import ./paper { Cell, Edge, Folded, Grid }
@@ -91,15 +93,38 @@ fn room_needed(sheet: Folded, stock: Stock, sizes: Sizes, trimmed: [Edge]) -> Ex
   Extent { width: block.width, height: block.height + stock.gripper * strips }
 }
 
+// A leaf's creep, in Mm's units: the thickness of the spine folds with an end on each side of it.
+pub spec fn creep_at(at: Int, leaves: [Leaf], stocks: [Stock], trimmed: [Edge]) -> Int {
+  has_creep = trimmed.has(:right) and not trimmed.has(:left)
+  if has_creep { thickness_across(leaves, stocks, at, at + 1) } else { 0 }
+}
+
 // Returns how much each leaf loses at its outer edge: the thickness of the spine folds around it.
 fn creeps_of(leaves: [Leaf], stocks: [Stock], trimmed: [Edge]) -> List<Mm> {
+  proved require trimmed.has(:left) or are_paired(leaves)
+  claim result.size == leaves.size
+  claim every at, creep in result { creep.units == creep_at(at, leaves, stocks, trimmed) }
+
   if trimmed.has(:left) or not trimmed.has(:right) { return List.filled(leaves.size, Mm(0)) }
 
   // Going through the booklet, each spine fold begins at one leaf and ends at a later one.
   var creeps = List<Mm>(), passed = Set<(Size, Cell)>(), around = Mm(0)
-  for leaf in leaves {
+  for at, leaf in leaves {
+    invariant creeps.size == at and around.units == thickness_across(leaves, stocks, at, at)
+    invariant every done, creep in creeps {
+      creep.units == thickness_across(leaves, stocks, done, done + 1)
+    }
+
+    invariant every done in 0..at { passed.has((leaves[done].section, leaves[done].layer.cell)) }
+    invariant every key in passed {
+      any done in 0..at { key == (leaves[done].section, leaves[done].layer.cell) }
+    }
+
     thickness = stocks[leaf.section].thickness
     ends_a_fold = passed.has((leaf.section, leaf.layer.neighbor(:left)))
+    prove ends_a_fold == any other in 0..at { are_hinged(leaves, at, other) }
+    prove ends_a_fold != any other in at + 1..leaves.size { are_hinged(leaves, at, other) }
+    proof one_fold_ends_at_a_leaf(leaves, stocks, at, at)
     if ends_a_fold { around -= thickness }
     creeps.push(around)
     if not ends_a_fold { around += thickness }
@@ -118,6 +143,21 @@ pub fn measure(
   leaves: [Leaf],
   placements: [Placement],
 ) -> Measures {
+  proved require trimmed.has(:left) or are_paired(leaves)
+
+  // Each leaf loses just its creep, and a plan is refused for creep only if that's the whole width.
+  claim if succeeds {
+    result.creeps.size == leaves.size and every at, creep in result.creeps {
+      creep.units == creep_at(at, leaves, sizes.stocks, trimmed) and 0 <= creep < sizes.page.width
+    }
+  }
+
+  claim if fails Misfit.no_width(at, creep) {
+    at < leaves.size
+      and creep.units == creep_at(at, leaves, sizes.stocks, trimmed)
+      and creep >= sizes.page.width
+  }
+
   var needs = List<Extent>()
   for section, sheet in sheets {
     stock = sizes.stocks[section]

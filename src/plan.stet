@@ -425,6 +425,8 @@ fn Parser.statement(edit self) {
 }
 
 fn Parser.sizes(self) -> Sizes? {
+  claim if succeeds and result is some(sizes) { sizes.stocks.size == @sections.size }
+
   page = @page_size else {
     if @without_size is some(mistake) { fail mistake }
     return none
@@ -432,6 +434,8 @@ fn Parser.sizes(self) -> Sizes? {
 
   var stocks = List<Stock>()
   for number, section in @sections {
+    invariant stocks.size == number
+
     stock = @section_stocks.get(number) else fail Mistake {
       at: section.at,
       message: "section \"{section.name}\" needs a paper, since the plan has a size; add \"on\" and a paper's name after its fold",
