@@ -1,13 +1,13 @@
 // Turning a plan into a layout. The paper is followed forward into a booklet, whose faces are then
 // numbered and traced back to the flat sheets.
-part proofs/gathering, proofs/placing, proofs/pairing
+part proofs/gathering, proofs/placing, proofs/pairing, proofs/fitting
 
 import ./binding { Binding, Leaf }
-import ./measure { Measures }
+import ./measure { Area, Extent, Measures }
 import ./paging { Hand, Page }
 import ./paper { Cell, Edge, Folded, Grid, Side }
 import ./plan { FoldSequence, Mistake, Part, Plan }
-import ./press { Turn }
+import ./press { Mm, Sizes, Turn }
 import ./rules
 
 // One side of one section's sheet.
@@ -29,7 +29,7 @@ pub data Layout {
 }
 
 // Is true if the placement is on this face of the leaf, which is its front at an even position.
-spec fn is_face_of(placement: Placement, leaf: Leaf, position: Int, turns: [Turn]) -> Bool {
+pub spec fn is_face_of(placement: Placement, leaf: Leaf, position: Int, turns: [Turn]) -> Bool {
   spot = placement.spot
   turn = turns.get(leaf.section) else return false
   pose = leaf.layer.pose
@@ -242,6 +242,10 @@ fn put_on_paper(
   leaves: [Leaf],
   placements: [Placement],
 ) -> Measures? {
+  proved require if source.sizes is some(sizes) {
+    measure.are_faces(placements, leaves, sheets, sizes)
+  }
+
   proved require source.trimmed.has(:left) or measure.are_paired(leaves)
 
   sizes = try source.sizes
@@ -334,6 +338,40 @@ pub fn impose(source: Plan) -> Layout {
     is_traced(result, gathered(source.booklet, leaves_by_section(sheets)), sheets)
   }
 
+  claim if succeeds { (result.measures is none) == (source.sizes is none) }
+
+  // Each page is just what trimming leaves of its place, in a block that its paper has room for.
+  claim if succeeds and source.sizes is some(sizes) and result.measures is some(measures) {
+    rules.are_left_by_trimming(measures, result.placements, result.grids, sizes, source.trimmed)
+      and rules.have_room(measures, result.placements, result.grids, sizes, source.trimmed)
+  }
+
+  // A leaf's two pages cover exactly the same piece of paper.
+  claim if succeeds and source.sizes is some(sizes) and result.measures is some(measures) {
+    every leaf in 0..result.placements.size / 2 {
+      stock = sizes.stocks[result.placements[2 * leaf].spot.plate.section]
+      rules.are_the_same_paper(measures.areas[2 * leaf], measures.areas[2 * leaf + 1], stock)
+    }
+  }
+
+  // No page leaves its paper or enters the gripper margin.
+  claim if succeeds and source.sizes is some(sizes) and result.measures is some(measures) {
+    every at, placement in result.placements {
+      rules.is_printable(measures.areas[at], sizes.stocks[placement.spot.plate.section])
+    }
+  }
+
+  // No page overlaps another.
+  claim if succeeds and result.measures is some(measures) {
+    every b_at, b in result.placements {
+      every a_at in 0..b_at {
+        if result.placements[a_at].spot.plate == b.spot.plate {
+          rules.are_apart(measures.areas[a_at], measures.areas[b_at])
+        }
+      }
+    }
+  }
+
   // A leaf's creep is the thickness of the spine folds that have an end on each side of it.
   claim if succeeds and source.sizes is some(sizes) and fold_sections(source) returns sheets {
     leaves = gathered(source.booklet, leaves_by_section(sheets))
@@ -371,5 +409,9 @@ pub fn impose(source: Plan) -> Layout {
   }
 
   proof every_fold_is_found(layout, leaves, sheets, source.trimmed)
+  if source.sizes is some(sizes) and measures is some(found) {
+    proof pages_keep_clear(layout, found, leaves, sheets, sizes, source.trimmed)
+  }
+
   layout
 }

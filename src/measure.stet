@@ -6,8 +6,9 @@ part proofs/creeping
 
 import ./binding { Leaf }
 import ./impose { Placement }
-import ./paper { Cell, Edge, Folded, Grid }
-import ./press { Length, Mm, Sizes, Stock }
+import ./paper { Cell, Edge, Folded, Grid, Side }
+import ./press { Length, Mm, Sizes, Stock, Turn }
+import ./rules
 
 pub data Extent { width: Mm, height: Mm }
 
@@ -84,8 +85,29 @@ fn leaf_area(leaf: Leaf, creep: Mm, sizes: Sizes, trimmed: [Edge]) -> Area {
   area.without(pose.sheet_edge(:right), creep)
 }
 
+spec fn turns_of(sizes: Sizes) -> [Turn] { sizes.stocks.map(stock => stock.turn) }
+
+// Returns where the page on this side of a leaf lies, as that side is seen.
+fn page_area(leaf: Leaf, side: Side, creep: Mm, sizes: Sizes, trimmed: [Edge]) -> Area {
+  claim every placement: Placement {
+    every at: Size {
+      if placement.spot.plate.side == side
+          and impose.is_face_of(placement, leaf, at, turns_of(sizes)) {
+        rules.is_left_by_trimming(result, placement, at, leaf.grid, creep, sizes, trimmed)
+      }
+    }
+  }
+
+  front = leaf_area(leaf, creep, sizes, trimmed)
+  if side == :front { front } else { front.from_behind(sizes.stocks[leaf.section]) }
+}
+
 // A tumbled sheet is gripped at one end for its front, and at the other for its back.
 fn room_needed(sheet: Folded, stock: Stock, sizes: Sizes, trimmed: [Edge]) -> Extent {
+  claim every layer in sheet.layers {
+    rules.is_room_for(result, sheet.grid, rules.place_size(layer.pose.head, sizes, trimmed), stock)
+  }
+
   // A sheet's pages are all on their sides or none is, so any one gives the size of its places.
   place = place_extent(sheet.layers[0].pose.head, sizes, trimmed)
   block = block_area(sheet.grid, place, stock)
@@ -136,6 +158,21 @@ fn creeps_of(leaves: [Leaf], stocks: [Stock], trimmed: [Edge]) -> List<Mm> {
 
 pub type Misfit = paper_too_small(section: Size, needs: Extent) | no_width(leaf: Size, creep: Mm)
 
+// Is true if the placements are the faces of these leaves, which come from these sheets.
+pub spec fn are_faces(
+  placements: [Placement],
+  leaves: [Leaf],
+  sheets: [Folded],
+  sizes: Sizes,
+) -> Bool {
+  sizes.stocks.size == sheets.size
+    and placements.size == 2 * leaves.size
+    and (every leaf in leaves { impose.comes_from(leaf, sheets) })
+    and every at, placement in placements {
+      impose.is_face_of(placement, leaves[at / 2], at, turns_of(sizes))
+    }
+}
+
 pub fn measure(
   sizes: Sizes,
   trimmed: [Edge],
@@ -143,7 +180,34 @@ pub fn measure(
   leaves: [Leaf],
   placements: [Placement],
 ) -> Measures {
+  proved require are_faces(placements, leaves, sheets, sizes)
   proved require trimmed.has(:left) or are_paired(leaves)
+
+  spec grids = sheets.map(sheet => sheet.grid)
+  claim if succeeds {
+    rules.are_left_by_trimming(result, placements, grids, sizes, trimmed)
+  }
+
+  claim if succeeds { rules.have_room(result, placements, grids, sizes, trimmed) }
+  claim if succeeds {
+    every at, leaf in leaves {
+      rules.are_the_same_paper(
+        result.areas[2 * at],
+        result.areas[2 * at + 1],
+        sizes.stocks[leaf.section],
+      )
+    }
+  }
+
+  // A paper is refused only if it's too small for what its section really needs.
+  claim if fails Misfit.paper_too_small(section, room) {
+    section < sheets.size
+      and not rules.fits(room, sizes.stocks[section])
+      and every layer in sheets[section].layers {
+        place = rules.place_size(layer.pose.head, sizes, trimmed)
+        rules.is_room_for(room, grids[section], place, sizes.stocks[section])
+      }
+  }
 
   // Each leaf loses just its creep, and a plan is refused for creep only if that's the whole width.
   claim if succeeds {
@@ -160,6 +224,14 @@ pub fn measure(
 
   var needs = List<Extent>()
   for section, sheet in sheets {
+    invariant needs.size == section
+    invariant every done, room in needs {
+      rules.fits(room, sizes.stocks[done]) and every layer in sheets[done].layers {
+        place = rules.place_size(layer.pose.head, sizes, trimmed)
+        rules.is_room_for(room, grids[done], place, sizes.stocks[done])
+      }
+    }
+
     stock = sizes.stocks[section]
     room = room_needed(sheet, stock, sizes, trimmed)
     if room.width > stock.size.width or room.height > stock.size.height {
@@ -175,9 +247,7 @@ pub fn measure(
   }
 
   areas = List.filled_by(placements.size, at => {
-    plate = placements[at].spot.plate
-    front = leaf_area(leaves[at / 2], creeps[at / 2], sizes, trimmed)
-    if plate.side == :front { front } else { front.from_behind(sizes.stocks[plate.section]) }
+    page_area(leaves[at / 2], placements[at].spot.plate.side, creeps[at / 2], sizes, trimmed)
   })
 
   Measures { needs, creeps, areas }

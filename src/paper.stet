@@ -73,6 +73,11 @@ pub spec fn Layer.runs_on_to(self, cell: Cell, edge: Edge) -> Bool {
   cell.column == @cell.column + toward.dx and cell.row == @cell.row + toward.dy
 }
 
+// Is true if both pages are on their sides on the flat sheet, or neither is.
+pub spec fn Layer.lies_like(self, other: Layer) -> Bool {
+  @pose.head.is_vertical() == other.pose.head.is_vertical()
+}
+
 pub type Count = Int where 1 <= it <= max_leaves
 pub data Share { parts: Count, of: Count } where parts < of
 pub type Way = over | under
@@ -241,10 +246,11 @@ spec fn copies(panels: [Panel], cell: Cell) -> Int {
   panels.count(panel => panel.layer.cell == cell)
 }
 
-// Is true if every panel is within the packet's outline, and none has come away from a neighbor.
+// Is true if every panel is within the packet's outline, and none has come away from a neighbor or
+// lies crosswise to another.
 spec fn is_intact(size: Grid, panels: [Panel]) -> Bool {
   (every panel in panels { panel.is_within(size) }) and every a in panels {
-    every b in panels { is_untorn(a, b) }
+    every b in panels { is_untorn(a, b) and a.layer.lies_like(b.layer) }
   }
 }
 
@@ -342,6 +348,9 @@ pub type Folded { pub readonly grid: Grid, pub readonly layers: List<Layer> }
     @layers.count(layer => layer.cell == cell) == Int(@grid.has(cell))
   }
   claim every layer in @layers { @grid.has(layer.cell) }
+  claim every a in @layers {
+    every b in @layers { a.lies_like(b) }
+  }
   // Nothing is torn: neighbors on the sheet are folded back on each other, along a shared edge.
   claim every a in @layers {
     every b in @layers {

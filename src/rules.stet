@@ -1,7 +1,9 @@
 // The rules that `impose` claims of a finished layout. They look only at the plates, and use none
 // of the code that folds or places, so that a slip there can't change them too.
 import ./impose { Layout, Placement, Spot }
-import ./paper { Edge }
+import ./measure { Area, Extent, Measures }
+import ./paper { Edge, Grid }
+import ./press { Mm, Sizes, Stock }
 
 // Is true if the place is on one of the sheets.
 pub spec fn is_on_a_sheet(layout: Layout, spot: Spot) -> Bool {
@@ -87,5 +89,122 @@ pub spec fn hangs_from_the_spine(layout: Layout, placement: Placement, position:
         :left => spot.column > 0
       }
     }
+  }
+}
+
+// The rest are for a plan with a size. Their sums are in Mm's units.
+
+// Is true if the two rectangles, on opposite sides of a sheet, are the same piece of its paper.
+pub spec fn are_the_same_paper(a: Area, b: Area, stock: Stock) -> Bool {
+  a.width == b.width and a.height == b.height and match stock.turn {
+    :like_a_page => a.y == b.y and a.x + a.width + b.x == stock.size.width
+    :tumble => a.x == b.x and a.y + a.height + b.y == stock.size.height
+  }
+}
+
+// Is true if the rectangle isn't empty, is on the paper, and is clear of the strip along the
+// bottom.
+pub spec fn is_printable(area: Area, stock: Stock) -> Bool {
+  0 <= area.x < area.x + area.width <= stock.size.width
+    and 0 <= area.y < area.y + area.height <= stock.size.height - stock.gripper
+}
+
+pub spec fn are_apart(a: Area, b: Area) -> Bool {
+  a.x + a.width <= b.x or b.x + b.width <= a.x or a.y + a.height <= b.y or b.y + b.height <= a.y
+}
+
+// Returns the width and height, on the plate, of the place for a page whose top points to `head`.
+pub spec fn place_size(head: Edge, sizes: Sizes, trimmed: [Edge]) -> (Int, Int) {
+  allowance = sizes.allowance.units
+  width = sizes.page.width.units
+    + (if trimmed.has(:left) { allowance } else { 0 })
+    + if trimmed.has(:right) { allowance } else { 0 }
+  height = sizes.page.height.units
+    + (if trimmed.has(:top) { allowance } else { 0 })
+    + if trimmed.has(:bottom) { allowance } else { 0 }
+  if head is :top | :bottom { (width, height) } else { (height, width) }
+}
+
+// Is true if this is the size of a grid of such places, with its gripper strips.
+pub spec fn is_room_for(needs: Extent, grid: Grid, place: (Int, Int), stock: Stock) -> Bool {
+  needs.width.units == place.0 * grid.columns
+    and needs.height.units
+      == place.1 * grid.rows
+        + stock.gripper.units
+        + if stock.turn == :tumble { stock.gripper.units } else { 0 }
+}
+
+pub spec fn fits(needs: Extent, stock: Stock) -> Bool {
+  needs.width <= stock.size.width and needs.height <= stock.size.height
+}
+
+// Returns how much the knife takes off a place, at the border that ends up at this edge.
+spec fn cut_off(edge: Edge, creep: Mm, sizes: Sizes, trimmed: [Edge]) -> Int {
+  (if trimmed.has(edge) { sizes.allowance.units } else { 0 })
+    + if edge == :right { creep.units } else { 0 }
+}
+
+// Is true if the rectangle is what trimming leaves of the place where the diagram has its page. The
+// block is centered, and stands on the gripper margin, which tumbling brings to the top.
+pub spec fn is_left_by_trimming(
+  area: Area,
+  placement: Placement,
+  position: Int,
+  grid: Grid,
+  creep: Mm,
+  sizes: Sizes,
+  trimmed: [Edge],
+) -> Bool {
+  opaque
+
+  spot = placement.spot
+  stock = sizes.stocks.get(spot.plate.section) else return false
+  (width, height) = place_size(placement.head, sizes, trimmed)
+  block_top = if spot.plate.side == :back and stock.turn == :tumble {
+    stock.gripper.units
+  } else {
+    stock.size.height.units - stock.gripper.units - height * grid.rows
+  }
+
+  top = cut_off(booklet_edge(placement, position, :top), creep, sizes, trimmed)
+  right = cut_off(booklet_edge(placement, position, :right), creep, sizes, trimmed)
+  bottom = cut_off(booklet_edge(placement, position, :bottom), creep, sizes, trimmed)
+  left = cut_off(booklet_edge(placement, position, :left), creep, sizes, trimmed)
+  block_left = area.x.units - left - width * spot.column
+  2 * block_left + width * grid.columns == stock.size.width.units
+    and area.y.units == block_top + height * spot.row + top
+    and area.width.units == width - left - right
+    and area.height.units == height - top - bottom
+}
+
+pub spec fn are_left_by_trimming(
+  measures: Measures,
+  placements: [Placement],
+  grids: [Grid],
+  sizes: Sizes,
+  trimmed: [Edge],
+) -> Bool {
+  measures.areas.size == placements.size and every at, placement in placements {
+    grids.get(placement.spot.plate.section) is some(grid)
+      and measures.creeps.get(at / 2) is some(creep)
+      and is_left_by_trimming(measures.areas[at], placement, at, grid, creep, sizes, trimmed)
+  }
+}
+
+// Is true if each section needs just the room for its block and strips, and its paper has that.
+pub spec fn have_room(
+  measures: Measures,
+  placements: [Placement],
+  grids: [Grid],
+  sizes: Sizes,
+  trimmed: [Edge],
+) -> Bool {
+  every placement in placements {
+    number = placement.spot.plate.section
+    grids.get(number) is some(grid)
+      and sizes.stocks.get(number) is some(stock)
+      and measures.needs.get(number) is some(needs)
+      and is_room_for(needs, grid, place_size(placement.head, sizes, trimmed), stock)
+      and fits(needs, stock)
   }
 }

@@ -62,7 +62,7 @@ spec fn are_leaves_of(sections: [List<Leaf>], sheets: [Folded]) -> Bool {
     and every number, sheet in sheets { is_cut_from(sections[number], number, sheet) }
 }
 
-spec fn comes_from(leaf: Leaf, sheets: [Folded]) -> Bool {
+pub spec fn comes_from(leaf: Leaf, sheets: [Folded]) -> Bool {
   sheets.get(leaf.section) is some(sheet)
     and leaf.grid == sheet.grid
     and sheet.layers.has(leaf.layer)
