@@ -141,15 +141,21 @@ test "--csv lists every position in reading order" with scenarios {
   })
 }
 
-const example: Str = embed "../examples/almanaque.folds"
+const without_size: Str = embed "../examples/almanaque.folds"
+const with_size: Str = embed "../examples/passatempo.folds"
 
 test "a plan with any one typo is compiled or rejected, and never panics" {
+  example = each(without_size, with_size)
   for at in 0..example.size {
-    for typo in ["", " ", "0", "9", "999999999999999999", ",", "-", "/", "(", ")", "#", "é"] {
+    for typo in [
+      "", " ", "0", "9", "999999999999999999", ",", "-", "/", "(", ")", "#", "é", ".", "x",
+    ] {
       text = example[..at] + typo + example[at + 1..]
-      _ = compile(text, false) catch mistake {
-        expect (mistake.at else 0) <= text.size
-        ""
+      for as_csv in [false, true] {
+        _ = compile(text, as_csv) catch mistake {
+          expect (mistake.at else 0) <= text.size
+          ""
+        }
       }
     }
   }

@@ -15,6 +15,8 @@ check() {
 check "$examples/caca-palavras.folds" 33
 grep -qx 'Blanks: 1 after page 29, 2 after page 31' sheets
 check "$examples/almanaque.folds" 54
+check "$examples/passatempo.folds" 36
+grep -qx 'Creep: up to 0.61 mm' sheets
 
 # Brackets as deep as they may go, with a section at every level.
 cat > deep <<END
@@ -38,6 +40,18 @@ trim top, right, bottom
 color 1-1000
 END
 check large 204799
+
+# The same on the largest paper. Its 51,200 spine folds all lie inside one another.
+cat > sized <<END
+size 300 x 300
+allowance 2.5
+paper huge = 10000 x 10000, gripper 120, thickness 0.005, tumble
+$(sed 's/= largest$/& on huge/' large)
+END
+check sized 204799
+grep -qx 'Creep: up to 255.995 mm' sheets
+test "$(grep -cx '  Paper huge: needs 9680 x 10000 of 10000 x 10000 mm' sheets)" = 100
+grep -q '^102400,s100,.*,44.005,300$' table
 
 code=0
 grep -v '^trim' large | "$PROGRAM" - > sheets 2> errors || code=$?
