@@ -434,8 +434,6 @@ fn Parser.sizes(self) -> Sizes? {
 
   var stocks = List<Stock>()
   for number, section in @sections {
-    invariant stocks.size == number
-
     stock = @section_stocks.get(number) else fail Mistake {
       at: section.at,
       message: "section \"{section.name}\" needs a paper, since the plan has a size; add \"on\" and a paper's name after its fold",

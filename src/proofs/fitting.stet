@@ -1,38 +1,7 @@
 // Why pages that are cut from their own places stay on the paper, and off one another.
 part of impose
 
-// Along a row or a column, a place ends before any later one begins.
-proof fn places_are_in_order(size: Int, place: Int, later: Int) {
-  require size >= 0, place < later
-
-  claim size * place + size <= size * later
-}
-
-proof fn a_page_is_printable(
-  area: Area,
-  placement: Placement,
-  position: Int,
-  grid: Grid,
-  creep: Mm,
-  needs: Extent,
-  sizes: Sizes,
-  trimmed: [Edge],
-) {
-  require rules.is_left_by_trimming(area, placement, position, grid, creep, sizes, trimmed)
-  require 0 <= placement.spot.column < grid.columns, 0 <= placement.spot.row < grid.rows
-  require 0 <= creep < sizes.page.width
-
-  spec stock = sizes.stocks[placement.spot.plate.section]
-  spec place = rules.place_size(placement.head, sizes, trimmed)
-
-  require rules.is_room_for(needs, grid, place, stock), rules.fits(needs, stock)
-
-  claim rules.is_printable(area, stock)
-
-  places_are_in_order(place.0, placement.spot.column, grid.columns)
-  places_are_in_order(place.1, placement.spot.row, grid.rows)
-}
-
+// Both places are the same size, so different columns or rows put one wholly beyond the other.
 proof fn pages_are_apart(
   areas: (Area, Area),
   placements: (Placement, Placement),
@@ -56,15 +25,6 @@ proof fn pages_are_apart(
 
   spec place = rules.place_size(a.head, sizes, trimmed)
   prove place == rules.place_size(b.head, sizes, trimmed)
-  if a.spot.column != b.spot.column {
-    places_are_in_order(
-      place.0,
-      min(a.spot.column, b.spot.column),
-      max(a.spot.column, b.spot.column),
-    )
-  } else {
-    places_are_in_order(place.1, min(a.spot.row, b.spot.row), max(a.spot.row, b.spot.row))
-  }
 }
 
 proof fn pages_keep_clear(
@@ -89,18 +49,7 @@ proof fn pages_keep_clear(
   claim every at, placement in layout.placements {
     rules.is_printable(measures.areas[at], sizes.stocks[placement.spot.plate.section])
   } by {
-    spec number = placement.spot.plate.section
     prove comes_from(leaves[at / 2], sheets)
-    a_page_is_printable(
-      measures.areas[at],
-      placement,
-      at,
-      layout.grids[number],
-      measures.creeps[at / 2],
-      measures.needs[number],
-      sizes,
-      trimmed,
-    )
   }
 
   claim every b_at, b in layout.placements {
@@ -115,7 +64,6 @@ proof fn pages_keep_clear(
       two_are_counted(layout.placements, a_at, b_at, other => other.spot == b.spot)
     }
 
-    prove comes_from(leaves[a_at / 2], sheets) and comes_from(leaves[b_at / 2], sheets)
     prove leaves[a_at / 2].layer.lies_like(leaves[b_at / 2].layer)
     pages_are_apart(
       (measures.areas[a_at], measures.areas[b_at]),

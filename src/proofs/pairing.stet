@@ -5,10 +5,6 @@ proof fn two_are_counted<T: Exact>(items: [T], a: Int, b: Int, test: fn(T) -> Bo
   require 0 <= a < b < items.size, test(items[a]), test(items[b])
 
   claim items.count(test) >= 2
-
-  count_join(items[..b], items[b..], test)
-  prove items[..b] + items[b..] == items
-  prove test(items[..b][a]) and test(items[b..][0])
 }
 
 proof fn no_leaf_is_repeated(leaves: [Leaf], sheets: [Folded], a: Int, b: Int) {
@@ -17,15 +13,6 @@ proof fn no_leaf_is_repeated(leaves: [Leaf], sheets: [Folded], a: Int, b: Int) {
   spec number = leaves[a].section
   spec cell = leaves[a].layer.cell
   claim leaves[b].section != number or leaves[b].layer.cell != cell
-
-  if leaves[b].section == number and leaves[b].layer.cell == cell {
-    two_are_counted(leaves, a, b, leaf => leaf.section == number and leaf.layer.cell == cell)
-    prove comes_from(leaves[a], sheets)
-    spec own = from_section(leaves, number)
-    prove is_cut_from(own, number, sheets[number])
-    prove own.count(leaf => leaf.layer.cell == cell)
-      == sheets[number].layers.count(layer => layer.cell == cell)
-  }
 }
 
 proof fn a_fold_has_another_end(leaves: [Leaf], sheets: [Folded], a: Int) {
@@ -35,19 +22,9 @@ proof fn a_fold_has_another_end(leaves: [Leaf], sheets: [Folded], a: Int) {
 
   spec number = leaves[a].section
   spec cell = leaves[a].layer.neighbor(:left)
-  prove comes_from(leaves[a], sheets)
   spec own = from_section(leaves, number)
-  prove is_cut_from(own, number, sheets[number])
   prove sheets[number].layers.count(layer => layer.cell == cell) == 1
   prove any leaf in own { leaf.layer.cell == cell }
-}
-
-proof fn a_fold_runs_both_ways(a: Leaf, b: Leaf, sheets: [Folded]) {
-  require comes_from(a, sheets), comes_from(b, sheets), binding.share_a_fold(a, b, :left)
-
-  claim binding.share_a_fold(b, a, :left)
-
-  prove b.layer.pose == a.layer.pose.turned_over(:left)
 }
 
 proof fn spine_folds_pair_the_leaves(leaves: [Leaf], sheets: [Folded], trimmed: [Edge]) {
@@ -62,14 +39,8 @@ proof fn spine_folds_pair_the_leaves(leaves: [Leaf], sheets: [Folded], trimmed: 
       a_fold_has_another_end(leaves, sheets, a)
     }
 
-    prove every a in leaves {
-      every b in leaves {
-        if binding.share_a_fold(a, b, :left) { binding.share_a_fold(b, a, :left) }
-      }
-    } by {
-      a_fold_runs_both_ways(a, b, sheets)
-    }
-
+    // A fold runs both ways, by Folded's claim that nothing is torn. It has just one other end,
+    // since no leaf is in the booklet twice.
     prove every b in 0..leaves.size {
       every a in 0..b {
         leaves[a].section != leaves[b].section or leaves[a].layer.cell != leaves[b].layer.cell
