@@ -1,6 +1,6 @@
 # folds
 
-Works out where each page of a booklet goes on the press sheets, and which way up, from a plan of how the sheets are folded, gathered and trimmed. It draws both sides of every sheet, lists the pages that share a color side, and shows where blanks are needed.
+Works out where each page of a booklet goes on the press sheets, and which way up, from a plan of how the sheets are folded, gathered and trimmed. It draws both sides of every sheet, lists the pages that share a color side, and shows where blanks are needed. Given a page size and papers, it also checks that each sheet fits, and places every page in millimeters.
 
     stet build                                      # writes tmp/main
     tmp/main examples/caca-palavras.folds           # diagrams
@@ -39,25 +39,28 @@ Among other things, that prints:
       │  6 ↑  │  15 ↑ │  18 ↑ │  3 ↑  │
       └───────┴───────┴───────┴───────┘
 
-An arrow points to the top of its page. A back is drawn as you see it after turning the sheet over like a page. In the CSV, columns and rows count from 1 at the top left of the diagram, and rotation is in degrees clockwise.
+An arrow points to the top of its page. A back is drawn as you see it after turning the sheet over like a page, unless its paper tumbles. In the CSV, columns and rows count from 1 at the top left of the diagram, and rotation is in degrees clockwise.
 
 Without its `trim` line, the plan is rejected:
 
     plan:9:9: an untrimmed fold at the top of section "miolo" joins page 4 to page 9; add "trim top, right"
 
 ## The language
-A plan needs one `pages` and one `bind`. Line breaks don't matter, and `#` starts a comment. A name starts with a letter, accented or not, and may go on with digits, `-` and `_`. Define a fold before its sections, and the sections before `bind`.
+A plan needs one `pages` and one `bind`. Line breaks don't matter, and `#` starts a comment. A name starts with a letter, accented or not, and may go on with digits, `-` and `_`. Define a fold or a paper before its sections, and the sections before `bind`.
 
 | Statement | Meaning |
 |-|-|
 | `pages 45` | There are 45 pages to print, counting the covers. |
 | `fold NAME = STEP, ...` | Names a fold sequence. `fold NAME = flat` is a single leaf. |
-| `section NAME, ... = FOLD` | Each name is one sheet, folded that way. |
+| `section NAME, ... = FOLD` | Each name is one sheet, folded that way. With `size`, add `on PAPER`. |
 | `bind PART` | How the sections are gathered. Each is used exactly once. |
 | `trim top, right, bottom` | The edges that are cut off the gathered booklet. `left` cuts off the spine, for gluing. |
 | `color 1, 10-11, capa back` | Pages, or whole sides, that need color. |
 | `recto 3, 30` and `verso 28` | These must be right-hand, or left-hand, pages. A blank is added where that takes one. For a spread, give both pages, as in `verso 28  recto 29`. |
 | `blanks before 44` | Spare blanks go here, and not at the very end. From this page on, a blank for `recto` or `verso` comes after its page. |
+| `size 135 x 205` | The finished page's width and height. Every section then needs a paper. |
+| `allowance 3` | What's cut off at each trimmed edge. It needs `size`, and is 0 if it's left out. |
+| `paper NAME = 660 x 480, OPTION, ...` | Names a paper, and needs `size`. The options are `gripper 12`, `thickness 0.07` and `tumble`, in any order. A gripper or thickness that's left out is 0. |
 
 A part is a section, `nest(OUTER, ..., INNER)`, where each goes in the center of the one before, or `stack(FIRST, ..., LAST)`.
 
@@ -73,16 +76,50 @@ The sheet starts on the table with its front up. After the last step, what lies 
 
 A plan is also rejected if the pages don't fit, if a crease would run through a page, if something is nested in a part that has no single center fold, or if a leaf has no fold at the spine and the spine isn't cut off for gluing.
 
+## Real paper
+Lengths are millimeters, up to 10,000, with at most three digits after a decimal point. A width or height can't be 0. examples/passatempo.folds has:
+
+    size 135 x 205
+    allowance 3
+    paper couche = 330 x 240, gripper 10, thickness 0.12
+    paper jornal = 660 x 480, gripper 12, thickness 0.07, tumble
+
+    section capa = folio on couche
+    section miolo-1, miolo-2 = octavo on jornal
+
+The summary then gives the size and the largest creep, and each section says how much of its paper it needs:
+
+    Size: 135 x 205 mm
+    Creep: up to 0.61 mm
+
+    Section miolo-1: octavo, 4 across and 2 down
+      Paper jornal: needs 552 x 446 of 660 x 480 mm
+
+The CSV gains `x,y,width,height`, for blanks too. That's the finished page's rectangle as it lies on that side, from the paper's top left corner. Nothing is rounded.
+
+- **Placing.** Each place on a sheet is the page plus the allowance at each edge in `trim`. The places, turned as the diagram shows, butt together in one block, which is cut out before folding. On the front, the block is centered left to right, and stands on the gripper margin, a strip along the bottom that takes no ink. It's never turned to fit.
+- **Tumbling.** A paper with `tumble` is turned head to foot to print its back, whose diagram, columns, rows, rotations and positions are as seen after that turn. The back is gripped at the bottom too, so the paper needs room for two strips.
+- **Creep.** Inner leaves stick out, and are trimmed narrower. A leaf's creep is the sum of the thicknesses of the spine folds that wrap around its own, and both its pages lose that much at the outer edge. Folds side by side don't wrap each other. There's creep only when `right` is trimmed and `left` isn't.
+
+A plan is rejected if a section's block and strips exceed its paper, or if creep leaves a page no width.
+
 ## How sure it is
-The proofs start from the plan as it's been read, and end at the *layout*: the list of each page's sheet, side, place and rotation, from which the diagrams and the CSV are written. They cover the runs that finish without a panic.
+The proofs start from the plan as it's been read, and end at the *layout*: the list of each page's sheet, side, place, rotation and rectangle, from which the diagrams and the CSV are written. They cover the runs that finish without a panic.
 
 **Proved of every layout** (the claims on `impose`, in the terms of src/rules.stet)
 - It has every page exactly once, in order, and `recto` and `verso` are obeyed.
-- A leaf's two faces are back to back on one sheet, with their heads at the same edge. They're consecutive pages, unless one is a blank.
+- A leaf's two faces are back to back on one sheet, with their heads at the same edge, whether the sheet is turned like a page or its paper says to tumble it. They're consecutive pages, unless one is a blank.
 - Each place on each side of each sheet has exactly one page or blank.
 - Wherever two pages are neighbors on a side, the border between them is in the spine or at an edge that's trimmed. Unless the spine is cut off, every leaf has a fold there.
 - Such neighbors are a recto and a verso, and meet head to head, foot to foot, spine to spine or outer edge to outer edge, so folding them takes no tear.
 - The pages follow the leaves of each section's own fold, nested and stacked as `bind` says. Gathering never loses, repeats or reorders a section's leaves. The order and facing that folding gives those leaves is only tested.
+
+**Proved of every layout with a size,** for pages and blanks alike
+- A leaf's two pages cover exactly the same piece of paper, whichever way the sheet is turned.
+- No page overlaps another, leaves its paper, or enters the gripper margin, and none is empty.
+- Each rectangle is the place where the diagram has its page, in a block that's centered and stands on the front's gripper margin, less the allowance at each trimmed edge and the creep at the outer edge.
+- What a section needs is exactly its block and its strips, and its paper has room for that.
+- When `right` is trimmed and `left` isn't, a leaf's creep is the thickness of the spine folds that have one leaf before it and one after. Otherwise it's 0. That such a fold always wraps the leaf's own, and never crosses it, is only tested.
 
 **Also proved,** each of the step that decides it. That the step is given the right input, and that its answer is the one that's shown, is only tested.
 - An accepted fold ends at the size of one page, and creases only between pages.
@@ -91,6 +128,7 @@ The proofs start from the plan as it's been read, and end at the *layout*: the l
 - Glue is chosen exactly when the spine is cut off. Otherwise, staples are chosen exactly when the whole booklet has a center, and its folds are called side by side exactly when its leaves don't pair off around its middle.
 - Pages are refused only if no arrangement of blanks would fit them.
 - Trimming finds an untrimmed fold only where two leaves are really joined, at an edge that isn't trimmed.
+- A paper is refused only if it's too small for its section's block and strips, and creep only if it takes a leaf's whole width.
 - A side is chosen for color exactly when it was asked for, or holds a page that was.
 - A rejected plan prints no sheets, and the command exits with 1.
 
@@ -98,7 +136,8 @@ No rule rests on a check at run time.
 
 **Only tested**
 - **That real paper folds as the compiler thinks:** which layer ends up on top, and which way it faces. So reading order and upright pages rest on this too. A separate model prints the diagrams on simulated paper, folds it in three dimensions and reads the booklet. It's run on every sequence of up to three half folds, turns and flips, on generated booklets, on generated sequences of up to seven steps with any fractions, and on sheets of 1,024 leaves. The printers' usual 4-, 8- and 16-page schemes are tested too.
+- **That folding brings each rectangle to just what the knife leaves.** On generated booklets and papers, tumbled or not, the model prints the CSV's rectangles, cuts out the block, folds it and measures them. It works out creep from its own folds, checks the summary's `Size`, `Creep` and `Paper` lines, and checks that 0.001 mm too little is refused.
 - **That a good plan is accepted.** The model says which of its plans have to be, under every choice of trimming. The limits on leaves and brackets are tested on both sides.
 - **Writing the diagrams and the CSV.** For every booklet that the model folds, plates that are made from the CSV have to match the diagrams, and the printed instructions, and what's said of the spine, have to match its folds. Generated plans check the color that's shown in the summary, the diagrams and the CSV.
 - **Where the blanks go,** including `blanks before`, and how they're listed.
-- **Reading the plan,** with any line endings, the wording of messages, and that no plan causes a panic.
+- **Reading the plan,** with any line endings, the wording and order of messages, and that no plan causes a panic.
