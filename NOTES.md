@@ -1,7 +1,7 @@
 # Notes
 
 ## Open questions
-- **Is a blank a "page" that creep can leave no width?** Taken to be yes: the plan is rejected even if the leaf has only blanks, since the CSV gives a blank a rectangle too.
+- **What should happen to a bleed that has no room?** The ticket sets no limit, but a bleed that's wider than the allowance can break rule 8. Taken to be: the plan is rejected, but only if a page's printed rectangle really leaves its paper, enters the gripper margin, or overlaps another page's printed rectangle or a blank's finished one. So two bleeds may touch, but may not overlap, even in what's trimmed off. A bleed is never cut short to fit.
 
 ## Rules that must always hold
 1. When I fold, gather and trim the printed sheets as I described, I get every page exactly once, in reading order.
@@ -11,8 +11,11 @@
 5. A page that I want in color is on a side that's printed in color, and I pay for no color side that I didn't need or ask for.
 6. No page is dropped to make the booklet fit, and every place without a page is shown as a blank.
 7. A leaf's two pages cover exactly the same piece of paper, whichever way the sheet is turned.
-8. No page overlaps another, leaves its paper, or enters the gripper margin.
+8. No page overlaps another, leaves its paper, or enters the gripper margin. That goes for its bleed too.
 9. Printed, folded and trimmed as described, each page is exactly its rectangle, upright and in reading order.
+10. The rectangle that a page is printed in covers the whole finished page.
+11. A bleed never moves or resizes a finished page.
+12. A plan without `bleed` prints exactly as before.
 
 ## Other rules
 - A sheet has at most 1,024 leaves. The spec has no limit, but each fold doubles the work, and no press comes near it.
@@ -24,7 +27,8 @@
 - A sheet with no pages on it is accepted, and drawn as all blanks.
 - A fold that can't be made gets the plan rejected, even if no section uses it.
 - A length with a decimal point has digits on both sides of it, so `.5` and `5.` are rejected. So is `1.2500`, for its four digits.
-- `size` and `allowance` may come anywhere in the plan. A paper that no section uses is accepted, and changes nothing.
+- `size`, `allowance` and `bleed` may come anywhere in the plan. A paper that no section uses is accepted, and changes nothing.
 - A position can have a fourth digit after the point, since centering halves a length.
-- Only the first mistake in a plan is reported. A paper that's too small, and then too much creep, come after every other mistake. Of the sections that don't fit, the first that was defined is named.
+- Creep that leaves a leaf no width gets the plan rejected, even if the leaf has only blanks.
+- Only the first mistake in a plan is reported. A paper that's too small, then too much creep, and then a bleed that has no room, come after every other mistake. Of the sections that don't fit, the first that was defined is named.
 - A line, and so a comment, ends at any of Unicode's line endings: LF, CR LF, CR, VT, FF, NEL, LS or PS.
