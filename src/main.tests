@@ -412,3 +412,70 @@ test "a section with no paper is named" with scenarios {
       == CommandResult { exit_code: 1, stderr }
   })
 }
+
+const with_bleed = """
+  pages 3
+  fold folio = left over
+  size 135 x 205
+  allowance 3
+  bleed 2
+  paper couche = 330 x 240, gripper 10
+  section capa = folio on couche
+  bind capa
+  trim top, right, bottom
+
+  """
+
+test "the sheets of a plan with a bleed" with scenarios {
+  stdout = """
+    3 pages in a booklet of 4, on 1 sheet
+    Blanks: 1 after page 3
+    Trim: top, right, bottom
+    Size: 135 x 205 mm
+    Bleed: 2 mm
+    Creep: none
+    Spine: can be stapled through the center fold
+    Color: none
+
+    An arrow points to the top of its page. Each back is drawn as you see it
+    after turning the sheet over like a page. Start folding with the front up.
+
+    Section capa: folio, 2 across and 1 down
+      Paper couche: needs 276 x 221 of 330 x 240 mm
+      1. fold the left half over
+
+      capa front: 2-3
+      ┌───────┬───────┐
+      │  2 ↑  │  3 ↑  │
+      └───────┴───────┘
+
+      capa back: 1
+      ┌───────┬───────┐
+      │ blank │  1 ↑  │
+      └───────┴───────┘
+
+    """
+  with_tool(() => {
+    expect run_command("-", input: with_bleed) == CommandResult { stdout }
+  })
+}
+
+test "a bleed is rejected without a size, or if it's repeated" with scenarios {
+  input = """
+    pages 4
+    bleed 2
+    fold folio = left over
+    section capa = folio
+    bind capa
+    trim top, right, bottom
+    """
+  with_tool(() => {
+    expect run_command("-", input: input) == CommandResult {
+      exit_code: 1,
+      stderr: "-:2:1: \"bleed\" needs a statement such as \"size 135 x 205\"\n",
+    }
+
+    expect run_command("-", input: with_bleed + "bleed 2\n")
+      == CommandResult { exit_code: 1, stderr: "-:10:1: a plan can have only one \"bleed\"\n" }
+  })
+}

@@ -71,6 +71,7 @@ type Parser {
   color_sides: List<(Text, Size, Side)> = [],  // These sections may be defined later.
   page_size: Dimensions? = none,
   allowance: Length? = none,
+  bleed: Length? = none,
   stocks: Map<Text, Stock> = Map(),
   section_stocks: Map<Size, Stock> = Map(),
   without_size: Mistake? = none,  // This is what's wrong if `size` never comes.
@@ -372,6 +373,7 @@ type Statement =
   | color
   | size
   | allowance
+  | bleed
   | paper
 
 fn Parser.statement(edit self) {
@@ -382,7 +384,7 @@ fn Parser.statement(edit self) {
   what = "a statement ({Statement.all.map(statement => statement.name).join(", ")})"
   statement = @keyword(what, name => Statement.from_name(name))
   repeated = Mistake { at, message: "a plan can have only one \"{statement.name}\"" }
-  if statement is :allowance | :paper and @without_size is none {
+  if statement is :allowance | :bleed | :paper and @without_size is none {
     message = "\"{statement.name}\" needs a statement such as \"size 135 x 205\""
     @without_size = Mistake { at, message }
   }
@@ -420,6 +422,10 @@ fn Parser.statement(edit self) {
       if @allowance is not none { fail repeated }
       @allowance = @length()
     }
+    :bleed => {
+      if @bleed is not none { fail repeated }
+      @bleed = @length()
+    }
     :paper => @paper_statement()
   }
 }
@@ -442,7 +448,7 @@ fn Parser.sizes(self) -> Sizes? {
     stocks.push(stock)
   }
 
-  Sizes { page, allowance: @allowance else 0, stocks }
+  Sizes { page, allowance: @allowance else 0, bleed: @bleed, stocks }
 }
 
 fn missing(example: Str) -> Mistake {

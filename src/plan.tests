@@ -145,7 +145,7 @@ test "a length is exact, from 0 to 10,000, with up to three decimals" {
 }
 
 test "mistakes in a length" {
-  before = each("allowance", "size 1 x", "paper p =", "paper p = 1 x 1, gripper")
+  before = each("allowance", "bleed", "size 1 x", "paper p =", "paper p = 1 x 1, gripper")
   expect complaint("{before} {each("10000.001", "10001", "9".repeat(30))}")
     .ends_with(" -> a length can be at most 10,000 mm")
   expect complaint("{before} {each("1.0001", "1.2500", "1.", "1. 5")}")
@@ -198,4 +198,18 @@ test "the new words can still be names, and \"on\" is a whole word" {
   name = each("p", "ça")
   expect complaint("paper {name} = 1 x 1 " + start + "on{name}")
     .starts_with("on{name} -> expected a statement")
+}
+
+test "a bleed may come anywhere, and 0 isn't the same as none" {
+  expect parse("bleed 1.250 " + on_paper).sizes is some(first) and first.bleed == 1.25
+  expect parse(on_paper + "bleed 0").sizes is some(last) and last.bleed == 0
+  expect parse(on_paper).sizes is some(without) and without.bleed is none
+  expect complaint("pages 2 fold bleed = flat section bleed = bleed bind bleed") == "accepted"
+}
+
+test "a bleed needs a size, and is given only once" {
+  bleed = each("bleed 0 ", "bleed 2 ")
+  expect complaint(bleed + start + "bind a")
+    == "bleed -> \"bleed\" needs a statement such as \"size 135 x 205\""
+  expect complaint(bleed + on_paper + bleed) == "bleed -> a plan can have only one \"bleed\""
 }

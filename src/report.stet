@@ -96,7 +96,8 @@ fn size_lines(source: Plan, layout: Layout) -> Text {
   (some(sizes), some(measures)) = (source.sizes, layout.measures) else return ""
   most = measures.creeps.max() else panic("a booklet has no leaves")
   creep = if most == 0 { "none" } else { "up to {written(most)} mm" }
-  "Size: {written_size(sizes.page.width, sizes.page.height)} mm\nCreep: {creep}\n"
+  bleed = if sizes.bleed is some(length) { "Bleed: {written(length)} mm\n" } else { "" }
+  "Size: {written_size(sizes.page.width, sizes.page.height)} mm\n{bleed}Creep: {creep}\n"
 }
 
 fn paper_line(source: Plan, layout: Layout, section: Size) -> Text {

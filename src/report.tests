@@ -160,3 +160,13 @@ test "the size is in the summary, and each section says how much of its paper it
   expect text.contains("Trim: left\nSize: 100.5 x 150 mm\nCreep: none\nSpine: ")
   expect text.contains("1 down\n  Paper p: needs 100.5 x 150.01 of 110 x 160.125 mm\n\n")
 }
+
+test "a bleed adds its line to the summary, even if it's 0, and changes nothing else there" {
+  text = """
+    pages 4  size 100 x 150  allowance 2  paper p = 210 x 160  fold f = left over
+    section a = f on p  bind a  trim top, right
+    """
+  (given, shown) = each<(Str, Str)>(("0", "0"), ("1.250", "1.25"))
+  expect report("bleed {given} {text}")
+    == report(text).replace("mm\nCreep:", "mm\nBleed: {shown} mm\nCreep:")
+}
