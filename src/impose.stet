@@ -3,6 +3,7 @@
 part proofs/gathering, proofs/placing, proofs/pairing, proofs/fitting
 
 import ./binding { Binding, Leaf }
+import ./ink
 import ./measure { Area, Extent, Measures }
 import ./paging { Hand, Page }
 import ./paper { Cell, Edge, Folded, Grid, Side }
@@ -25,7 +26,8 @@ pub data Layout {
   turns: List<Turn>,            // for each section
   placements: List<Placement>,  // in reading order
   binding: Binding,
-  measures: Measures?,  // if the plan has a size
+  measures: Measures?,    // if the plan has a size
+  printed: List<Area?>?,  // if it has a bleed, for each placement: the ink, which a blank lacks
 }
 
 // Is true if the placement is on this face of the leaf, which is its front at an even position.
@@ -274,6 +276,12 @@ fn put_on_paper(
   }
 }
 
+fn add_bleed(source: Plan, placements: [Placement], measures: Measures?) -> List<Area?>? {
+  (some(sizes), some(found)) = (source.sizes, measures) else return none
+  bleed = try sizes.bleed
+  ink.printed_areas(bleed, source.trimmed, placements, found.areas)
+}
+
 pub fn impose(source: Plan) -> Layout {
   // The booklet has every page once, in order, and blanks everywhere else.
   claim if succeeds {
@@ -392,12 +400,14 @@ pub fn impose(source: Plan) -> Layout {
   spine = trim(source, leaves, pages)
   proof spine_folds_pair_the_leaves(leaves, sheets, source.trimmed)
   measures = put_on_paper(source, sheets, leaves, placements)
+  printed = add_bleed(source, placements, measures)
   layout = Layout {
     grids: sheets.map(sheet => sheet.grid),
     turns,
     placements,
     binding: spine,
     measures,
+    printed,
   }
 
   prove layout.placements.map(placement => placement.page) == pages

@@ -479,3 +479,102 @@ test "a bleed is rejected without a size, or if it's repeated" with scenarios {
       == CommandResult { exit_code: 1, stderr: "-:10:1: a plan can have only one \"bleed\"\n" }
   })
 }
+
+test "with a bleed, the CSV has the rectangle that each page is printed in" with scenarios {
+  stdout = """
+    page,section,side,column,row,rotation,color,x,y,width,height,print_x,print_y,print_width,print_height
+    1,capa,back,2,1,0,no,165,22,135,205,165,20,137,209
+    2,capa,front,1,1,0,no,30,22,135,205,28,20,137,209
+    3,capa,front,2,1,0,no,165,22,135,205,165,20,137,209
+    blank,capa,back,1,1,0,no,30,22,135,205,,,,
+
+    """
+  with_tool(() => {
+    expect run_command("--csv -", input: with_bleed) == CommandResult { stdout }
+  })
+}
+
+test "a bleed grows from the edge that creep has narrowed, on a tumbled sheet too" with scenarios {
+  input = """
+    pages 12
+    fold folio = left over
+    fold quarto = top over, left over
+    size 135 x 205
+    allowance 3
+    bleed 3
+    paper couche = 330 x 240, gripper 10, thickness 0.12
+    paper jornal = 330 x 480, gripper 12, thickness 0.07, tumble
+    section capa = folio on couche
+    section miolo = quarto on jornal
+    bind nest(capa, miolo)
+    trim top, right, bottom
+    color 1-1
+    """
+  stdout = """
+    page,section,side,column,row,rotation,color,x,y,width,height,print_x,print_y,print_width,print_height
+    1,capa,back,2,1,0,yes,165,22,135,205,165,19,138,211
+    2,capa,front,1,1,0,no,30,22,135,205,27,19,138,211
+    3,miolo,back,1,1,180,no,30.12,15,134.88,205,27.12,12,137.88,211
+    4,miolo,front,1,2,0,no,30.12,260,134.88,205,27.12,257,137.88,211
+    5,miolo,front,1,1,180,no,30.19,49,134.81,205,27.19,46,137.81,211
+    6,miolo,back,1,2,0,no,30.19,226,134.81,205,27.19,223,137.81,211
+    7,miolo,back,2,2,0,no,165,226,134.81,205,165,223,137.81,211
+    8,miolo,front,2,1,180,no,165,49,134.81,205,165,46,137.81,211
+    9,miolo,front,2,2,0,no,165,260,134.88,205,165,257,137.88,211
+    10,miolo,back,2,1,180,no,165,15,134.88,205,165,12,137.88,211
+    11,capa,front,2,1,0,no,165,22,135,205,165,19,138,211
+    12,capa,back,1,1,0,yes,30,22,135,205,27,19,138,211
+
+    """
+  with_tool(() => {
+    expect run_command("--csv -", input: input) == CommandResult { stdout }
+  })
+}
+
+test "a page on its side bleeds wherever its trimmed edges lie" with scenarios {
+  input = """
+    bleed 1.250
+    pages 4
+    fold deitado = top over, turn counterclockwise
+    size 135 x 205
+    allowance 3
+    paper offset = 240 x 330, gripper 10
+    section s = deitado on offset
+    bind s
+    trim top, left
+    """
+  stdout = """
+    page,section,side,column,row,rotation,color,x,y,width,height,print_x,print_y,print_width,print_height
+    1,s,back,1,1,270,no,19,44,205,135,17.75,44,206.25,136.25
+    2,s,front,1,1,90,no,16,44,205,135,16,44,206.25,136.25
+    3,s,front,1,2,90,no,16,185,205,135,16,183.75,206.25,136.25
+    4,s,back,1,2,270,no,19,185,205,135,17.75,183.75,206.25,136.25
+
+    """
+  with_tool(() => {
+    expect run_command("--csv -", input: input) == CommandResult { stdout }
+  })
+}
+
+test "a bleed of 0 still has its columns" with scenarios {
+  input = """
+    pages 2
+    fold folha = flat
+    size 135 x 205
+    allowance 3
+    bleed 0
+    paper offset = 210 x 297
+    section s = folha on offset
+    bind s
+    trim top, right, bottom, left
+    """
+  stdout = """
+    page,section,side,column,row,rotation,color,x,y,width,height,print_x,print_y,print_width,print_height
+    1,s,front,1,1,0,no,37.5,89,135,205,37.5,89,135,205
+    2,s,back,1,1,0,no,37.5,89,135,205,37.5,89,135,205
+
+    """
+  with_tool(() => {
+    expect run_command("--csv -", input: input) == CommandResult { stdout }
+  })
+}

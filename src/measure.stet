@@ -21,8 +21,8 @@ pub data Measures {
   areas: List<Area>,    // for each placement: the finished page
 }
 
-// Returns what's left when a strip is cut off this edge.
-fn Area.without(self, edge: Edge, strip: Mm) -> Area {
+// Returns what's left when a strip is cut off this edge. A negative strip is added to it.
+pub fn Area.without(self, edge: Edge, strip: Mm) -> Area {
   match edge {
     :top => Area { ..self, y: @y + strip, height: @height - strip }
     :right => Area { ..self, width: @width - strip }

@@ -2,6 +2,7 @@
 import ./binding { Binding }
 import ./color
 import ./impose { Layout, Placement, Plate, Spot }
+import ./measure { Area }
 import ./paging { Page }
 import ./paper { Edge, Grid, Side, Step }
 import ./plan { Plan }
@@ -190,19 +191,25 @@ table degrees_clockwise(head: Edge) -> Int {
   :left   => 270
 }
 
+fn add_fields(edit text: Text, area: Area) {
+  for length in [area.x, area.y, area.width, area.height] { text.add(",{written(length)}") }
+}
+
 // Has a row for each position, in reading order. A section's name never needs quotes.
 pub fn csv(source: Plan, layout: Layout) -> Text {
   in_color = color.color_plates(source.color, layout.placements)
   var text = "page,section,side,column,row,rotation,color"
-  text.add(if layout.measures is none { "\n" } else { ",x,y,width,height\n" })
+  if layout.measures is not none { text.add(",x,y,width,height") }
+  if layout.printed is not none { text.add(",print_x,print_y,print_width,print_height") }
+  text.add("\n")
   for at, Placement { page, spot, head } in layout.placements {
     text.add(if page is some(number) { "{number}," } else { "blank," })
     text.add("{source.sections[spot.plate.section].name},{spot.plate.side.name},")
     text.add("{spot.column + 1},{spot.row + 1},{degrees_clockwise(head)},")
     text.add(if in_color.has(spot.plate) { "yes" } else { "no" })
-    if layout.measures is some(measures) {
-      area = measures.areas[at]
-      for length in [area.x, area.y, area.width, area.height] { text.add(",{written(length)}") }
+    if layout.measures is some(measures) { add_fields(edit text, measures.areas[at]) }
+    if layout.printed is some(printed) {
+      if printed[at] is some(area) { add_fields(edit text, area) } else { text.add(",,,,") }
     }
 
     text.add("\n")
