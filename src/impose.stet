@@ -279,7 +279,23 @@ fn put_on_paper(
 fn add_bleed(source: Plan, placements: [Placement], measures: Measures?) -> List<Area?>? {
   (some(sizes), some(found)) = (source.sizes, measures) else return none
   bleed = try sizes.bleed
-  ink.printed_areas(bleed, source.trimmed, placements, found.areas)
+  printed = ink.printed_areas(bleed, source.trimmed, placements, found.areas)
+  ink.check_room(sizes.stocks, placements, found.areas, printed) catch clash {
+    (at, harm) = match clash {
+      :off_the_paper(at) => (at, "leave its paper")
+      :in_the_gripper(at) => (at, "enter the gripper margin")
+      :overlap(earlier, at) => (earlier, "overlap {page_name(placements[at].page)}")
+    }
+
+    section = source.sections[placements[at].spot.plate.section]
+    fail Mistake {
+      at: section.at,
+      message: "a bleed of {press.written(bleed)} mm makes {page_name(placements[at].page)} of section \"{section.name}\" {harm}, "
+        + "since the allowance is {press.written(sizes.allowance)} mm",
+    }
+  }
+
+  printed
 }
 
 pub fn impose(source: Plan) -> Layout {

@@ -147,3 +147,74 @@ test "there's creep only when the outer edge is trimmed and the spine isn't" {
   trim = each("", "trim top, bottom", "trim left", "trim left, right")
   expect layout(thick + "pages 12 " + trim).measures?.creeps == List.filled(6, press.Mm(0))
 }
+
+// The block has 5 mm to spare at each side, and 6 mm above it.
+const small_folio = """
+  pages 4  size 10 x 20  allowance 1  paper p = 32 x 30, gripper 2  section a = folio on p  bind a
+
+  """
+
+test "a bleed may pass the allowance where there's room, up to the paper's edge" {
+  expect complaint(small_folio + each("trim right bleed 6", "trim top bleed 8", "bleed 10000"))
+    == "accepted"
+  expect complaint(small_folio + each("trim right bleed 6.001", "trim top bleed 8.001"))
+    .contains("makes page 1 of section \"a\" leave its paper")
+  expect complaint(small_folio.replace("pages 4", "pages 1 verso 1") + "trim right bleed 6.001")
+    == "a -> a bleed of 6.001 mm makes page 1 of section \"a\" leave its paper, since the allowance is 1 mm"
+}
+
+test "a bleed may touch the gripper margin, but not enter it" {
+  expect complaint(small_folio + "trim bottom bleed 1") == "accepted"
+  expect complaint(small_folio + "trim bottom bleed 1.001")
+    == "a -> a bleed of 1.001 mm makes page 1 of section \"a\" enter the gripper margin, since the allowance is 1 mm"
+  expect complaint(small_folio.replace(", gripper 2", "") + "trim bottom bleed 1.001")
+    .contains("leave its paper")
+}
+
+test "a tumbled back keeps its bleed out of its own gripper margin" {
+  text = small_folio.replace("32 x 30, gripper 2", "32 x 27, gripper 2, tumble") + "trim top "
+  expect complaint(text + "bleed 3") == "accepted"
+  expect complaint(text + "bleed 3.001").contains("page 1 of section \"a\" enter the gripper")
+}
+
+// On each side, the two rows of pages are head to head and 2 mm apart.
+const small_quarto = """
+  size 10 x 20  allowance 1  paper p = 99 x 99  section a = quarto on p  bind a  trim top
+
+  """
+
+test "two bleeds may touch, but not overlap" {
+  expect complaint(small_quarto + "pages 8 bleed 1") == "accepted"
+  expect complaint(small_quarto + "pages 8 bleed 1.001")
+    == "a -> a bleed of 1.001 mm makes page 2 of section \"a\" overlap page 3, since the allowance is 1 mm"
+  expect complaint(small_quarto.replace("allowance 1", "") + "pages 8 bleed 0") == "accepted"
+  expect complaint(small_quarto.replace("allowance 1", "") + "pages 8 bleed 0.001")
+    .ends_with("overlap page 3, since the allowance is 0 mm")
+}
+
+test "a blank has no bleed, and no other page's may reach it" {
+  expect complaint(small_quarto + "pages 2 bleed 2") == "accepted"
+  expect complaint(small_quarto + "pages 2 bleed 2.001")
+    .contains("makes page 2 of section \"a\" overlap a blank")
+  expect complaint(small_quarto + "pages 2 blanks before 1 bleed 2.001")
+    .contains("makes a blank of section \"a\" overlap page 1")
+}
+
+test "two bleeds can overlap corner to corner, between blanks" {
+  // Pages 1 and 3 are diagonally apart on the front, and page 2 is alone on the back.
+  text = small_quarto + "pages 3 verso 1, 2, 3 trim left "
+  expect complaint(text + "bleed 1") == "accepted"
+  expect complaint(text + "bleed 1.001").contains("makes page 1 of section \"a\" overlap page 3")
+}
+
+test "creep makes room for a bleed, and too much creep is reported first" {
+  text = """
+    pages 8  size 1 x 1  paper wide = 9 x 1, thickness 0.25  paper exact = 2 x 1
+    section a = folio on wide  section b = folio on exact  bind nest(a, b)  trim right
+
+    """
+  expect complaint(text + "bleed 0.25") == "accepted"
+  expect complaint(text + "bleed 0.251")
+    .starts_with("b -> a bleed of 0.251 mm makes page 3 of section \"b\" leave its paper")
+  expect complaint(thick + "pages 12 trim right bleed 1").contains("a creep of 1 mm")
+}

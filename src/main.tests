@@ -578,3 +578,13 @@ test "a bleed of 0 still has its columns" with scenarios {
     expect run_command("--csv -", input: input) == CommandResult { stdout }
   })
 }
+
+test "a bleed that has no room prints no sheets" with scenarios {
+  stderr = "-:7:9: a bleed of 4 mm makes page 1 of section \"capa\" enter the gripper margin, since the allowance is 3 mm\n"
+  with_tool(() => {
+    for command in ["-", "--csv -"] {
+      expect run_command(command, input: with_bleed.replace("bleed 2", "bleed 4"))
+        == CommandResult { exit_code: 1, stderr }
+    }
+  })
+}
