@@ -145,7 +145,7 @@ const without_size: Str = embed "../examples/almanaque.folds"
 const with_size: Str = embed "../examples/passatempo.folds"
 
 test "a plan with any one typo is compiled or rejected, and never panics" {
-  example = each(without_size, with_size)
+  example = each<Text>(without_size, with_size, with_size + "bleed 2.5\n")
   for at in 0..example.size {
     for typo in [
       "", " ", "0", "9", "999999999999999999", ",", "-", "/", "(", ")", "#", "é", ".", "x",

@@ -2,9 +2,11 @@
 // as points in space, folds the paper by rotating those points, and reads the booklet that results.
 // It also makes plates from the CSV, which have to be the same as the diagrams.
 //
-// With a size, it also prints the CSV's rectangles, and checks where folding takes them.
+// With a size, it also prints the CSV's rectangles, with and without a bleed, and checks where
+// folding takes them.
 //
 // x grows to the right, y toward the reader and z upward. A page is 4 units wide and 4 high.
+import arrays
 import csv
 import ./impose
 import ./plan
@@ -530,6 +532,8 @@ data Job {
   extra_width: u8,
   extra_height: u16,
   allowance: u8,
+  bleed: u8,
+  more_blanks: u8,
   trims: [Bool; 4],
   supplies: [Supply; 4],
 }
@@ -680,6 +684,15 @@ fn check_on_paper(sections: [Section], job: Job) {
     expect rows[at].row == 1 + (in_units(rectangle.y) - block_y) / sheet.place.y
   }
 
+  pages = faces - job.more_blanks % faces
+  check_bleed(
+    text.replace("pages {faces - 1}\n", "pages {pages}\n"),
+    sections,
+    sheets,
+    trimmed,
+    job,
+  )
+
   // A thousandth less than is needed, of a paper or of the page's width, is refused.
   for number, sheet in sheets {
     needs = sheet.needs
@@ -704,6 +717,102 @@ fn check_on_paper(sections: [Section], job: Job) {
       "size {narrow.written()}\n" + on_sheets(sections, sheets, job) + rest
     ) fails plan.Mistake { message, .. } and message.starts_with("a creep of {in_mm(most)} mm")
   }
+}
+
+// A page's ink, or a blank. Both lists go left, right, top and bottom, as its side is seen.
+data Patch { section: Int, side: Text, finished: List<Int>, growth: List<Int> }
+
+fn Patch.edges(self, bleed: Int) -> [Int; 4] {
+  arrays.map([0, 1, 2, 3], at => @finished[at] + bleed * @growth[at])
+}
+
+fn Rectangle.edges(self) -> List<Int> {
+  (x, y) = (in_units(@x), in_units(@y))
+  [x, x + in_units(@width), y, y + in_units(@height)]
+}
+
+fn has_room(patches: [Patch], sheets: [Sheet], bleed: Int) -> Bool {
+  inked = patches.map(patch => patch.edges(bleed))
+  for at, patch in patches {
+    sheet = sheets[patch.section]
+    [left, right, top, bottom] = inked[at]
+    if left < 0 or top < 0 or right > sheet.paper.x or bottom > sheet.paper.y - sheet.gripper {
+      return false
+    }
+
+    for earlier, other in inked[..at] {
+      if left >= other[1] or right <= other[0] or top >= other[3] or bottom <= other[2] { continue }
+      if patches[earlier].section == patch.section and patches[earlier].side == patch.side {
+        return false
+      }
+    }
+  }
+
+  true
+}
+
+// Returns each row's printed rectangle, once it's checked that the rest is as it is with no bleed.
+fn printed_with(text: Str, bleed: Int, without: [Str]) -> List<Rectangle?> {
+  source = plan.parse("{text}bleed {in_mm(bleed)}")
+  lines = report.csv(source, impose.impose(source)).lines().map(line => "{line}")
+  expect lines.size == without.size
+  expect lines[0] == "{without[0]},print_x,print_y,print_width,print_height"
+  List.filled_by(lines.size - 1, at => {
+    added = lines[at + 1].strip_prefix("{without[at + 1]},") else panic("a bleed changed a row")
+    [page, section, side, ..] = without[at + 1].split(',').list() else panic("a row is short")
+    [x, y, width, height] = added.split(',').list() else panic("a bleed adds four fields")
+    expect (page == "blank") == (added == ",,,")
+    if page == "blank" { none } else { Rectangle { section, side, x, y, width, height } }
+  })
+}
+
+// `text` is a plan that's accepted, and has no bleed.
+fn check_bleed(text: Str, sections: [Section], sheets: [Sheet], trimmed: [Border], job: Job) {
+  source = plan.parse(text)
+  without = report.csv(source, impose.impose(source))
+
+  // There's always room for a bleed that's no wider than the allowance.
+  bleed = thousandth * (Int(job.allowance) - job.bleed % max(job.allowance, 1))
+  expect compile("{text}bleed {in_mm(bleed)}")
+    == compile(text).replace("\nCreep:", "\nBleed: {in_mm(bleed)} mm\nCreep:")
+
+  printed = printed_with(text, bleed, without.lines())
+  past = Border.all.map(border => if trimmed.has(border) { bleed } else { 0 })
+  var patches = List<Patch>()
+  for at, finished in csv.decode<Rectangle>(without, ',') {
+    section = finished.section[1..].to_int() else panic("not a section")
+    edges = finished.edges()
+    var growth = List.filled(4, 0)
+    if printed[at] is some(ink) {
+      // Once it's folded, the ink runs past the page by the bleed at just the trimmed edges.
+      (left, right, top, bottom) = fold_rectangle(finished, sheets[section], sections[section])
+      expect fold_rectangle(ink, sheets[section], sections[section])
+        == (left - past[3], right + past[1], top - past[0], bottom + past[2])
+
+      // It's in the page's own place, and not another that folds to the same spot.
+      inked = ink.edges()
+      growth = List.filled_by(4, edge => (inked[edge] - edges[edge]).sign())
+      expect inked == List.filled_by(4, edge => edges[edge] + bleed * growth[edge])
+    }
+
+    patches.push(Patch { section, side: finished.side, finished: edges, growth })
+  }
+
+  if bleed == 0 or trimmed.is_empty() { return }
+
+  // The widest bleed that has room is printed in full, and a thousandth more is refused.
+  var widest = bleed, too_wide = 10_000 * millimeter
+  while too_wide - widest > thousandth {
+    step = min(widest, (too_wide - widest) / thousandth / 2 * thousandth)
+    if has_room(patches, sheets, widest + step) { widest += step } else { too_wide = widest + step }
+  }
+
+  for at, rectangle in printed_with(text, widest, without.lines()) {
+    if rectangle is some(ink) { expect ink.edges() == patches[at].edges(widest) }
+  }
+
+  expect compile("{text}bleed {in_mm(too_wide)}") fails plan.Mistake { message, .. }
+    and message.starts_with("a bleed of {in_mm(too_wide)} mm")
 }
 
 fn on_sheets(sections: [Section], sheets: [Sheet], job: Job) -> Text {
