@@ -277,6 +277,11 @@ fn put_on_paper(
 }
 
 fn add_bleed(source: Plan, placements: [Placement], measures: Measures?) -> List<Area?>? {
+  proved require if source.sizes is some(sizes) and measures is some(found) {
+    found.areas.size == placements.size
+      and every placement in placements { placement.spot.plate.section < sizes.stocks.size }
+  }
+
   (some(sizes), some(found)) = (source.sizes, measures) else return none
   bleed = try sizes.bleed
   printed = ink.printed_areas(bleed, source.trimmed, placements, found.areas)
@@ -404,6 +409,57 @@ pub fn impose(source: Plan) -> Layout {
       and every at, creep in measures.creeps {
         creep.units == measure.creep_at(at, leaves, sizes.stocks, source.trimmed)
       }
+  }
+
+  claim if succeeds {
+    (result.printed is not none) == (source.sizes is some(sizes) and sizes.bleed is not none)
+  }
+
+  // Each page is printed past just its trimmed edges, by the bleed, and a blank isn't printed.
+  claim if succeeds and source.sizes is some(sizes) and sizes.bleed is some(bleed) {
+    result.measures is some(measures)
+      and result.printed is some(printed)
+      and rules.are_grown(printed, measures.areas, result.placements, bleed, source.trimmed)
+  }
+
+  // The rectangle that a page is printed in covers the whole finished page.
+  claim if succeeds and result.measures is some(measures) and result.printed is some(printed) {
+    every at, placement in result.placements {
+      placement.page is none or printed[at] is some(area) and rules.covers(area, measures.areas[at])
+    }
+  }
+
+  // With their bleeds, a leaf's two pages still cover exactly the same piece of paper.
+  claim if succeeds and source.sizes is some(sizes) and result.printed is some(printed) {
+    every leaf in 0..result.placements.size / 2 {
+      if printed[2 * leaf] is some(front) and printed[2 * leaf + 1] is some(back) {
+        stock = sizes.stocks[result.placements[2 * leaf].spot.plate.section]
+        rules.are_the_same_paper(front, back, stock)
+      }
+    }
+  }
+
+  // No bleed leaves its paper or enters the gripper margin.
+  claim if succeeds and source.sizes is some(sizes) and result.printed is some(printed) {
+    every at, placement in result.placements {
+      if printed[at] is some(area) {
+        rules.is_printable(area, sizes.stocks[placement.spot.plate.section])
+      }
+    }
+  }
+
+  // No bleed overlaps another page, that page's bleed, or a blank.
+  claim if succeeds and result.measures is some(measures) and result.printed is some(printed) {
+    every b_at, b in result.placements {
+      every a_at in 0..b_at {
+        if result.placements[a_at].spot.plate == b.spot.plate {
+          rules.are_apart(
+            printed[a_at] else measures.areas[a_at],
+            printed[b_at] else measures.areas[b_at],
+          )
+        }
+      }
+    }
   }
 
   sheets = fold_sections(source)

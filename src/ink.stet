@@ -4,9 +4,16 @@ import ./impose { Placement, Plate }
 import ./measure { Area }
 import ./paper { Edge, Pose }
 import ./press { Length, Stock }
+import ./rules
 
 // Returns the finished page at this position, grown by the bleed at each trimmed edge.
 fn grown(finished: Area, head: Edge, position: Size, bleed: Length, trimmed: [Edge]) -> Area {
+  claim every placement: Placement {
+    if placement.head == head {
+      rules.is_grown(result, finished, placement, position, bleed, trimmed)
+    }
+  }
+
   // A verso is seen from behind its leaf, so it has the booklet's left edge on its right.
   pose = Pose { up: if position % 2 == 0 { :front } else { :back }, head }
   var area = finished
@@ -24,6 +31,9 @@ pub fn printed_areas(
   placements: [Placement],
   finished: [Area],
 ) -> List<Area?> {
+  proved require finished.size == placements.size
+  claim rules.are_grown(result, finished, placements, bleed, trimmed)
+
   List.filled_by(placements.size, at => {
     _ = try placements[at].page
     grown(finished[at], placements[at].head, at, bleed, trimmed)
@@ -32,8 +42,7 @@ pub fn printed_areas(
 
 // Rectangles that only touch don't overlap.
 fn overlap(a: Area, b: Area) -> Bool {
-  max(a.x, b.x) < min(a.x + a.width, b.x + b.width)
-    and max(a.y, b.y) < min(a.y + a.height, b.y + b.height)
+  a.x < b.x + b.width and b.x < a.x + a.width and a.y < b.y + b.height and b.y < a.y + a.height
 }
 
 // Each holds positions in the booklet.
@@ -44,8 +53,55 @@ pub type Clash =
 
 // Fails at the first position that has no room. A blank takes up just its finished rectangle.
 pub fn check_room(stocks: [Stock], placements: [Placement], finished: [Area], printed: [Area?]) {
+  proved require finished.size == placements.size, printed.size == placements.size
+  proved require every placement in placements { placement.spot.plate.section < stocks.size }
+
+  spec taken = range_list(0, placements.size).map(at => printed[at] else finished[at])
+  claim if succeeds {
+    every at, placement in placements {
+      stock = stocks[placement.spot.plate.section]
+      if taken[at].width > 0 and taken[at].height > 0 { rules.is_printable(taken[at], stock) }
+    }
+  }
+
+  claim if succeeds {
+    every at, placement in placements {
+      every earlier in 0..at {
+        if placements[earlier].spot.plate == placement.spot.plate {
+          rules.are_apart(taken[earlier], taken[at])
+        }
+      }
+    }
+  }
+
+  // A bleed is refused only for a clash that's really there.
+  claim if fails Clash.off_the_paper(at) {
+    at < placements.size
+      and not rules.is_on_the_paper(taken[at], stocks[placements[at].spot.plate.section])
+  }
+
+  claim if fails Clash.in_the_gripper(at) {
+    at < placements.size
+      and rules.is_on_the_paper(taken[at], stocks[placements[at].spot.plate.section])
+      and not rules.is_printable(taken[at], stocks[placements[at].spot.plate.section])
+  }
+
+  claim if fails Clash.overlap(earlier, at) {
+    earlier < at < placements.size
+      and placements[earlier].spot.plate == placements[at].spot.plate
+      and not rules.are_apart(taken[earlier], taken[at])
+  }
+
   var on_plates = Map<Plate, List<Size>>()
   for at, placement in placements {
+    invariant every plate, positions in on_plates {
+      every done in positions { done < at and placements[done].spot.plate == plate }
+    }
+
+    invariant every done in 0..at {
+      on_plates.get(placements[done].spot.plate) is some(positions) and positions.has(done)
+    }
+
     area = printed[at] else finished[at]
     stock = stocks[placement.spot.plate.section]
     (right, bottom) = (area.x + area.width, area.y + area.height)

@@ -3,7 +3,7 @@
 import ./impose { Layout, Placement, Spot }
 import ./measure { Area, Extent, Measures }
 import ./paper { Edge, Grid }
-import ./press { Mm, Sizes, Stock }
+import ./press { Length, Mm, Sizes, Stock }
 
 // Is true if the place is on one of the sheets.
 pub spec fn is_on_a_sheet(layout: Layout, spot: Spot) -> Bool {
@@ -207,4 +207,62 @@ pub spec fn have_room(
       and is_room_for(needs, grid, place_size(placement.head, sizes, trimmed), stock)
       and fits(needs, stock)
   }
+}
+
+// The rest are for a plan with a bleed.
+
+pub spec fn covers(outer: Area, inner: Area) -> Bool {
+  outer.x <= inner.x
+    and outer.y <= inner.y
+    and inner.x + inner.width <= outer.x + outer.width
+    and inner.y + inner.height <= outer.y + outer.height
+}
+
+spec fn bleed_at(edge: Edge, bleed: Length, trimmed: [Edge]) -> Int {
+  if trimmed.has(edge) { bleed.units } else { 0 }
+}
+
+// Is true if `printed` runs past `finished` by the bleed at the borders that are trimmed, and stops
+// with it at the others.
+pub spec fn is_grown(
+  printed: Area,
+  finished: Area,
+  placement: Placement,
+  position: Int,
+  bleed: Length,
+  trimmed: [Edge],
+) -> Bool {
+  top = bleed_at(booklet_edge(placement, position, :top), bleed, trimmed)
+  right = bleed_at(booklet_edge(placement, position, :right), bleed, trimmed)
+  bottom = bleed_at(booklet_edge(placement, position, :bottom), bleed, trimmed)
+  left = bleed_at(booklet_edge(placement, position, :left), bleed, trimmed)
+  printed.x.units == finished.x.units - left
+    and printed.y.units == finished.y.units - top
+    and printed.width.units == finished.width.units + left + right
+    and printed.height.units == finished.height.units + top + bottom
+}
+
+// Is true if each page is printed in its grown rectangle, and nothing is printed on a blank.
+pub spec fn are_grown(
+  printed: [Area?],
+  finished: [Area],
+  placements: [Placement],
+  bleed: Length,
+  trimmed: [Edge],
+) -> Bool {
+  printed.size == placements.size
+    and finished.size == placements.size
+    and every at, placement in placements {
+      (printed[at] is none) == (placement.page is none)
+        and if printed[at] is some(area) {
+          is_grown(area, finished[at], placement, at, bleed, trimmed)
+        }
+    }
+}
+
+pub spec fn is_on_the_paper(area: Area, stock: Stock) -> Bool {
+  0 <= area.x
+    and 0 <= area.y
+    and area.x + area.width <= stock.size.width
+    and area.y + area.height <= stock.size.height
 }
