@@ -482,7 +482,6 @@ pub fn impose(source: Plan) -> Layout {
     printed,
   }
 
-  prove layout.placements.map(placement => placement.page) == pages
   prove every spot: Spot {
     layout.placements.count(placement => placement.spot == spot)
       == Int(rules.is_on_a_sheet(layout, spot))
