@@ -53,6 +53,21 @@ grep -qx 'Creep: up to 255.995 mm' sheets
 test "$(grep -cx '  Paper huge: needs 9680 x 10000 of 10000 x 10000 mm' sheets)" = 100
 grep -q '^102400,s100,.*,44.005,300$' table
 
+# A bleed as wide as the allowance just fits there, and leaves the other columns as they were.
+mv table finished
+{ cat sized; echo 'bleed 2.5'; } > bled
+check bled 204799
+cut -d, -f1-11 table | cmp - finished
+grep -qx 'Bleed: 2.5 mm' sheets
+grep -q '^102400,s100,.*,46.505,305$' table
+grep -q '^blank,.*,300,,,,$' table
+
+code=0
+{ cat sized; echo 'bleed 2.501'; } | "$PROGRAM" --csv - > table 2> errors || code=$?
+test "$code" = 1
+test ! -s table
+grep -q 'a bleed of 2.501 mm' errors
+
 code=0
 grep -v '^trim' large | "$PROGRAM" - > sheets 2> errors || code=$?
 test "$code" = 1
