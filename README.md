@@ -1,6 +1,6 @@
 # folds
 
-Works out where each page of a booklet goes on the press sheets, and which way up, from a plan of how the sheets are folded, gathered and trimmed. It draws both sides of every sheet, lists the pages that share a color side, and shows where blanks are needed. Given a page size and papers, it also checks that each sheet fits, and places every page in millimeters.
+Works out where each page of a booklet goes on the press sheets, and which way up, from a plan of how the sheets are folded, gathered and trimmed. It draws both sides of every sheet, lists the pages that share a color side, and shows where blanks are needed. Given a page size and papers, it also checks that each sheet fits, and places every page in millimeters, with a bleed if you ask for one.
 
     stet build                                      # writes tmp/main
     tmp/main examples/caca-palavras.folds           # diagrams
@@ -60,6 +60,7 @@ A plan needs one `pages` and one `bind`. Line breaks don't matter, and `#` start
 | `blanks before 44` | Spare blanks go here, and not at the very end. From this page on, a blank for `recto` or `verso` comes after its page. |
 | `size 135 x 205` | The finished page's width and height. Every section then needs a paper. |
 | `allowance 3` | What's cut off at each trimmed edge. It needs `size`, and is 0 if it's left out. |
+| `bleed 2` | How far each page is printed past each trimmed edge. It needs `size`. |
 | `paper NAME = 660 x 480, OPTION, ...` | Names a paper, and needs `size`. The options are `gripper 12`, `thickness 0.07` and `tumble`, in any order. A gripper or thickness that's left out is 0. |
 
 A part is a section, `nest(OUTER, ..., INNER)`, where each goes in the center of the one before, or `stack(FIRST, ..., LAST)`.
@@ -103,8 +104,15 @@ The CSV gains `x,y,width,height`, for blanks too. That's the finished page's rec
 
 A plan is rejected if a section's block and strips exceed its paper, or if creep leaves a page no width.
 
+## Bleed
+The knife wanders, so a page that's colored to its edge is printed a little larger than it ends up. With `bleed 2`, the summary has `Bleed: 2 mm`, and the CSV gains `print_x,print_y,print_width,print_height`, measured as `x,y,width,height` are. That's the finished rectangle, grown by the bleed at each edge in `trim`. A page that creep has narrowed grows from its narrowed edge. A blank isn't printed, so its four fields are empty. Nothing else changes, and `bleed 0` has the line and the columns too.
+
+There's always room for a bleed that's no wider than the allowance. A wider one is rejected if it makes a page leave its paper, enter the gripper margin, or overlap another page, that page's bleed or a blank. Adding `bleed 4` to examples/passatempo.folds gives:
+
+    plan:13:9: a bleed of 4 mm makes page 1 of section "capa" enter the gripper margin, since the allowance is 3 mm
+
 ## How sure it is
-The proofs start from the plan as it's been read, and end at the *layout*: the list of each page's sheet, side, place, rotation and rectangle, from which the diagrams and the CSV are written. They cover the runs that finish without a panic.
+The proofs start from the plan as it's been read, and end at the *layout*: the list of each page's sheet, side, place, rotation and rectangles, from which the diagrams and the CSV are written. They cover the runs that finish without a panic.
 
 **Proved of every layout** (the claims on `impose`, in the terms of src/rules.stet)
 - It has every page exactly once, in order, and `recto` and `verso` are obeyed.
@@ -121,6 +129,12 @@ The proofs start from the plan as it's been read, and end at the *layout*: the l
 - What a section needs is exactly its block and its strips, and its paper has room for that.
 - When `right` is trimmed and `left` isn't, a leaf's creep is the thickness of the spine folds that have one leaf before it and one after. Otherwise it's 0. That such a fold always wraps the leaf's own, and never crosses it, is only tested.
 
+**Proved of every layout with a bleed**
+- Each page is printed in its finished rectangle, grown by exactly the bleed at the trimmed edges and at no others. That covers the whole finished page. A blank isn't printed.
+- The finished rectangles are still as above, where the bleed plays no part, so it never moves or resizes one.
+- No printed rectangle overlaps another or a blank, leaves its paper, or enters the gripper margin. A plan that would break this is rejected.
+- If both of a leaf's pages are printed, they cover exactly the same piece of paper, bleeds and all.
+
 **Also proved,** each of the step that decides it. That the step is given the right input, and that its answer is the one that's shown, is only tested.
 - An accepted fold ends at the size of one page, and creases only between pages.
 - An accepted plan binds each section exactly once.
@@ -129,6 +143,7 @@ The proofs start from the plan as it's been read, and end at the *layout*: the l
 - Pages are refused only if no arrangement of blanks would fit them.
 - Trimming finds an untrimmed fold only where two leaves are really joined, at an edge that isn't trimmed.
 - A paper is refused only if it's too small for its section's block and strips, and creep only if it takes a leaf's whole width.
+- A bleed is refused only if a rectangle really leaves its paper, enters the gripper margin or overlaps another on its side.
 - A side is chosen for color exactly when it was asked for, or holds a page that was.
 - A rejected plan prints no sheets, and the command exits with 1.
 
@@ -137,6 +152,7 @@ No rule rests on a check at run time.
 **Only tested**
 - **That real paper folds as the compiler thinks:** which layer ends up on top, and which way it faces. So reading order and upright pages rest on this too. A separate model prints the diagrams on simulated paper, folds it in three dimensions and reads the booklet. It's run on every sequence of up to three half folds, turns and flips, on generated booklets, on generated sequences of up to seven steps with any fractions, and on sheets of 1,024 leaves. The printers' usual 4-, 8- and 16-page schemes are tested too.
 - **That folding brings each rectangle to just what the knife leaves.** On generated booklets and papers, tumbled or not, the model prints the CSV's rectangles, cuts out the block, folds it and measures them. It works out creep from its own folds, checks the summary's `Size`, `Creep` and `Paper` lines, and checks that 0.001 mm too little is refused.
+- **That folding brings a bleed past just the trimmed edges, and that one within the allowance is never refused.** The model folds the printed rectangles too, and checks that a bleed changes no other output. It then finds the widest bleed that has room, which has to be printed in full, and checks that 0.001 mm more is refused.
 - **That a good plan is accepted.** The model says which of its plans have to be, under every choice of trimming. The limits on leaves and brackets are tested on both sides.
 - **Writing the diagrams and the CSV.** For every booklet that the model folds, plates that are made from the CSV have to match the diagrams, and the printed instructions, and what's said of the spine, have to match its folds. Generated plans check the color that's shown in the summary, the diagrams and the CSV.
 - **Where the blanks go,** including `blanks before`, and how they're listed.
