@@ -6,7 +6,6 @@
 // folding takes them.
 //
 // x grows to the right, y toward the reader and z upward. A page is 4 units wide and 4 high.
-import arrays
 import csv
 import ./impose
 import ./plan
@@ -722,8 +721,8 @@ fn check_on_paper(sections: [Section], job: Job) {
 // A page's ink, or a blank. Both lists go left, right, top and bottom, as its side is seen.
 data Patch { section: Int, side: Text, finished: List<Int>, growth: List<Int> }
 
-fn Patch.edges(self, bleed: Int) -> [Int; 4] {
-  arrays.map([0, 1, 2, 3], at => @finished[at] + bleed * @growth[at])
+fn Patch.edges(self, bleed: Int) -> List<Int> {
+  List.filled_by(4, at => @finished[at] + bleed * @growth[at])
 }
 
 fn Rectangle.edges(self) -> List<Int> {
@@ -735,7 +734,7 @@ fn has_room(patches: [Patch], sheets: [Sheet], bleed: Int) -> Bool {
   inked = patches.map(patch => patch.edges(bleed))
   for at, patch in patches {
     sheet = sheets[patch.section]
-    [left, right, top, bottom] = inked[at]
+    [left, right, top, bottom] = inked[at] else panic("a rectangle has four edges")
     if left < 0 or top < 0 or right > sheet.paper.x or bottom > sheet.paper.y - sheet.gripper {
       return false
     }
