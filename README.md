@@ -112,45 +112,45 @@ There's always room for a bleed that's no wider than the allowance. A wider one 
     plan:13:9: a bleed of 4 mm makes page 1 of section "capa" enter the gripper margin, since the allowance is 3 mm
 
 ## How sure it is
-The proofs start from the plan as it's been read, and end at the *layout*: the list of each page's sheet, side, place, rotation and rectangles, from which the diagrams and the CSV are written. They cover the runs that finish without a panic.
+An accepted plan becomes a *layout*: a list of each page's sheet, side, place, rotation and rectangles. The proofs go from the plan, once it's been read, to that layout, and cover the runs that finish without a panic. Reading the plan, and writing the layout out as diagrams or CSV, are only tested.
+
+The rules below share one more gap. **That real paper folds as the compiler thinks is only tested:** which leaf ends up on top, and which way it faces. So it's tested, and not proved, that the folded booklet reads in order and upright, and that each edge and fold ends up where the layout says.
 
 **Proved of every layout** (the claims on `impose`, in the terms of src/rules.stet)
-- It has every page exactly once, in order, and `recto` and `verso` are obeyed.
+- It lists every page exactly once, in order, and `recto` and `verso` are obeyed.
 - A leaf's two faces are back to back on one sheet, with their heads at the same edge, whether the sheet is turned like a page or its paper says to tumble it. They're consecutive pages, unless one is a blank.
 - Each place on each side of each sheet has exactly one page or blank.
-- Wherever two pages are neighbors on a side, the border between them is in the spine or at an edge that's trimmed. Unless the spine is cut off, every leaf has a fold there.
+- Wherever two pages are neighbors on a side, the fold between them is at the spine or at an edge in `trim`. Unless the spine is cut off, every leaf has a fold there.
 - Such neighbors are a recto and a verso, and meet head to head, foot to foot, spine to spine or outer edge to outer edge, so folding them takes no tear.
-- The pages follow the leaves of each section's own fold, nested and stacked as `bind` says. Gathering never loses, repeats or reorders a section's leaves. The order and facing that folding gives those leaves is only tested.
+- Each section is folded by its own sequence, and the sections are nested and stacked as `bind` says. That never loses, repeats or reorders a section's leaves.
 
 **Proved of every layout with a size,** for pages and blanks alike
 - A leaf's two pages cover exactly the same piece of paper, whichever way the sheet is turned.
 - No page overlaps another, leaves its paper, or enters the gripper margin, and none is empty.
-- Each rectangle is the place where the diagram has its page, in a block that's centered and stands on the front's gripper margin, less the allowance at each trimmed edge and the creep at the outer edge.
+- The block is centered, and stands on the front's gripper margin. Each page's rectangle is its place in that block, less the allowance at each trimmed edge and the creep at the outer edge.
 - What a section needs is exactly its block and its strips, and its paper has room for that.
-- When `right` is trimmed and `left` isn't, a leaf's creep is the thickness of the spine folds that have one leaf before it and one after. Otherwise it's 0. That such a fold always wraps the leaf's own, and never crosses it, is only tested.
+- When `right` is trimmed and `left` isn't, a leaf's creep is the total thickness of the spine folds that join an earlier leaf to a later one. Otherwise it's 0.
 
 **Proved of every layout with a bleed**
 - Each page is printed in its finished rectangle, grown by exactly the bleed at the trimmed edges and at no others. That covers the whole finished page. A blank isn't printed.
-- The finished rectangles are still as above, where the bleed plays no part, so it never moves or resizes one.
-- No printed rectangle overlaps another or a blank, leaves its paper, or enters the gripper margin. A plan that would break this is rejected.
+- A bleed never moves or resizes a finished page.
+- No printed rectangle overlaps another or a blank, leaves its paper, or enters the gripper margin. This is checked on every run, and a plan that would break it is rejected.
 - If both of a leaf's pages are printed, they cover exactly the same piece of paper, bleeds and all.
 
-**Also proved,** each of the step that decides it. That the step is given the right input, and that its answer is the one that's shown, is only tested.
+**Proved of single steps.** That each step is given the right input, and that its answer is the one that's shown, is only tested.
 - An accepted fold ends at the size of one page, and creases only between pages.
 - An accepted plan binds each section exactly once.
-- Gathering is refused exactly when something is nested in a part that has no center: its leaves don't pair off around its middle at the spine, or another fold holds the middle shut.
-- Glue is chosen exactly when the spine is cut off. Otherwise, staples are chosen exactly when the whole booklet has a center, and its folds are called side by side exactly when its leaves don't pair off around its middle.
+- Gathering is refused exactly when something is nested in a part that has no center. A part has a center if its spine folds all lie inside one another, and no other fold holds its middle shut.
+- Glue is advised exactly when the spine is cut off. Otherwise, staples are advised exactly when the whole booklet has a center, and its spine folds are called side by side exactly when they don't all lie inside one another.
 - Pages are refused only if no arrangement of blanks would fit them.
-- Trimming finds an untrimmed fold only where two leaves are really joined, at an edge that isn't trimmed.
+- An untrimmed fold is reported only where two leaves are really joined, at an edge that isn't trimmed.
 - A paper is refused only if it's too small for its section's block and strips, and creep only if it takes a leaf's whole width.
 - A bleed is refused only if a rectangle really leaves its paper, enters the gripper margin or overlaps another on its side.
 - A side is chosen for color exactly when it was asked for, or holds a page that was.
 - A rejected plan prints no sheets, and the command exits with 1.
 
-No rule rests on a check at run time.
-
 **Only tested**
-- **That real paper folds as the compiler thinks:** which layer ends up on top, and which way it faces. So reading order and upright pages rest on this too. A separate model prints the diagrams on simulated paper, folds it in three dimensions and reads the booklet. It's run on every sequence of up to three half folds, turns and flips, on generated booklets, on generated sequences of up to seven steps with any fractions, and on sheets of 1,024 leaves. The printers' usual 4-, 8- and 16-page schemes are tested too.
+- **That real paper folds as the compiler thinks.** A separate model prints the diagrams on simulated paper, folds it in three dimensions and reads the booklet. It's run on every sequence of up to three half folds, turns and flips, on generated booklets, on generated sequences of up to seven steps with any fractions, and on sheets of 1,024 leaves. The printers' usual 4-, 8- and 16-page schemes are tested too.
 - **That folding brings each rectangle to just what the knife leaves.** On generated booklets and papers, tumbled or not, the model prints the CSV's rectangles, cuts out the block, folds it and measures them. It works out creep from its own folds, checks the summary's `Size`, `Creep` and `Paper` lines, and checks that 0.001 mm too little is refused.
 - **That folding brings a bleed past just the trimmed edges, and that one within the allowance is never refused.** The model folds the printed rectangles too, and checks that a bleed changes no other output. It then finds the widest bleed that has room, which has to be printed in full, and checks that 0.001 mm more is refused.
 - **That a good plan is accepted.** The model says which of its plans have to be, under every choice of trimming. The limits on leaves and brackets are tested on both sides.
