@@ -588,3 +588,76 @@ test "a bleed that has no room prints no sheets" with scenarios {
     }
   })
 }
+
+// Returns "s1, s2, s3" and so on.
+fn numbered(sections: Int) -> Text { List.filled_by(sections, at => "s{at + 1}").join(", ") }
+
+test "a trimmed spine is rejected if the knife misses the center fold" with scenarios {
+  input = """
+    pages 160
+    fold octavo = right over, top over, left over
+    size 135 x 205
+    allowance 3
+    paper jornal = 660 x 480, thickness 0.1
+    section {numbered(10)} = octavo on jornal
+    bind nest({numbered(10)})
+    trim top, right, bottom, left
+    """
+  stderr = "-:6:45: the knife misses a fold at the left of section \"s10\"; the allowance must be more than 3.9 mm\n"
+  with_tool(() => {
+    expect run_command("--csv -", input: input) == CommandResult { exit_code: 1, stderr }
+  })
+}
+
+test "the allowance has to get past the deepest fold, and not just reach it" with scenarios {
+  input = """
+    pages 12
+    fold folio = left over
+    size 100 x 150
+    allowance 0.35
+    paper grosso = 220 x 170, gripper 10, thickness 0.3
+    paper fino = 220 x 170, gripper 10, thickness 0.05
+    section capa = folio on grosso
+    section a = folio on fino
+    section b = folio on fino
+    bind nest(capa, a, b)
+    trim left
+    """
+  stderr = "-:9:9: the knife misses a fold at the left of section \"b\"; the allowance must be more than 0.35 mm\n"
+  stdout = """
+    page,section,side,column,row,rotation,color,x,y,width,height
+    1,capa,back,2,1,0,no,110.351,10,100,150
+    2,capa,front,1,1,0,no,9.649,10,100,150
+    3,a,back,2,1,0,no,110.351,10,100,150
+    4,a,front,1,1,0,no,9.649,10,100,150
+    5,b,back,2,1,0,no,110.351,10,100,150
+    6,b,front,1,1,0,no,9.649,10,100,150
+    7,b,front,2,1,0,no,110.351,10,100,150
+    8,b,back,1,1,0,no,9.649,10,100,150
+    9,a,front,2,1,0,no,110.351,10,100,150
+    10,a,back,1,1,0,no,9.649,10,100,150
+    11,capa,front,2,1,0,no,110.351,10,100,150
+    12,capa,back,1,1,0,no,9.649,10,100,150
+
+    """
+  with_tool(() => {
+    expect run_command("--csv -", input: input) == CommandResult { exit_code: 1, stderr }
+    expect run_command("--csv -", input: input.replace("0.35", "0.351")) == CommandResult { stdout }
+  })
+}
+
+test "a trimmed head fold is rejected if nothing is cut off it" with scenarios {
+  input = """
+    pages 8
+    fold quarto = top over, left over
+    size 135 x 205
+    paper p = 660 x 480
+    section a = quarto on p
+    bind a
+    trim top
+    """
+  stderr = "-:5:9: the knife misses a fold at the top of section \"a\"; the allowance must be more than 0 mm\n"
+  with_tool(() => {
+    expect run_command("--csv -", input: input) == CommandResult { exit_code: 1, stderr }
+  })
+}
