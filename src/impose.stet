@@ -411,6 +411,23 @@ pub fn impose(source: Plan) -> Layout {
       }
   }
 
+  // The allowance gets past every fold at a trimmed edge.
+  claim if succeeds and source.sizes is some(sizes) and fold_sections(source) returns sheets {
+    leaves = gathered(source.booklet, leaves_by_section(sheets))
+    measure.cuts_every_fold(sizes.allowance.units, leaves, sizes.stocks, source.trimmed)
+  }
+
+  // Where the knife has to part two pages, there's paper between them for it to take.
+  claim if succeeds and result.measures is some(measures) {
+    every a_at, a in result.placements {
+      every b_at, b in result.placements {
+        if rules.meet_at_a_trimmed_edge(a, a_at, b, source.trimmed) {
+          rules.have_a_gap(measures.areas[a_at], measures.areas[b_at])
+        }
+      }
+    }
+  }
+
   claim if succeeds {
     (result.printed is not none) == (source.sizes is some(sizes) and sizes.bleed is not none)
   }

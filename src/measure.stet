@@ -156,6 +156,20 @@ fn creeps_of(leaves: [Leaf], stocks: [Stock], trimmed: [Edge]) -> List<Mm> {
   creeps
 }
 
+// How far in a leaf's fold at this edge lies, in Mm's units.
+pub spec fn depth_at(at: Int, edge: Edge, leaves: [Leaf], stocks: [Stock]) -> Int {
+  if edge == :left { thickness_across(leaves, stocks, at, at + 1) } else { 0 }
+}
+
+// Is true if cutting this much off each trimmed edge gets past every fold there.
+pub spec fn cuts_every_fold(cut: Int, leaves: [Leaf], stocks: [Stock], trimmed: [Edge]) -> Bool {
+  every at, leaf in leaves {
+    every edge: Edge {
+      if trimmed.has(edge) and leaf.has_fold(edge) { cut > depth_at(at, edge, leaves, stocks) }
+    }
+  }
+}
+
 pub type Misfit = paper_too_small(section: Size, needs: Extent) | no_width(leaf: Size, creep: Mm)
 
 // Is true if the placements are the faces of these leaves, which come from these sheets.

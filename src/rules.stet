@@ -113,6 +113,18 @@ pub spec fn are_apart(a: Area, b: Area) -> Bool {
   a.x + a.width <= b.x or b.x + b.width <= a.x or a.y + a.height <= b.y or b.y + b.height <= a.y
 }
 
+// Is true if the two don't even touch.
+pub spec fn have_a_gap(a: Area, b: Area) -> Bool {
+  a.x + a.width < b.x or b.x + b.width < a.x or a.y + a.height < b.y or b.y + b.height < a.y
+}
+
+// Is true if the two are neighbors on a plate, and the fold between them is at a trimmed edge.
+pub spec fn meet_at_a_trimmed_edge(a: Placement, a_at: Int, b: Placement, trimmed: [Edge]) -> Bool {
+  any border: Edge {
+    is_beside(a.spot, b.spot, border) and trimmed.has(booklet_edge(a, a_at, border))
+  }
+}
+
 // Returns the width and height, on the plate, of the place for a page whose top points to `head`.
 pub spec fn place_size(head: Edge, sizes: Sizes, trimmed: [Edge]) -> (Int, Int) {
   allowance = sizes.allowance.units

@@ -530,7 +530,7 @@ data Supply { spare_x: u16, spare_y: u16, gripper: u16, thickness: u8 }
 data Job {
   extra_width: u8,
   extra_height: u16,
-  allowance: u8,
+  extra_allowance: u8,
   bleed: u8,
   more_blanks: u8,
   trims: [Bool; 4],
@@ -545,7 +545,7 @@ data Rectangle { section: Text, side: Text, x: Text, y: Text, width: Text, heigh
 Rectangle is csv.Csv
 
 // Returns, for each leaf, the thickness of every spine fold that has both ends of its own inside.
-fn creeps_in(booklet: [Leaf], supplies: [Supply]) -> List<Int> {
+fn depths_in(booklet: [Leaf], supplies: [Supply]) -> List<Int> {
   var folds = Map<Text, List<Int>>()
   for at, leaf in booklet {
     for (border, name) in leaf.seams {
@@ -553,17 +553,48 @@ fn creeps_in(booklet: [Leaf], supplies: [Supply]) -> List<Int> {
     }
   }
 
-  var creeps = List.filled(booklet.size, 0)
+  var depths = List.filled(booklet.size, 0)
   for _, inner in folds {
     for name, outer in folds {
       if not (outer[0] < inner[0] and inner[1] < outer[1]) { continue }
 
       number = name.cut(' ').0[1..].to_int() else panic("a seam doesn't name its section")
-      for at in inner { creeps[at] += thousandth * supplies[number].thickness }
+      for at in inner { depths[at] += thousandth * supplies[number].thickness }
     }
   }
 
-  creeps
+  depths
+}
+
+// A fold that the knife has to get past.
+data Fold { border: Border, section: Text, depth: Int }
+
+fn folds_to_cut(booklet: [Leaf], depths: [Int], trimmed: [Border]) -> List<Fold> {
+  var folds = List<Fold>()
+  for at, leaf in booklet {
+    for (border, name) in leaf.seams {
+      depth = if border == :left { depths[at] } else { 0 }
+      if trimmed.has(border) { folds.push(Fold { border, section: name.cut(' ').0, depth }) }
+    }
+  }
+
+  folds
+}
+
+// `text` is a plan with no allowance, and with room for one that gets past all these folds.
+fn check_knife(text: Str, folds: [Fold], job: Job) {
+  deepest = folds.map(fold => fold.depth).max() else return
+  _ = compile("{text}allowance {in_mm(deepest + thousandth)}")
+
+  complaints = folds.filter(fold => fold.depth == deepest).map(fold => {
+    "the knife misses a fold at the {fold.border.name} of section \"{fold.section}\"; "
+      + "the allowance must be more than {in_mm(deepest)} mm"
+  })
+
+  for allowance in [deepest, max(deepest - thousandth * job.extra_allowance, 0)] {
+    expect compile("{text}allowance {in_mm(allowance)}") fails plan.Mistake { message, .. }
+      and complaints.has(message)
+  }
 }
 
 // Prints a rectangle, cuts out the block and folds it. Returns the rectangle's left, right, top and
@@ -609,11 +640,17 @@ fn check_on_paper(sections: [Section], job: Job) {
       else => dummy.any(leaf => leaf.seams.any(seam => seam.0 == border))
     }
   )
-  cut = Border.all.map(border => if trimmed.has(border) { thousandth * job.allowance } else { 0 })
+
+  // The allowance is enough to get past every fold there, and may be 0 if there's none.
+  depths = depths_in(dummy, job.supplies)
+  folds = folds_to_cut(dummy, depths, trimmed)
+  least = folds.map(fold => fold.depth + thousandth).max() else 0
+  allowance = least + thousandth * job.extra_allowance
+  cut = Border.all.map(border => if trimmed.has(border) { allowance } else { 0 })
   [cut_top, cut_right, cut_bottom, cut_left] = cut else panic("a page has four borders")
 
   has_creep = trimmed.has(:right) and not trimmed.has(:left)
-  creeps = if has_creep { creeps_in(dummy, job.supplies) } else { List.filled(dummy.size, 0) }
+  creeps = if has_creep { depths } else { List.filled(dummy.size, 0) }
   most = creeps.max() else panic("no leaves")
   page = Span {
     x: most + thousandth * (1 + 17 * Int(job.extra_width)),
@@ -640,10 +677,12 @@ fn check_on_paper(sections: [Section], job: Job) {
   })
 
   faces = 2 * dummy.size
-  rest =
-    "pages {faces - 1}\n{bind_statement(sections)}allowance {in_mm(thousandth * job.allowance)}\n"
-      + trimmed.map(border => "trim {border.name}\n").join("")
-  text = "size {page.written()}\n" + on_sheets(sections, sheets, job) + rest
+  bound = "pages {faces - 1}\n{bind_statement(sections)}"
+    + trimmed.map(border => "trim {border.name}\n").join("")
+  rest = "{bound}allowance {in_mm(allowance)}\n"
+  sized = "size {page.written()}\n" + on_sheets(sections, sheets, job)
+  text = sized + rest
+  check_knife(sized + bound, folds, job)
 
   output = compile(text)
   booklet = make_booklet(output, sections) else panic("the same sections nested before")
@@ -689,7 +728,7 @@ fn check_on_paper(sections: [Section], job: Job) {
     sections,
     sheets,
     trimmed,
-    job,
+    allowance - thousandth * job.bleed % max(allowance, 1),
   )
 
   // A thousandth less than is needed, of a paper or of the page's width, is refused.
@@ -765,13 +804,12 @@ fn printed_with(text: Str, bleed: Int, without: [Str]) -> List<Rectangle?> {
   })
 }
 
-// `text` is a plan that's accepted, and has no bleed.
-fn check_bleed(text: Str, sections: [Section], sheets: [Sheet], trimmed: [Border], job: Job) {
+// `text` is a plan that's accepted, and has no bleed. `bleed` is no wider than its allowance.
+fn check_bleed(text: Str, sections: [Section], sheets: [Sheet], trimmed: [Border], bleed: Int) {
   source = plan.parse(text)
   without = report.csv(source, impose.impose(source))
 
   // There's always room for a bleed that's no wider than the allowance.
-  bleed = thousandth * (Int(job.allowance) - job.bleed % max(job.allowance, 1))
   expect compile("{text}bleed {in_mm(bleed)}")
     == compile(text).replace("\nCreep:", "\nBleed: {in_mm(bleed)} mm\nCreep:")
 
@@ -839,6 +877,9 @@ test "printed, folded and trimmed, each page is exactly its rectangle" (
   })
 
   check_on_paper(hung, Job { ..job, trims: [false, true, false, false] })
+
+  // With the spine trimmed, the knife has to reach those folds.
+  check_on_paper(hung, Job { ..job, trims: [false, false, false, true] })
 }
 
 test "each page is exactly its rectangle, with any fractions in any order" (
@@ -856,6 +897,10 @@ test "each page is exactly its rectangle, with any fractions in any order" (
   }
 
   check_on_paper([folio, inner], Job { ..job, trims: [false, true, false, false] })
+
+  // Inside the folio, these leaves may have no fold at the spine for the knife to reach.
+  loose = Section { ..undone_by(undoings[..4]), joining: :inside }
+  check_on_paper([folio, loose], Job { ..job, trims: [false, false, false, true] })
 }
 
 // Returns the numbers in a list such as "1, 4-5, 8".
