@@ -15,7 +15,8 @@
 9. Printed, folded and trimmed as described, each page is exactly its rectangle, upright and in reading order.
 10. The rectangle that a page is printed in covers the whole finished page.
 11. A bleed never moves or resizes a finished page.
-12. A plan without `bleed` prints exactly as before.
+12. A plan that's still accepted prints exactly as before.
+13. A plan with a size is rejected if its allowance doesn't get past every fold at a trimmed edge.
 
 ## Other rules
 - A sheet has at most 1,024 leaves. The spec has no limit, but each fold doubles the work, and no press comes near it.
@@ -30,5 +31,6 @@
 - `size`, `allowance` and `bleed` may come anywhere in the plan. A paper that no section uses is accepted, and changes nothing.
 - A position can have a fourth digit after the point, since centering halves a length.
 - Creep that leaves a leaf no width gets the plan rejected, even if the leaf has only blanks.
-- Only the first mistake in a plan is reported. A paper that's too small, then too much creep, and then a bleed that has no room, come after every other mistake. Of the sections that don't fit, the first that was defined is named.
+- Only the first mistake in a plan is reported. A paper that's too small, then too much creep, then a bleed that has no room, and then a fold that the knife misses, come after every other mistake. Of the sections that don't fit, the first that was defined is named.
+- If the knife misses several folds that are equally deep, the one that's named is on the earliest leaf. On one leaf, the order is left, top, right, bottom.
 - A line, and so a comment, ends at any of Unicode's line endings: LF, CR LF, CR, VT, FF, NEL, LS or PS.

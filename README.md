@@ -59,7 +59,7 @@ A plan needs one `pages` and one `bind`. Line breaks don't matter, and `#` start
 | `recto 3, 30` and `verso 28` | These must be right-hand, or left-hand, pages. A blank is added where that takes one. For a spread, give both pages, as in `verso 28  recto 29`. |
 | `blanks before 44` | Spare blanks go here, and not at the very end. From this page on, a blank for `recto` or `verso` comes after its page. |
 | `size 135 x 205` | The finished page's width and height. Every section then needs a paper. |
-| `allowance 3` | What's cut off at each trimmed edge. It needs `size`, and is 0 if it's left out. |
+| `allowance 3` | What's cut off at each trimmed edge. It needs `size`, and is 0 if it's left out. It has to get past every fold at those edges. |
 | `bleed 2` | How far each page is printed past each trimmed edge. It needs `size`. |
 | `paper NAME = 660 x 480, OPTION, ...` | Names a paper, and needs `size`. The options are `gripper 12`, `thickness 0.07` and `tumble`, in any order. A gripper or thickness that's left out is 0. |
 
@@ -101,8 +101,15 @@ The CSV gains `x,y,width,height`, for blanks too. That's the finished page's rec
 - **Placing.** Each place on a sheet is the page plus the allowance at each edge in `trim`. The places, turned as the diagram shows, butt together in one block, which is cut out before folding. On the front, the block is centered left to right, and stands on the gripper margin, a strip along the bottom that takes no ink. It's never turned to fit.
 - **Tumbling.** A paper with `tumble` is turned head to foot to print its back, whose diagram, columns, rows, rotations and positions are as seen after that turn. The back is gripped at the bottom too, so the paper needs room for two strips.
 - **Creep.** Inner leaves stick out, and are trimmed narrower. A leaf's creep is the sum of the thicknesses of the spine folds that wrap around its own, and both its pages lose that much at the outer edge. Folds side by side don't wrap each other. There's creep only when `right` is trimmed and `left` isn't.
+- **Cutting folds.** The allowance must be more than the depth of every fold at a trimmed edge. A spine fold's depth is the sum of the thicknesses of the spine folds that wrap around it, as for creep, and any other fold's is 0. An edge with no fold needs no allowance.
 
-A plan is rejected if a section's block and strips exceed its paper, or if creep leaves a page no width.
+A plan is rejected if a section's block and strips exceed its paper, if creep leaves a page no width, or if the knife misses a fold. Adding `trim left` to examples/passatempo.folds, with `allowance 0.5`, gives:
+
+    plan:14:18: the knife misses a fold at the left of section "miolo-2"; the allowance must be more than 0.61 mm
+
+**Limits**
+- That rule leaves the knife no margin. An allowance that's 0.001 mm past the deepest fold is accepted, so add what your knife wanders.
+- With `trim left`, inner leaves aren't shifted for their depth. A leaf whose fold lies 0.61 mm in loses that much less at the spine than the CSV expects, and its pages end up that much farther from it.
 
 ## Bleed
 The knife wanders, so a page that's colored to its edge is printed a little larger than it ends up. With `bleed 2`, the summary has `Bleed: 2 mm`, and the CSV gains `print_x,print_y,print_width,print_height`, measured as `x,y,width,height` are. That's the finished rectangle, grown by the bleed at each edge in `trim`. A page that creep has narrowed grows from its narrowed edge. A blank isn't printed, so its four fields are empty. Nothing else changes, and `bleed 0` has the line and the columns too.
@@ -130,6 +137,7 @@ The rules below share one more gap. **That real paper folds as the compiler thin
 - The block is centered, and stands on the front's gripper margin. Each page's rectangle is its place in that block, less the allowance at each trimmed edge and the creep at the outer edge.
 - What a section needs is exactly its block and its strips, and its paper has room for that.
 - When `right` is trimmed and `left` isn't, a leaf's creep is the total thickness of the spine folds that join an earlier leaf to a later one. Otherwise it's 0.
+- The allowance is more than the depth of every fold at a trimmed edge, where a spine fold's depth is that same total. Two neighbors that the knife has to part have paper between them.
 
 **Proved of every layout with a bleed**
 - Each page is printed in its finished rectangle, grown by exactly the bleed at the trimmed edges and at no others. That covers the whole finished page. A blank isn't printed.
@@ -145,13 +153,14 @@ The rules below share one more gap. **That real paper folds as the compiler thin
 - Pages are refused only if no arrangement of blanks would fit them.
 - An untrimmed fold is reported only where two leaves are really joined, at an edge that isn't trimmed.
 - A paper is refused only if it's too small for its section's block and strips, and creep only if it takes a leaf's whole width.
+- An allowance is refused exactly when there's a fold at a trimmed edge that it doesn't get past. The fold that's found for the message is a real one, and none is deeper.
 - A bleed is refused only if a rectangle really leaves its paper, enters the gripper margin or overlaps another on its side.
 - A side is chosen for color exactly when it was asked for, or holds a page that was.
 - A rejected plan prints no sheets, and the command exits with 1.
 
 **Only tested**
 - **That real paper folds as the compiler thinks.** A separate model prints the diagrams on simulated paper, folds it in three dimensions and reads the booklet. It's run on every sequence of up to three half folds, turns and flips, on generated booklets, on generated sequences of up to seven steps with any fractions, and on sheets of 1,024 leaves. The printers' usual 4-, 8- and 16-page schemes are tested too.
-- **That folding brings each rectangle to just what the knife leaves.** On generated booklets and papers, tumbled or not, the model prints the CSV's rectangles, cuts out the block, folds it and measures them. It works out creep from its own folds, checks the summary's `Size`, `Creep` and `Paper` lines, and checks that 0.001 mm too little is refused.
+- **That folding brings each rectangle to just what the knife leaves.** On generated booklets and papers, tumbled or not, the model prints the CSV's rectangles, cuts out the block, folds it and measures them. It works out creep and the deepest trimmed fold from its own folds, checks the summary's `Size`, `Creep` and `Paper` lines, and checks that 0.001 mm too little paper, width or allowance is refused.
 - **That folding brings a bleed past just the trimmed edges, and that one within the allowance is never refused.** The model folds the printed rectangles too, and checks that a bleed changes no other output. It then finds the widest bleed that has room, which has to be printed in full, and checks that 0.001 mm more is refused.
 - **That a good plan is accepted.** The model says which of its plans have to be, under every choice of trimming. The limits on leaves and brackets are tested on both sides.
 - **Writing the diagrams and the CSV.** For every booklet that the model folds, plates that are made from the CSV have to match the diagrams, and the printed instructions, and what's said of the spine, have to match its folds. Generated plans check the color that's shown in the summary, the diagrams and the CSV.

@@ -248,7 +248,7 @@ fn put_on_paper(
     measure.are_faces(placements, leaves, sheets, sizes)
   }
 
-  proved require source.trimmed.has(:left) or measure.are_paired(leaves)
+  proved require measure.are_paired(leaves)
 
   sizes = try source.sizes
   measure.measure(sizes, source.trimmed, sheets, leaves, placements) catch problem {
@@ -301,6 +301,29 @@ fn add_bleed(source: Plan, placements: [Placement], measures: Measures?) -> List
   }
 
   printed
+}
+
+fn check_allowance(source: Plan, leaves: [Leaf]) {
+  proved require measure.are_paired(leaves)
+
+  // It's accepted exactly when it has no size, or the allowance gets past every trimmed fold.
+  claim succeeds
+    == if source.sizes is some(sizes) {
+      measure.cuts_every_fold(sizes.allowance.units, leaves, sizes.stocks, source.trimmed)
+    } else {
+      true
+    }
+
+  sizes = source.sizes else return
+  fold = measure.deepest_fold(leaves, sizes.stocks, source.trimmed) else return
+  if sizes.allowance > fold.depth { return }
+
+  section = source.sections[leaves[fold.leaf].section]
+  fail Mistake {
+    at: section.at,
+    message: "the knife misses a fold at the {fold.edge.name} of section \"{section.name}\"; "
+      + "the allowance must be more than {press.written(fold.depth)} mm",
+  }
 }
 
 pub fn impose(source: Plan) -> Layout {
@@ -487,9 +510,10 @@ pub fn impose(source: Plan) -> Layout {
   turns = source.turns()
   placements = place_all(pages, leaves, turns)
   spine = trim(source, leaves, pages)
-  proof spine_folds_pair_the_leaves(leaves, sheets, source.trimmed)
+  proof spine_folds_pair_the_leaves(leaves, sheets)
   measures = put_on_paper(source, sheets, leaves, placements)
   printed = add_bleed(source, placements, measures)
+  check_allowance(source, leaves)
   layout = Layout {
     grids: sheets.map(sheet => sheet.grid),
     turns,
@@ -509,6 +533,7 @@ pub fn impose(source: Plan) -> Layout {
   proof every_fold_is_found(layout, leaves, sheets, source.trimmed)
   if source.sizes is some(sizes) and measures is some(found) {
     proof pages_keep_clear(layout, found, leaves, sheets, sizes, source.trimmed)
+    proof the_knife_has_paper_to_take(layout, found, leaves, sheets, sizes, source.trimmed)
   }
 
   layout

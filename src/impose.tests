@@ -145,7 +145,8 @@ test "creep has to leave every leaf some width, even a blank one" {
 
 test "there's creep only when the outer edge is trimmed and the spine isn't" {
   trim = each("", "trim top, bottom", "trim left", "trim left, right")
-  expect layout(thick + "pages 12 " + trim).measures?.creeps == List.filled(6, press.Mm(0))
+  expect layout(thick.replace("2 x 1", "10 x 5") + "pages 12 allowance 2 " + trim).measures?.creeps
+    == List.filled(6, press.Mm(0))
 }
 
 // The block has 5 mm to spare at each side, and 6 mm above it.
@@ -187,7 +188,8 @@ test "two bleeds may touch, but not overlap" {
   expect complaint(small_quarto + "pages 8 bleed 1") == "accepted"
   expect complaint(small_quarto + "pages 8 bleed 1.001")
     == "a -> a bleed of 1.001 mm makes page 2 of section \"a\" overlap page 3, since the allowance is 1 mm"
-  expect complaint(small_quarto.replace("allowance 1", "") + "pages 8 bleed 0") == "accepted"
+  expect complaint(small_quarto.replace("allowance 1", "") + "pages 8 bleed 0")
+    .contains("the knife misses a fold")
   expect complaint(small_quarto.replace("allowance 1", "") + "pages 8 bleed 0.001")
     .ends_with("overlap page 3, since the allowance is 0 mm")
 }
@@ -217,4 +219,47 @@ test "creep makes room for a bleed, and too much creep is reported first" {
   expect complaint(text + "bleed 0.251")
     .starts_with("b -> a bleed of 0.251 mm makes page 3 of section \"b\" leave its paper")
   expect complaint(thick + "pages 12 trim right bleed 1").contains("a creep of 1 mm")
+}
+
+const roomy = """
+  pages 2  size 10 x 20  paper p = 99 x 99, thickness 0.5  fold single = flat
+  trim top, right, bottom
+
+  """
+
+test "an edge with no fold needs no allowance, and nor does a plan with no size" {
+  expect complaint(roomy + "section a, b = folio on p bind nest(a, b)") == "accepted"
+  expect complaint(roomy + "section a, b = single on p bind stack(a, b) trim left") == "accepted"
+  expect complaint("pages 2 section a, b = octavo bind nest(a, b) trim top, right, left")
+    == "accepted"
+}
+
+test "a spine fold is only as deep as the spine folds around it" {
+  start = roomy + "trim left section a, b, c = folio on p section x, y = single on p "
+  (bound, section, depth) = each<(Str, Str, Str)>(
+    ("stack(a, b, nest(c, stack(x, y)))", "a", "0"),
+    ("nest(a, stack(x, b, y, c))", "b", "0.5"),
+    ("stack(x, a, nest(b, c, y))", "c", "0.5"),
+    ("nest(a, stack(x, nest(b, c, y)))", "c", "1"),
+  )
+  expect complaint("{start} bind {bound}")
+    .ends_with("left of section \"{section}\"; the allowance must be more than {depth} mm")
+}
+
+test "the deepest fold is named, and any fold but the spine's has no depth" {
+  text = roomy + "section a, b = octavo on p bind nest(a, b) "
+  expect complaint(text).ends_with("top of section \"a\"; the allowance must be more than 0 mm")
+  expect complaint(text + "allowance 0.001") == "accepted"
+  expect complaint(text + "trim left")
+    == "b -> the knife misses a fold at the left of section \"b\"; the allowance must be more than 3.5 mm"
+}
+
+test "a fold that the knife misses comes after every other mistake" {
+  text = "size 1 x 1 paper p = 2 x 2, thickness 0.5 section a = quarto on p bind a trim top "
+  expect complaint(text + "pages 8").contains("the knife misses")
+  expect complaint(text + "pages 9").contains("too few")
+  expect complaint(text.replace("top", "left") + "pages 8").contains("untrimmed fold")
+  expect complaint(text.replace("2 x 2", "1 x 2") + "pages 8").contains("needs 2 x 2 mm")
+  expect complaint(text.replace("0.5", "1") + "pages 8 trim right").contains("a creep of 1 mm")
+  expect complaint(text + "pages 8 bleed 1").contains("a bleed of 1 mm")
 }

@@ -121,20 +121,18 @@ pub spec fn creep_at(at: Int, leaves: [Leaf], stocks: [Stock], trimmed: [Edge]) 
   if has_creep { thickness_across(leaves, stocks, at, at + 1) } else { 0 }
 }
 
-// Returns how much each leaf loses at its outer edge: the thickness of the spine folds around it.
-fn creeps_of(leaves: [Leaf], stocks: [Stock], trimmed: [Edge]) -> List<Mm> {
-  proved require trimmed.has(:left) or are_paired(leaves)
+// Returns, for each leaf, the thickness of the spine folds around it.
+fn spine_depths(leaves: [Leaf], stocks: [Stock]) -> List<Mm> {
+  proved require are_paired(leaves)
   claim result.size == leaves.size
-  claim every at, creep in result { creep.units == creep_at(at, leaves, stocks, trimmed) }
-
-  if trimmed.has(:left) or not trimmed.has(:right) { return List.filled(leaves.size, Mm(0)) }
+  claim every at, depth in result { depth.units == thickness_across(leaves, stocks, at, at + 1) }
 
   // Going through the booklet, each spine fold begins at one leaf and ends at a later one.
-  var creeps = List<Mm>(), passed = Set<(Size, Cell)>(), around = Mm(0)
+  var depths = List<Mm>(), passed = Set<(Size, Cell)>(), around = Mm(0)
   for at, leaf in leaves {
-    invariant creeps.size == at and around.units == thickness_across(leaves, stocks, at, at)
-    invariant every done, creep in creeps {
-      creep.units == thickness_across(leaves, stocks, done, done + 1)
+    invariant depths.size == at and around.units == thickness_across(leaves, stocks, at, at)
+    invariant every done, depth in depths {
+      depth.units == thickness_across(leaves, stocks, done, done + 1)
     }
 
     invariant every done in 0..at { passed.has((leaves[done].section, leaves[done].layer.cell)) }
@@ -144,16 +142,28 @@ fn creeps_of(leaves: [Leaf], stocks: [Stock], trimmed: [Edge]) -> List<Mm> {
 
     thickness = stocks[leaf.section].thickness
     ends_a_fold = passed.has((leaf.section, leaf.layer.neighbor(:left)))
+    begins_a_fold = leaf.has_fold(:left) and not ends_a_fold
     prove ends_a_fold == any other in 0..at { are_hinged(leaves, at, other) }
-    prove ends_a_fold != any other in at + 1..leaves.size { are_hinged(leaves, at, other) }
+    prove begins_a_fold == any other in at + 1..leaves.size { are_hinged(leaves, at, other) }
     proof one_fold_ends_at_a_leaf(leaves, stocks, at, at)
     if ends_a_fold { around -= thickness }
-    creeps.push(around)
-    if not ends_a_fold { around += thickness }
+    depths.push(around)
+    if begins_a_fold { around += thickness }
     passed.add((leaf.section, leaf.layer.cell))
   }
 
-  creeps
+  depths
+}
+
+// Returns how much each leaf loses at its outer edge.
+fn creeps_of(leaves: [Leaf], stocks: [Stock], trimmed: [Edge]) -> List<Mm> {
+  proved require are_paired(leaves)
+  claim result.size == leaves.size
+  claim every at, creep in result { creep.units == creep_at(at, leaves, stocks, trimmed) }
+
+  if trimmed.has(:left) or not trimmed.has(:right) { return List.filled(leaves.size, Mm(0)) }
+
+  spine_depths(leaves, stocks)
 }
 
 // How far in a leaf's fold at this edge lies, in Mm's units.
@@ -168,6 +178,54 @@ pub spec fn cuts_every_fold(cut: Int, leaves: [Leaf], stocks: [Stock], trimmed: 
       if trimmed.has(edge) and leaf.has_fold(edge) { cut > depth_at(at, edge, leaves, stocks) }
     }
   }
+}
+
+// The fold at one edge of a leaf, and how far in it lies.
+pub data TrimmedFold { leaf: Size, edge: Edge, depth: Mm }
+
+// Returns the deepest fold at a trimmed edge, or the first of those that tie.
+pub fn deepest_fold(leaves: [Leaf], stocks: [Stock], trimmed: [Edge]) -> TrimmedFold? {
+  proved require are_paired(leaves)
+
+  // It's really there, and that deep. So no allowance is asked for that isn't needed.
+  claim if result is some(TrimmedFold { leaf, edge, depth }) {
+    leaf < leaves.size
+      and trimmed.has(edge)
+      and leaves[leaf].has_fold(edge)
+      and depth.units == depth_at(leaf, edge, leaves, stocks)
+  }
+
+  // A cut that gets past it gets past them all.
+  claim every at, leaf in leaves {
+    every edge: Edge {
+      if trimmed.has(edge) and leaf.has_fold(edge) {
+        result is some(fold) and fold.depth.units >= depth_at(at, edge, leaves, stocks)
+      }
+    }
+  }
+
+  depths = if trimmed.has(:left) { spine_depths(leaves, stocks) } else { [] }
+  var deepest: TrimmedFold? = none
+  for at, leaf in leaves {
+    invariant every done in 0..at {
+      every edge: Edge {
+        if trimmed.has(edge) and leaves[done].has_fold(edge) {
+          deepest is some(fold) and fold.depth.units >= depth_at(done, edge, leaves, stocks)
+        }
+      }
+    }
+
+    // Only the spine's folds have any depth, so that edge is tried first.
+    edge = [Edge.left, :top, :right, :bottom].first_where(
+      next => trimmed.has(next) and leaf.has_fold(next)
+    ) else continue
+    depth = if edge == :left { depths[at] } else { Mm(0) }
+    if deepest is not some(fold) or depth > fold.depth {
+      deepest = TrimmedFold { leaf: at, edge, depth }
+    }
+  }
+
+  deepest
 }
 
 pub type Misfit = paper_too_small(section: Size, needs: Extent) | no_width(leaf: Size, creep: Mm)
@@ -195,7 +253,7 @@ pub fn measure(
   placements: [Placement],
 ) -> Measures {
   proved require are_faces(placements, leaves, sheets, sizes)
-  proved require trimmed.has(:left) or are_paired(leaves)
+  proved require are_paired(leaves)
 
   spec grids = sheets.map(sheet => sheet.grid)
   claim if succeeds {

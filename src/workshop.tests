@@ -318,7 +318,7 @@ fn undone_by(undoings: [Undoing]) -> Section {
 fn definitions(sections: [Section]) -> Text {
   if not sections.any(section => section.is_tumbled) { return sections_on(sections, none) }
 
-  "size 1 x 1\n" + sections_on(sections, List.filled(sections.size, "1024 x 1024"))
+  "size 1 x 1 allowance 1\n" + sections_on(sections, List.filled(sections.size, "3072 x 3072"))
 }
 
 fn sections_on(sections: [Section], papers: List<Text>?) -> Text {
@@ -396,6 +396,13 @@ fn trial_run(sections: [Section]) -> Text {
   compile("pages 1\n{definitions(sections)}bind stack({names_of(sections).join(", ")})\n{trim_all}")
 }
 
+// Returns the steps and diagrams. The paper that's needed depends on the trimming, so it's left
+// out.
+fn sheets_in(output: Str) -> Text {
+  (_, some(rest)) = output.cut_text("\nSection") else panic("no sections")
+  rest.lines().filter(line => not line.starts_with("  Paper ")).join("\n")
+}
+
 fn check(sections: [Section], blanks: Int) {
   names = names_of(sections)
   trial = trial_run(sections)
@@ -430,7 +437,7 @@ fn check(sections: [Section], blanks: Int) {
     text = untrimmed + trimmed.map(border => "trim {border.name}\n").join("")
     printed = compile(text) catch _ { "" }
     if opens and (trimmed.has(:left) or is_hung(booklet)) {
-      expect printed.cut_text("\nSection").1 == output.cut_text("\nSection").1
+      expect sheets_in(printed) == sheets_in(output)
 
       // Whatever is said of the spine is true of the paper.
       is_cut = trimmed.has(:left)

@@ -68,6 +68,17 @@ test "$code" = 1
 test ! -s table
 grep -q 'a bleed of 2.501 mm' errors
 
+# To trim its spine, the knife has to get past the innermost of those folds.
+sed 's/^size .*/size 100 x 100/; s/^allowance .*/allowance 51.2/; s/0\.005/0.001/' sized > glued
+echo 'trim left' >> glued
+check glued 204799
+
+code=0
+sed 's/^allowance .*/allowance 51.199/' glued | "$PROGRAM" - > sheets 2> errors || code=$?
+test "$code" = 1
+test ! -s sheets
+grep -q 'left of section "s100"; the allowance must be more than 51.199 mm' errors
+
 code=0
 grep -v '^trim' large | "$PROGRAM" - > sheets 2> errors || code=$?
 test "$code" = 1

@@ -7,10 +7,10 @@ spec fn are_hinged(leaves: [Leaf], a: Int, b: Int) -> Bool {
     and binding.share_a_fold(leaves[a], leaves[b], :left)
 }
 
-// Is true if each leaf is one end of a spine fold, whose other end is exactly one other leaf.
+// Is true if each leaf that has a fold at the spine is joined there to exactly one other leaf.
 pub spec fn are_paired(leaves: [Leaf]) -> Bool {
   (every a in 0..leaves.size {
-    any b in 0..leaves.size { are_hinged(leaves, a, b) }
+    leaves[a].has_fold(:left) == any b in 0..leaves.size { are_hinged(leaves, a, b) }
   })
     and every a in 0..leaves.size {
       every b in 0..leaves.size {

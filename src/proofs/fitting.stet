@@ -22,6 +22,9 @@ proof fn pages_are_apart(
   require creeps.0 >= 0, creeps.1 >= 0
 
   claim rules.are_apart(areas.0, areas.1)
+  claim if sizes.allowance > 0 and rules.meet_at_a_trimmed_edge(a, positions.0, b, trimmed) {
+    rules.have_a_gap(areas.0, areas.1)
+  }
 
   spec place = rules.place_size(a.head, sizes, trimmed)
   prove place == rules.place_size(b.head, sizes, trimmed)
@@ -74,5 +77,48 @@ proof fn pages_keep_clear(
       sizes,
       trimmed,
     )
+  }
+}
+
+// Neighbors share a fold, so if that's trimmed, the allowance isn't 0, and each of them loses it.
+proof fn the_knife_has_paper_to_take(
+  layout: Layout,
+  measures: Measures,
+  leaves: [Leaf],
+  sheets: [Folded],
+  sizes: Sizes,
+  trimmed: [Edge],
+) {
+  require is_made_of(leaves, sheets), is_traced(layout, leaves, sheets)
+  require every creep in measures.creeps { creep >= 0 }
+  require rules.are_left_by_trimming(measures, layout.placements, layout.grids, sizes, trimmed)
+  require measure.cuts_every_fold(sizes.allowance.units, leaves, sizes.stocks, trimmed)
+
+  claim every a_at, a in layout.placements {
+    every b_at, b in layout.placements {
+      if rules.meet_at_a_trimmed_edge(a, a_at, b, trimmed) {
+        rules.have_a_gap(measures.areas[a_at], measures.areas[b_at])
+      }
+    }
+  } by {
+    prove every border: Edge {
+      if rules.is_beside(a.spot, b.spot, border)
+          and trimmed.has(rules.booklet_edge(a, a_at, border)) {
+        rules.have_a_gap(measures.areas[a_at], measures.areas[b_at])
+      }
+    } by {
+      neighbors_share_a_fold(layout, leaves, sheets, a_at, b_at, border)
+      prove sizes.allowance > 0
+      prove leaves[a_at / 2].layer.lies_like(leaves[b_at / 2].layer)
+      pages_are_apart(
+        (measures.areas[a_at], measures.areas[b_at]),
+        (a, b),
+        (a_at, b_at),
+        (measures.creeps[a_at / 2], measures.creeps[b_at / 2]),
+        layout.grids[a.spot.plate.section],
+        sizes,
+        trimmed,
+      )
+    }
   }
 }

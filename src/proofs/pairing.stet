@@ -1,4 +1,4 @@
-// Why the spine's folds pair off the leaves of a booklet that holds together without glue.
+// Why the spine's folds pair off the leaves that have one.
 part of impose
 
 proof fn two_are_counted<T: Exact>(items: [T], a: Int, b: Int, test: fn(T) -> Bool) {
@@ -27,26 +27,26 @@ proof fn a_fold_has_another_end(leaves: [Leaf], sheets: [Folded], a: Int) {
   prove any leaf in own { leaf.layer.cell == cell }
 }
 
-proof fn spine_folds_pair_the_leaves(leaves: [Leaf], sheets: [Folded], trimmed: [Edge]) {
-  require is_made_of(leaves, sheets), every leaf in leaves { is_trimmed(leaf, trimmed) }
+proof fn spine_folds_pair_the_leaves(leaves: [Leaf], sheets: [Folded]) {
+  require is_made_of(leaves, sheets)
 
-  claim trimmed.has(:left) or measure.are_paired(leaves)
+  claim measure.are_paired(leaves)
 
-  if not trimmed.has(:left) {
-    prove every a in 0..leaves.size {
+  prove every a in 0..leaves.size {
+    if leaves[a].has_fold(:left) {
       any b in 0..leaves.size { binding.share_a_fold(leaves[a], leaves[b], :left) }
-    } by {
-      a_fold_has_another_end(leaves, sheets, a)
     }
+  } by {
+    a_fold_has_another_end(leaves, sheets, a)
+  }
 
-    // A fold runs both ways, by Folded's claim that nothing is torn. It has just one other end,
-    // since no leaf is in the booklet twice.
-    prove every b in 0..leaves.size {
-      every a in 0..b {
-        leaves[a].section != leaves[b].section or leaves[a].layer.cell != leaves[b].layer.cell
-      }
-    } by {
-      no_leaf_is_repeated(leaves, sheets, a, b)
+  // A fold runs both ways, by Folded's claim that nothing is torn. It has just one other end,
+  // since no leaf is in the booklet twice.
+  prove every b in 0..leaves.size {
+    every a in 0..b {
+      leaves[a].section != leaves[b].section or leaves[a].layer.cell != leaves[b].layer.cell
     }
+  } by {
+    no_leaf_is_repeated(leaves, sheets, a, b)
   }
 }
