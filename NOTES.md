@@ -21,7 +21,7 @@
 ## Other rules
 - A sheet has at most 1,024 leaves. The spec has no limit, but each fold doubles the work, and no press comes near it.
 - Brackets in `bind` go at most 1,000 deep.
-- `trim` cuts the whole gathered booklet, so `trim left` cuts the cover's spine too. A cover that's wrapped around a glued block afterward has the same page positions.
+- `trim` cuts the whole gathered booklet, so `trim left` cuts the cover's spine too. A cover that's to be wrapped around a glued block afterward has its pages in the same order and the same way up, but the millimeters are wrong for it. They leave no room for its spine, so it has to be placed by hand.
 - Nothing can be nested in a section whose center is held shut by another fold, since trimming comes after gathering. A booklet with such a center, as a roll fold has, is accepted, and the summary says that it can't be opened there until it's trimmed.
 - A blank takes no page number. So after an odd number of blanks, odd pages are on the left, unless the plan says otherwise.
 - From the `blanks before` page on, pages go as late as they can, so a blank that `recto` or `verso` needs there comes after its page.

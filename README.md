@@ -110,6 +110,7 @@ A plan is rejected if a section's block and strips exceed its paper, if creep le
 **Limits**
 - That rule leaves the knife no margin. An allowance that's 0.001 mm past the deepest fold is accepted, so add what your knife wanders.
 - With `trim left`, inner leaves aren't shifted for their depth. A leaf whose fold lies 0.61 mm in loses that much less at the spine than the CSV expects, and its pages end up that much farther from it.
+- A cover that's wrapped around a glued block gets no room for its spine, and has to be placed by hand. The CSV puts its front and back just two allowances apart, however thick the block is. With `allowance 3` that's 6 mm, while twelve stacked octavos of `thickness 0.1` are 9.6 mm thick.
 
 ## Bleed
 The knife wanders, so a page that's colored to its edge is printed a little larger than it ends up. With `bleed 2`, the summary has `Bleed: 2 mm`, and the CSV gains `print_x,print_y,print_width,print_height`, measured as `x,y,width,height` are. That's the finished rectangle, grown by the bleed at each edge in `trim`. A page that creep has narrowed grows from its narrowed edge. A blank isn't printed, so its four fields are empty. Nothing else changes, and `bleed 0` has the line and the columns too.

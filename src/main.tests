@@ -661,3 +661,20 @@ test "a trimmed head fold is rejected if nothing is cut off it" with scenarios {
     expect run_command("--csv -", input: input) == CommandResult { exit_code: 1, stderr }
   })
 }
+
+test "a cover around a glued block gets its two allowances, and no room for a spine"
+    with scenarios {
+  input = """
+    pages 196  size 135 x 205  allowance 3
+    fold folio = left over  fold octavo = right over, top over, left over
+    paper couche = 330 x 240  paper jornal = 660 x 480, thickness 0.1
+    section capa = folio on couche  section {numbered(12)} = octavo on jornal
+    bind nest(capa, stack({numbered(12)}))
+    trim top, right, bottom, left
+    """
+  with_tool(() => {
+    stdout = run_command("--csv -", input: input).stdout
+    expect stdout.contains("\n1,capa,back,2,1,0,no,168,32,135,205\n")
+    expect stdout.ends_with("\n196,capa,back,1,1,0,no,27,32,135,205\n")
+  })
+}
