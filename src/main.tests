@@ -678,3 +678,20 @@ test "a cover around a glued block gets its two allowances, and no room for a sp
     expect stdout.ends_with("\n196,capa,back,1,1,0,no,27,32,135,205\n")
   })
 }
+
+test "a refusal counts the blanks that are needed, even with \"blanks before\"" with scenarios {
+  (rectos, blanks) = each<(Str, Str)>(("10, 13", "2 blanks"), ("10, 12", "1 blank"))
+  input = """
+    pages 16
+    recto {rectos}
+    blanks before 12
+    fold octavo = right over, top over, left over
+    section a = octavo
+    bind a
+    trim top, right
+    """
+  stderr = "-:1:7: the sections hold 16 pages, which is too few for 16 pages and the {blanks} that recto and verso call for\n"
+  with_tool(() => {
+    expect run_command("-", input: input) == CommandResult { exit_code: 1, stderr }
+  })
+}
