@@ -41,6 +41,10 @@ pub spec fn is_arrangement(places: [Int], paging: Paging, positions: Int) -> Boo
   }
 }
 
+spec fn can_arrange(paging: Paging, positions: Int) -> Bool {
+  any places: List<Int> { is_arrangement(places, paging, positions) }
+}
+
 proof fn places_rise(places: [Int], paging: Paging, positions: Int, at: Int) {
   require is_arrangement(places, paging, positions), 0 <= at < places.size
 
@@ -73,6 +77,11 @@ pub fn paginate(paging: Paging, positions: Size) -> List<Page?> {
   // Pages are refused only if no arrangement of blanks would fit them.
   claim if fails {
     every places: List<Int> { not is_arrangement(places, paging, positions) }
+  }
+
+  // The blanks that a refusal tells of would do, and no fewer would.
+  claim if fails NoRoom.for_blanks(count) {
+    can_arrange(paging, paging.pages + count) and not can_arrange(paging, paging.pages + count - 1)
   }
 
   prove every places: List<Int> {

@@ -33,7 +33,7 @@ fn can_fit(paging: Paging, page: Int, position: Int, positions: Int) -> Bool {
     or can_fit(paging, page, position + 1, positions)
 }
 
-test "every small plan is refused only if no arrangement of blanks would fit" {
+test "every small plan is refused only if it can't fit, and is told the fewest blanks that would" {
   for pages in 1..=5 {
     for choice in 0..3.pow(pages) {
       var hands = Map<Int, Hand>()
@@ -47,7 +47,13 @@ test "every small plan is refused only if no arrangement of blanks would fit" {
           fits = {
             _ = paginate(paging, positions)
             true
-          } catch _ {
+          } catch problem {
+            expect (problem == :for_pages) == (pages > positions)
+            if problem is :for_blanks(count) {
+              expect can_fit(paging, 1, 0, pages + count)
+              expect not can_fit(paging, 1, 0, pages + count - 1)
+            }
+
             false
           }
 
