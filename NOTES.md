@@ -17,6 +17,7 @@
 11. A bleed never moves or resizes a finished page.
 12. A plan that's still accepted prints exactly as before.
 13. A plan with a size is rejected if its allowance doesn't get past every fold at a trimmed edge.
+14. When the pages don't fit, the blanks that I'm told of are the fewest that would do.
 
 ## Other rules
 - A sheet has at most 1,024 leaves. The spec has no limit, but each fold doubles the work, and no press comes near it.
@@ -25,6 +26,7 @@
 - Nothing can be nested in a section whose center is held shut by another fold, since trimming comes after gathering. A booklet with such a center, as a roll fold has, is accepted, and the summary says that it can't be opened there until it's trimmed.
 - A blank takes no page number. So after an odd number of blanks, odd pages are on the left, unless the plan says otherwise.
 - From the `blanks before` page on, pages go as late as they can, so a blank that `recto` or `verso` needs there comes after its page.
+- If there are too many pages even without blanks, the refusal doesn't count the blanks.
 - A sheet with no pages on it is accepted, and drawn as all blanks.
 - A fold that can't be made gets the plan rejected, even if no section uses it.
 - A length with a decimal point has digits on both sides of it, so `.5` and `5.` are rejected. So is `1.2500`, for its four digits.

@@ -151,7 +151,7 @@ The rules below share one more gap. **That real paper folds as the compiler thin
 - An accepted plan binds each section exactly once.
 - Gathering is refused exactly when something is nested in a part that has no center. A part has a center if its spine folds all lie inside one another, and no other fold holds its middle shut.
 - Glue is advised exactly when the spine is cut off. Otherwise, staples are advised exactly when the whole booklet has a center, and its spine folds are called side by side exactly when they don't all lie inside one another.
-- Pages are refused only if no arrangement of blanks would fit them.
+- Pages are refused only if no arrangement of blanks would fit them. If the refusal counts blanks, that many would do, and no fewer.
 - An untrimmed fold is reported only where two leaves are really joined, at an edge that isn't trimmed.
 - A paper is refused only if it's too small for its section's block and strips, and creep only if it takes a leaf's whole width.
 - An allowance is refused exactly when there's a fold at a trimmed edge that it doesn't get past. The fold that's found for the message is a real one, and none is deeper.

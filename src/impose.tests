@@ -74,7 +74,7 @@ test "a plan that can't be made says where and why" {
   expect complaint("pages 4 recto 2 section a = folio bind a")
     .ends_with("too few for 4 pages and the 1 blank that recto and verso call for")
   expect complaint("pages 4 recto 2 verso 3 blanks before 3 recto 4 section a = folio bind a")
-    .ends_with("too few for 4 pages and the 2 blanks that recto and verso call for")
+    .ends_with("too few for 4 pages and the 1 blank that recto and verso call for")
 }
 
 test "a complaint names the section at fault, when that isn't the first" {

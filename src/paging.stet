@@ -53,6 +53,36 @@ proof fn places_rise(places: [Int], paging: Paging, positions: Int, at: Int) {
   if at > 0 { places_rise(places, paging, positions, at - 1) }
 }
 
+// Returns how many blanks `recto` and `verso` call for, with each page as early as it can be.
+fn fewest_blanks(paging: Paging) -> Size {
+  require paging.pages <= Size.max_items()  // An arrangement is a list, with a place for each.
+  claim can_arrange(paging, paging.pages + result)
+  claim not can_arrange(paging, paging.pages + result - 1)
+
+  var blanks = 0
+  spec var earliest: [Int] = []
+  for at in 0..paging.pages {
+    invariant 0 <= blanks <= at and earliest.size == at
+    invariant every done, place in earliest {
+      0 <= place < at + blanks
+        and (done == 0 or earliest[done - 1] < place)
+        and if paging.hands.get(done + 1) is some(hand) { (hand == :recto) == (place % 2 == 0) }
+    }
+
+    invariant every places: List<Int> {
+      if at > 0 and is_arrangement(places, paging, Int.max_value()) {
+        places[at - 1] >= at - 1 + blanks
+      }
+    }
+
+    if not paging.allows(at + 1, at + blanks) { blanks += 1 }
+    spec earliest = earliest + [at + blanks]
+  }
+
+  prove is_arrangement(earliest, paging, paging.pages + blanks)
+  blanks
+}
+
 // Returns the page at each position, or none for a blank.
 pub fn paginate(paging: Paging, positions: Size) -> List<Page?> {
   claim if succeeds { result.size == positions }
@@ -135,9 +165,7 @@ pub fn paginate(paging: Paging, positions: Size) -> List<Page?> {
   }
 
   spare = positions - front.size - back.size
-  if spare < 0 {
-    fail NoRoom.for_blanks(front.size + back.size - paging.pages)
-  }
+  if spare < 0 { fail NoRoom.for_blanks(fewest_blanks(paging)) }
 
   front.grow_by(spare, none)
   front + back.reversed()
