@@ -695,3 +695,18 @@ test "a refusal counts the blanks that are needed, even with \"blanks before\"" 
     expect run_command("-", input: input) == CommandResult { exit_code: 1, stderr }
   })
 }
+
+test "in a long plan, 1,024 isn't taken for pages 1 and 24" with scenarios {
+  input = """
+    {each("color", "recto", "verso")} 1,024
+    fold octavo = right over, top over, left over
+    section {numbered(70)} = octavo
+    bind stack({numbered(70)})
+    trim top, right, bottom, left
+    pages 1120
+    """
+  stderr = "-:1:8: this could be one page number or two; drop the comma, or put a space after it\n"
+  with_tool(() => {
+    expect run_command("-", input: input) == CommandResult { exit_code: 1, stderr }
+  })
+}
