@@ -213,3 +213,69 @@ test "a bleed needs a size, and is given only once" {
     == "bleed -> \"bleed\" needs a statement such as \"size 135 x 205\""
   expect complaint(bleed + on_paper + bleed) == "bleed -> a plan can have only one \"bleed\""
 }
+
+const two_ways = "this could be one page number or two; drop the comma, or put a space after it"
+
+// Returns a plan with these lists, and its page count either before or after them.
+fn around(lists: Str, pages: Int, is_count_first: Bool) -> Text {
+  rest = "fold f = left over section a = f bind a"
+  if is_count_first { "pages {pages} {rest} {lists}" } else { "{lists} {rest} pages {pages}" }
+}
+
+type BookPage = Int where 1 <= it <= 2500
+
+test "a page that's written as the summary would write it is never taken for two" (
+  chosen: [BookPage; 4],
+  is_count_first: Bool,
+) {
+  [a, b, c, d] = chosen.sorted().map(page => page.with_commas()) else panic("four were chosen")
+  lists = each<Text>(
+    "color {a}, {b}-{c}, a back, {d}",
+    "color {a}-{d}",
+    "recto {a}, {b} color {d}",
+    "verso {d}, {c} recto {a}",
+  )
+  has_comma_in_a_number = lists.replace(", ", " ").contains(",")
+  expect complaint(around(lists, 2500, is_count_first)).ends_with(two_ways) == has_comma_in_a_number
+}
+
+test "only a comma between a digit and just three digits is refused, and only from 1,000 pages" {
+  statement = each("color", "recto", "verso")
+  (before, comma) = (each("1", "12"), each(",", ", ", " ,", ",\n", ",#\n"))
+  after = each("2", "24", "024", "100", "0100")
+  (pages, is_count_first) = (each(999, 1000), each(true, false))
+  text = around("{statement} {before}{comma}{after}", pages, is_count_first)
+  if pages == 1000 and comma == "," and after.size == 3 {
+    expect complaint(text) == ",{after} -> {two_ways}"
+    return
+  }
+
+  plan = parse(text)
+  listed: List<Int> = [before, after].map(page => page.to_int() else panic("not a number"))
+  if statement == "color" {
+    expect plan.color == listed.map(page => ColorRequest.pages(page, page))
+  } else {
+    expect plan.paging.hands.keys() == listed
+  }
+}
+
+test "such a comma is reported in place of the mistake that it causes, but only in a long plan" {
+  (lists, mistake) = each<(Str, Str)>(
+    ("color 1,000", "000 -> pages count from 1"),
+    ("color 1,000-1,024", "000-1,024 -> pages count from 1"),
+    ("color 990-1,010", "990-1,010 -> this range runs backward"),
+    ("verso 1 recto 1,025", "1,025 -> page 1 can't be both a recto and a verso"),
+    ("recto 1,025 verso 25", "25 -> page 25 can't be both a recto and a verso"),
+  )
+  is_count_first = each(true, false)
+  expect complaint(around(lists, 1120, is_count_first)).ends_with(two_ways)
+  expect complaint(around(lists + each("", " color 3-2", " bind", " ?"), 999, is_count_first))
+    == mistake
+}
+
+test "such a comma doesn't hide a mistake before it, and needs a digit before it" {
+  is_count_first = each(true, false)
+  expect complaint(around("color 3-2, 1,024", 1120, is_count_first))
+    == "3-2, -> this range runs backward"
+  expect complaint(around("color a back,100", 1120, is_count_first)) == "accepted"
+}
