@@ -35,4 +35,5 @@
 - Creep that leaves a leaf no width gets the plan rejected, even if the leaf has only blanks.
 - Only the first mistake in a plan is reported. A paper that's too small, then too much creep, then a bleed that has no room, and then a fold that the knife misses, come after every other mistake. Of the sections that don't fit, the first that was defined is named.
 - If the knife misses several folds that are equally deep, the one that's named is on the earliest leaf. On one leaf, the order is left, top, right, bottom.
+- A comma that's rejected for looking like the one in `1,024` is reported in place of a mistake that its two halves make, such as page 0 in `1,000` or a backward range in `990-1,010`. That holds even if `pages` comes later, so long as the plan can be read that far.
 - A line, and so a comment, ends at any of Unicode's line endings: LF, CR LF, CR, VT, FF, NEL, LS or PS.

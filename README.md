@@ -63,6 +63,8 @@ A plan needs one `pages` and one `bind`. Line breaks don't matter, and `#` start
 | `bleed 2` | How far each page is printed past each trimmed edge. It needs `size`. |
 | `paper NAME = 660 x 480, OPTION, ...` | Names a paper, and needs `size`. The options are `gripper 12`, `thickness 0.07` and `tumble`, in any order. A gripper or thickness that's left out is 0. |
 
+A page number has no thousands comma. In a plan of 1,000 pages or more, `color`, `recto` and `verso` reject a comma with a digit just before it and exactly three digits just after it. So write `1100` for one page, or `1, 100` for two. In a smaller plan, `1,100` is two pages.
+
 A part is a section, `nest(OUTER, ..., INNER)`, where each goes in the center of the one before, or `stack(FIRST, ..., LAST)`.
 
 The sheet starts on the table with its front up. After the last step, what lies there is the section as it's read: **first page up, upright, and spine on the left.** So most sequences end with `left over`. The sheet's size in pages follows from the steps.

@@ -59,7 +59,9 @@ type Parser {
   pages: Mention? = none,
   blanks_before: Page? = none,
   hands: Map<Int, Hand> = Map(),
-  mentions: List<Mention> = [],  // These are checked at the end, since `pages` may come later.
+  mentions: List<Mention> = [],   // These are checked at the end, since `pages` may come later.
+  thousands_comma: Size? = none,  // the first in a list that could be inside a number, as in 1,024
+  after_comma: Mistake? = none,   // This is what's wrong if that comma turns out to be allowed.
   folds: List<FoldSequence> = [],
   fold_numbers: Map<Text, Size> = Map(),
   sections: List<Section> = [],
@@ -140,6 +142,42 @@ fn Parser.page(edit self) -> Mention {
   page = Page.of(@number("a page number")) else fail Mistake { at, message: "pages count from 1" }
   @mentions.push(Mention { page, at })
   Mention { page, at }
+}
+
+// If a comma is the very next thing, returns how many digits follow it, and otherwise 0.
+fn Parser.digits_after_comma(self) -> Size {
+  var ahead = copy @input
+  if ahead.eat(",") { ahead.eat_while(digits).size } else { 0 }
+}
+
+// A mistake in a list may come of a thousands comma, as page 0 does of 1,000. So once there's been
+// such a comma, reading goes on, to find out how long the plan is.
+fn Parser.mistake_in_list(edit self, take mistake: Mistake) {
+  if @thousands_comma is none { fail mistake }
+  if @after_comma is none { @after_comma = mistake }
+}
+
+// Returns none if there's a mistake that has to wait.
+fn Parser.listed_page(edit self) -> Mention? {
+  mention: Mention? = @page() catch mistake {
+    @mistake_in_list(mistake)
+    none
+  }
+
+  if @thousands_comma is none and @digits_after_comma() == 3 { @thousands_comma = @input.offset() }
+  mention
+}
+
+// Under 1,000 pages, no page number has a thousands comma, so 1,100 can only be two pages.
+fn Parser.check_commas(self) {
+  if @thousands_comma is some(at) and @pages is some(pages) and pages.page >= 1000 {
+    fail Mistake {
+      at,
+      message: "this could be one page number or two; drop the comma, or put a space after it",
+    }
+  }
+
+  if @after_comma is some(mistake) { fail mistake }
 }
 
 fn Parser.length(edit self) -> Length {
@@ -325,9 +363,8 @@ fn Parser.part(edit self) -> Part {
 // recto PAGE, ... or verso PAGE, ...
 fn Parser.hand_statement(edit self, hand: Hand) {
   loop {
-    Mention { page, at } = @page()
-    if @hands.get_or_insert(page, hand) != hand {
-      fail Mistake { at, message: "page {page} can't be both a recto and a verso" }
+    if @listed_page() is some(Mention { page, at }) and @hands.get_or_insert(page, hand) != hand {
+      @mistake_in_list(Mistake { at, message: "page {page} can't be both a recto and a verso" })
     }
 
     if not @has_more() { break }
@@ -352,10 +389,11 @@ fn Parser.color_request(edit self) {
     return
   }
 
-  first = @page()
-  last = if @input.eat_token("-") { @page() } else { first }
+  start = @listed_page()
+  end = if @input.eat_token("-") { @listed_page() } else { start }
+  (some(first), some(last)) = (start, end) else return
   if last.page < first.page {
-    fail Mistake { at: first.at, message: "this range runs backward" }
+    return @mistake_in_list(Mistake { at: first.at, message: "this range runs backward" })
   }
 
   @color.push(:pages(first.page, last.page))
@@ -457,8 +495,14 @@ fn missing(example: Str) -> Mistake {
 
 pub fn parse(text: Str) -> Plan {
   var parser = Parser { input: scan.new(text, scan.Comments { line: "#" }) }
-  while parser.input.skip_to_token() is not none { parser.statement() }
+  while parser.input.skip_to_token() is not none {
+    parser.statement() catch mistake {
+      parser.check_commas()
+      fail mistake
+    }
+  }
 
+  parser.check_commas()
   pages = parser.pages else fail missing("pages 16")
   booklet = parser.booklet else fail missing("bind nest(cover, body)")
   for Mention { page, at } in parser.mentions {
