@@ -710,3 +710,44 @@ test "in a long plan, 1,024 isn't taken for pages 1 and 24" with scenarios {
     expect run_command("-", input: input) == CommandResult { exit_code: 1, stderr }
   })
 }
+
+test "a length with a decimal comma is told to take a point" with scenarios {
+  input = """
+    pages 4
+    fold folio = left over
+    size 135 x 205
+    allowance 3
+    paper couche = 330 x 240, thickness 0,07
+    section capa = folio on couche
+    bind capa
+    trim top, right, bottom
+    """
+  stderr = "-:5:37: a length takes a decimal point, and never a comma\n"
+  with_tool(() => {
+    expect run_command("-", input: input) == CommandResult { exit_code: 1, stderr }
+  })
+}
+
+test "other commas need no space after them" with scenarios {
+  input = """
+    pages 4
+    fold folio = left over
+    size 135 x 205
+    paper couche = 330 x 240,gripper 10
+    section capa = folio on couche
+    bind capa
+    trim top, right, bottom
+    color 1,4
+    """
+  stdout = """
+    page,section,side,column,row,rotation,color,x,y,width,height
+    1,capa,back,2,1,0,yes,165,25,135,205
+    2,capa,front,1,1,0,no,30,25,135,205
+    3,capa,front,2,1,0,no,165,25,135,205
+    4,capa,back,1,1,0,yes,30,25,135,205
+
+    """
+  with_tool(() => {
+    expect run_command("--csv -", input: input) == CommandResult { stdout }
+  })
+}
