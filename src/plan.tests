@@ -154,12 +154,37 @@ test "mistakes in a length" {
     .ends_with(" -> expected a length in millimeters")
 }
 
+test "any length with a comma and a digit straight after it is told to take a point" {
+  before = each(
+    "allowance",
+    "bleed",
+    "size",
+    "size 1 x",
+    "paper p =",
+    "paper p = 1 x",
+    "paper p = 1 x 1, gripper",
+    "paper p = 1 x 1, thickness",
+  )
+  written = each("0", "2", "135", "1.000", "10001") + "," + each("0", "5", "07", "000", "12345")
+  expect complaint("{before} {written}")
+    == "{written} -> a length takes a decimal point, and never a comma"
+}
+
+test "a comma after a length still leads on to a paper's next option" {
+  comma = each(",", ", ", " ,", ",\n")
+  expect complaint(
+    on_paper + "paper q = 660 x 480{comma}gripper 12{comma}thickness 0.07{comma}tumble"
+  ) == "accepted"
+  expect complaint("paper q = 1 x 1{each(", ", " ,")}5")
+    == "5 -> expected gripper, thickness or tumble"
+}
+
 test "mistakes in a width and height" {
   before = each("size", "paper p =")
   expect complaint("{before} 0 x 1") == "0 -> a width can't be 0"
   expect complaint("{before} 1 x 0.000") == "0.000 -> a height can't be 0"
   expect complaint("{before} 1 2") == "2 -> expected \"x\""
-  expect complaint("{before} 1,5 x 2") == ",5 -> expected \"x\""
+  expect complaint("{before} 1,5 x 2") == "1,5 -> a length takes a decimal point, and never a comma"
 }
 
 test "a size goes with a paper for every section" {
