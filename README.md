@@ -80,7 +80,7 @@ The sheet starts on the table with its front up. After the last step, what lies 
 A plan is also rejected if the pages don't fit, if a crease would run through a page, if something is nested in a part that has no single center fold, or if a leaf has no fold at the spine and the spine isn't cut off for gluing.
 
 ## Real paper
-Lengths are millimeters, up to 10,000, with at most three digits after a decimal point. A width or height can't be 0. examples/passatempo.folds has:
+Lengths are millimeters, up to 10,000, with at most three digits after a decimal point. A comma won't do, so `0,07` is rejected. A width or height can't be 0. examples/passatempo.folds has:
 
     size 135 x 205
     allowance 3

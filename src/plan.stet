@@ -189,6 +189,10 @@ fn Parser.length(edit self) -> Length {
     fail expected(at, "one to three digits after the decimal point")
   }
 
+  if @digits_after_comma() > 0 {
+    fail Mistake { at, message: "a length takes a decimal point, and never a comma" }
+  }
+
   too_long = Mistake { at, message: "a length can be at most {press.max_length.with_commas()} mm" }
   Length.of(Mm.read(@input.text_since(at)) else fail too_long) else fail too_long
 }
