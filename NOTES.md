@@ -1,7 +1,7 @@
 # Notes
 
 ## Open questions
-- **What should happen to a bleed that has no room?** The ticket sets no limit, but a bleed that's wider than the allowance can break rule 8. Taken to be: the plan is rejected, but only if a page's printed rectangle really leaves its paper, enters the gripper margin, or overlaps another page's printed rectangle or a blank's finished one. So two bleeds may touch, but may not overlap, even in what's trimmed off. A bleed is never cut short to fit.
+None.
 
 ## Rules that must always hold
 1. When I fold, gather and trim the printed sheets as I described, I get every page exactly once, in reading order.
@@ -33,7 +33,8 @@
 - `size`, `allowance` and `bleed` may come anywhere in the plan. A paper that no section uses is accepted, and changes nothing.
 - A position can have a fourth digit after the point, since centering halves a length.
 - Creep that leaves a leaf no width gets the plan rejected, even if the leaf has only blanks.
-- Only the first mistake in a plan is reported. A paper that's too small, then too much creep, then a bleed that has no room, and then a fold that the knife misses, come after every other mistake. Of the sections that don't fit, the first that was defined is named.
+- A bleed is rejected only where it really has no room, and is never cut short. Two bleeds may touch, but may not overlap, even in what's trimmed off.
+- Only one mistake in a plan is reported, and it isn't always the first in the text. A paper that's too small, then too much creep, then a bleed that has no room, and then a fold that the knife misses, come after every other mistake. Of the sections that don't fit, the first that was defined is named.
 - If the knife misses several folds that are equally deep, the one that's named is on the earliest leaf. On one leaf, the order is left, top, right, bottom.
 - A comma that's rejected for looking like the one in `1,024` is reported in place of a mistake that its two halves make, such as page 0 in `1,000` or a backward range in `990-1,010`. That holds even if `pages` comes later, so long as the plan can be read that far.
 - A line, and so a comment, ends at any of Unicode's line endings: LF, CR LF, CR, VT, FF, NEL, LS or PS.
