@@ -131,10 +131,6 @@ fn spine_depths(leaves: [Leaf], stocks: [Stock]) -> List<Mm> {
   var depths = List<Mm>(), passed = Set<(Size, Cell)>(), around = Mm(0)
   for at, leaf in leaves {
     invariant depths.size == at and around.units == thickness_across(leaves, stocks, at, at)
-    invariant every done, depth in depths {
-      depth.units == thickness_across(leaves, stocks, done, done + 1)
-    }
-
     invariant every done in 0..at { passed.has((leaves[done].section, leaves[done].layer.cell)) }
     invariant every key in passed {
       any done in 0..at { key == (leaves[done].section, leaves[done].layer.cell) }

@@ -69,6 +69,7 @@ fn fewest_blanks(paging: Paging) -> Size {
         and if paging.hands.get(done + 1) is some(hand) { (hand == :recto) == (place % 2 == 0) }
     }
 
+    // However much room there is, no arrangement has a page any earlier.
     invariant every places: List<Int> {
       if at > 0 and is_arrangement(places, paging, Int.max_value()) {
         places[at - 1] >= at - 1 + blanks
@@ -79,6 +80,7 @@ fn fewest_blanks(paging: Paging) -> Size {
     spec earliest = earliest + [at + blanks]
   }
 
+  // Those earliest places show that this many blanks would do.
   prove is_arrangement(earliest, paging, paging.pages + blanks)
   blanks
 }

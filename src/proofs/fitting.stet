@@ -108,8 +108,6 @@ proof fn the_knife_has_paper_to_take(
       }
     } by {
       neighbors_share_a_fold(layout, leaves, sheets, a_at, b_at, border)
-      prove sizes.allowance > 0
-      prove leaves[a_at / 2].layer.lies_like(leaves[b_at / 2].layer)
       pages_are_apart(
         (measures.areas[a_at], measures.areas[b_at]),
         (a, b),
