@@ -689,6 +689,14 @@ fn check_on_paper(sections: [Section], job: Job) {
   rest = "{bound}allowance {in_mm(allowance)}\n"
   sized = "size {page.written()}\n" + on_sheets(sections, sheets, job)
   text = sized + rest
+
+  // The thickest nests need so much allowance that no paper is large enough.
+  if sheets.any(sheet => max(sheet.paper.x, sheet.paper.y) > 10_000 * millimeter) {
+    expect compile(text) fails plan.Mistake { message, .. }
+      and message == "a length can be at most 10,000 mm"
+    return
+  }
+
   check_knife(sized + bound, folds, job)
 
   output = compile(text)
