@@ -112,8 +112,8 @@ test "comments and line endings change neither the sheets nor the place of a mis
 
 test "a wrong command line" with scenarios {
   with_tool(() => {
-    expect run_command("x")
-      == CommandResult { exit_code: 2, stderr: "folds: \"x\": no such file or folder\n" }
+    expect run_command("falta.folds")
+      == CommandResult { exit_code: 2, stderr: "folds: \"falta.folds\": no such file or folder\n" }
     expect run_command("").exit_code == 2
     expect run_command("--help").stdout.contains("usage")
   })
@@ -749,5 +749,169 @@ test "other commas need no space after them" with scenarios {
     """
   with_tool(() => {
     expect run_command("--csv -", input: input) == CommandResult { stdout }
+  })
+}
+
+test "a zigzag in a cover, with color by page and by side" with scenarios {
+  input = """
+    pages 15
+    blanks before 15
+    fold sanfona = top 1/3 over, bottom under, flip, left over
+    fold folio = left over
+    section capa = folio
+    section miolo = sanfona
+    bind nest(capa, miolo)
+    trim top, bottom
+    color capa back
+    color 7-8
+    """
+  stdout = """
+    page,section,side,column,row,rotation,color
+    1,capa,back,2,1,0,yes
+    2,capa,front,1,1,0,no
+    3,miolo,back,1,1,180,yes
+    4,miolo,front,2,1,180,yes
+    5,miolo,front,2,2,0,yes
+    6,miolo,back,1,2,0,yes
+    7,miolo,back,1,3,180,yes
+    8,miolo,front,2,3,180,yes
+    9,miolo,front,1,3,180,yes
+    10,miolo,back,2,3,180,yes
+    11,miolo,back,2,2,0,yes
+    12,miolo,front,1,2,0,yes
+    13,miolo,front,1,1,180,yes
+    14,miolo,back,2,1,180,yes
+    blank,capa,front,2,1,0,no
+    15,capa,back,1,1,0,yes
+
+    """
+  with_tool(() => {
+    write_file("plano.folds", input)
+    expect run_command("--csv plano.folds") == CommandResult { stdout }
+  })
+}
+
+test "the sheets of a plan whose blanks are in two places" with scenarios {
+  input = """
+    pages 5
+    blanks before 4
+    recto 2
+    verso 5
+    fold quarto = top over, left over
+    section miolo = quarto
+    bind miolo
+    trim top
+    color 2-2
+    """
+  stdout = """
+    5 pages in a booklet of 8, on 1 sheet
+    Blanks: 1 after page 1, 2 after page 3
+    Trim: top
+    Spine: can be stapled through the center fold
+    Color: 1 of 2 sides
+      miolo front: needed for 2; available to 4
+
+    An arrow points to the top of its page. Each back is drawn as you see it
+    after turning the sheet over like a page. Start folding with the front up.
+
+    Section miolo: quarto, 2 across and 2 down
+      1. fold the top half over
+      2. fold the left half over
+
+      miolo front, in color: 2, 4
+      ┌───────┬───────┐
+      │  2 ↓  │ blank │
+      ├───────┼───────┤
+      │ blank │  4 ↑  │
+      └───────┴───────┘
+
+      miolo back: 1, 3, 5
+      ┌───────┬───────┐
+      │ blank │  3 ↓  │
+      ├───────┼───────┤
+      │  5 ↑  │  1 ↑  │
+      └───────┴───────┘
+
+    """
+  with_tool(() => {
+    expect run_command("-", input: input) == CommandResult { stdout }
+  })
+}
+
+test "a fold that's left at the outer edge is rejected" with scenarios {
+  input = """
+    pages 16
+    fold octavo = right over, top over, left over
+    section miolo = octavo
+    bind miolo
+    trim top, bottom
+    """
+  stderr = "-:3:9: an untrimmed fold at the right of section \"miolo\" joins page 10 to page 11; add \"trim right\"\n"
+  with_tool(() => {
+    expect run_command("-", input: input) == CommandResult { exit_code: 1, stderr }
+  })
+}
+
+test "a leaf that would fall out is rejected" with scenarios {
+  input = """
+    pages 6
+    fold folio = left over
+    fold solta = flat
+    section capa = folio
+    section cupom = solta
+    bind nest(capa, cupom)
+    trim top
+    """
+  stderr = "-:5:9: the leaf of section \"cupom\" with page 3 and page 4 would fall out, since it has no fold at the spine, on the left; fold it another way, or add \"trim left\" for a glued spine\n"
+  with_tool(() => {
+    expect run_command("-", input: input) == CommandResult { exit_code: 1, stderr }
+  })
+}
+
+test "nothing can be nested in a stack" with scenarios {
+  input = """
+    pages 12
+    fold folio = left over
+    section a = folio
+    section b = folio
+    section c = folio
+    bind nest(stack(a, b), c)
+    """
+  stderr =
+    "-:6:11: nothing can be nested in this, since it doesn't open at one center fold on the left\n"
+  with_tool(() => {
+    expect run_command("-", input: input) == CommandResult { exit_code: 1, stderr }
+  })
+}
+
+test "bleeds that overlap are rejected" with scenarios {
+  input = """
+    pages 8
+    fold quarto = top over, left over
+    size 135 x 205
+    allowance 3
+    bleed 3.001
+    paper jornal = 330 x 480, gripper 12
+    section miolo = quarto on jornal
+    bind miolo
+    trim top
+    """
+  stderr = "-:7:9: a bleed of 3.001 mm makes page 2 of section \"miolo\" overlap page 3, since the allowance is 3 mm\n"
+  with_tool(() => {
+    expect run_command("-", input: input) == CommandResult { exit_code: 1, stderr }
+  })
+}
+
+test "in a long plan, 990-1,010 isn't taken for a backward range" with scenarios {
+  input = """
+    color 990-1,010
+    fold folio = left over
+    section capa = folio
+    bind capa
+    pages 1120
+    """
+  stderr = "-:1:12: this could be one page number or two; drop the comma, or put a space after it\n"
+  with_tool(() => {
+    expect run_command("-", input: input) == CommandResult { exit_code: 1, stderr }
   })
 }

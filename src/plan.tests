@@ -304,3 +304,50 @@ test "such a comma doesn't hide a mistake before it, and needs a digit before it
     == "3-2, -> this range runs backward"
   expect complaint(around("color a back,100", 1120, is_count_first)) == "accepted"
 }
+
+test "a mistake in a list is reported before any that comes after it" {
+  (lists, mistake) = each<(Str, Str)>(
+    ("color 0,100", "0,100 -> pages count from 1"),
+    ("color 3-2, a", "3-2, -> this range runs backward"),
+    ("color 3-, 4", ", -> expected a page number"),
+    ("recto 2 verso 2 color 0", "2 -> page 2 can't be both a recto and a verso"),
+    ("verso 99999999999999999999, 0", "99999999999999999999, -> this number is too large"),
+  )
+  after = each("", " ?", " blanks before 0", " color 1,024", " recto 5000")
+  expect complaint(around(lists + after, each(4, 1120), each(true, false))) == mistake
+}
+
+test "a thousands comma is judged only if the plan can be read as far as its page count" {
+  expect complaint("color 1,000 ? pages 1120") == "000 -> pages count from 1"
+  expect complaint("color 1,024 ? pages 1120").starts_with("? -> expected a statement")
+  expect complaint("color 1,024 pages 1120 ?") == ",024 -> {two_ways}"
+  expect complaint("color 1,024, 5- recto pages 1120") == ",024, -> {two_ways}"
+}
+
+test "of the pages that don't exist, the first in the text is named" {
+  (first, second) = each<(Str, Str)>(
+    ("blanks before 7", "color 5"),
+    ("color 7-9", "blanks before 5"),
+    ("color 1, 7", "recto 5"),
+    ("verso 7", "color 9"),
+  )
+  expect complaint("{start} bind a {first} {second}")
+    .ends_with("there's no page 7, since the last is 4")
+}
+
+test "what's judged after the whole plan is read goes by its kind, and not by its place" {
+  // Each mistake is mended in turn, to show the next.
+  var text = "bleed 1 allowance 1 color b back fold f = flat section a, c = f recto 5 "
+  expect complaint(text) == "the plan needs a statement such as \"pages 16\""
+  text.add("pages 4 ")
+  expect complaint(text) == "the plan needs a statement such as \"bind nest(cover, body)\""
+  text.add("bind a ")
+  expect complaint(text) == "5 -> there's no page 5, since the last is 4"
+  text = text.replace("recto 5", "")
+  expect complaint(text) == "c -> section \"c\" is left out of \"bind\""
+  text = text.replace("a, c", "a")
+  expect complaint(text) == "b -> no section \"b\" has been defined"
+  text = text.replace("b back", "a back")
+  expect complaint(text).starts_with("bleed -> \"bleed\" needs a statement")
+  expect complaint(text + "size 1 x 1").starts_with("a -> section \"a\" needs a paper")
+}
