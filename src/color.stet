@@ -1,6 +1,6 @@
 // Choosing which plates are printed in color. A press prints a whole side of a sheet at once, so
 // every page on such a plate can use color at no extra cost.
-import ./impose { Placement, Plate }
+import ./layout { Placement, Plate }
 import ./paging { Page }
 import ./plan { ColorRequest }
 

@@ -4,31 +4,13 @@ part proofs/gathering, proofs/placing, proofs/pairing, proofs/fitting
 
 import ./binding { Binding, Leaf }
 import ./ink
-import ./measure { Area, Extent, Measures }
+import ./layout { Area, Layout, Measures, Placement, Plate, Spot }
+import ./measure
 import ./paging { Hand, Page }
 import ./paper { Cell, Edge, Folded, Grid, Side }
 import ./plan { FoldSequence, Mistake, Part, Plan }
 import ./press { Mm, Sizes, Turn }
 import ./rules
-
-// One side of one section's sheet.
-pub data Plate { section: Size, side: Side }
-
-// A place on a plate, counted from 0 at the top left as the plate is seen by someone facing it. The
-// back is seen after the sheet has been turned as the press turns it.
-pub data Spot { plate: Plate, column: Int, row: Int }
-
-// `head` is the edge of the plate that the top of the page points to. A blank has no page.
-pub data Placement { page: Page?, spot: Spot, head: Edge }
-
-pub data Layout {
-  grids: List<Grid>,            // for each section
-  turns: List<Turn>,            // for each section
-  placements: List<Placement>,  // in reading order
-  binding: Binding,
-  measures: Measures?,    // if the plan has a size
-  printed: List<Area?>?,  // if it has a bleed, for each placement: the ink, which a blank lacks
-}
 
 // Is true if the placement is on this face of the leaf, which is its front at an even position.
 pub spec fn is_face_of(placement: Placement, leaf: Leaf, position: Int, turns: [Turn]) -> Bool {

@@ -1,7 +1,6 @@
 // Working out the rectangle that each page is printed in, when the plan has a bleed, and checking
 // that there's room for it.
-import ./impose { Placement, Plate }
-import ./measure { Area }
+import ./layout { Area, Placement, Plate }
 import ./paper { Edge, Pose }
 import ./press { Length, Stock }
 import ./rules

@@ -5,37 +5,17 @@
 part proofs/creeping
 
 import ./binding { Leaf }
-import ./impose { Placement }
+import ./impose
+import ./layout { Area, Extent, Measures, Placement }
 import ./paper { Cell, Edge, Folded, Grid, Side }
 import ./press { Length, Mm, Sizes, Stock, Turn }
 import ./rules
 
-pub data Extent { width: Mm, height: Mm }
-
-// A rectangle on one side of a paper, from that side's top left corner.
-pub data Area { x: Mm, y: Mm, width: Mm, height: Mm }
-
-pub data Measures {
-  needs: List<Extent>,  // for each section: its block and gripper strips
-  creeps: List<Mm>,     // for each leaf
-  areas: List<Area>,    // for each placement: the finished page
-}
-
-// Returns what's left when a strip is cut off this edge. A negative strip is added to it.
-pub fn Area.without(self, edge: Edge, strip: Mm) -> Area {
-  match edge {
-    :top => Area { ..self, y: @y + strip, height: @height - strip }
-    :right => Area { ..self, width: @width - strip }
-    :bottom => Area { ..self, height: @height - strip }
-    :left => Area { ..self, x: @x + strip, width: @width - strip }
-  }
-}
-
 // Returns the same piece of paper, as it's seen from the back.
-fn Area.from_behind(self, stock: Stock) -> Area {
+fn from_behind(area: Area, stock: Stock) -> Area {
   match stock.turn {
-    :like_a_page => Area { ..self, x: stock.size.width - @x - @width }
-    :tumble => Area { ..self, y: stock.size.height - @y - @height }
+    :like_a_page => Area { ..area, x: stock.size.width - area.x - area.width }
+    :tumble => Area { ..area, y: stock.size.height - area.y - area.height }
   }
 }
 
@@ -99,7 +79,7 @@ fn page_area(leaf: Leaf, side: Side, creep: Mm, sizes: Sizes, trimmed: [Edge]) -
   }
 
   front = leaf_area(leaf, creep, sizes, trimmed)
-  if side == :front { front } else { front.from_behind(sizes.stocks[leaf.section]) }
+  if side == :front { front } else { from_behind(front, sizes.stocks[leaf.section]) }
 }
 
 // A tumbled sheet is gripped at one end for its front, and at the other for its back.

@@ -1,8 +1,7 @@
 // Writing a layout out for people to read.
 import ./binding { Binding }
 import ./color
-import ./impose { Layout, Placement, Plate, Spot }
-import ./measure { Area }
+import ./layout { Area, Layout, Placement, Plate, Spot }
 import ./paging { Page }
 import ./paper { Edge, Grid, Side, Step }
 import ./plan { Plan }

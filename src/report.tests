@@ -1,3 +1,5 @@
+import ./impose
+
 test "runs of pages" {
   expect runs([]) == ""
   expect runs([1, 4, 5, 8, 9, 10]) == "1, 4-5, 8-10"

@@ -1,7 +1,6 @@
 // The rules that `impose` claims of a finished layout. They look only at the plates, and use none
 // of the code that folds or places, so that a slip there can't change them too.
-import ./impose { Layout, Placement, Spot }
-import ./measure { Area, Extent, Measures }
+import ./layout { Area, Extent, Layout, Measures, Placement, Spot }
 import ./paper { Edge, Grid }
 import ./press { Length, Mm, Sizes, Stock }
 
