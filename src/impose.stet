@@ -2,14 +2,15 @@
 // numbered and traced back to the flat sheets.
 part proofs/gathering, proofs/placing, proofs/pairing, proofs/fitting
 
-import ./binding { Binding, Leaf }
+import ./binding { Leaf }
 import ./ink
 import ./layout { Area, Layout, Measures, Placement, Plate, Spot }
 import ./measure
 import ./paging { Hand, Page }
 import ./paper { Cell, Edge, Folded, Grid, Side }
-import ./plan { FoldSequence, Mistake, Part, Plan }
+import ./plan { Part, Plan }
 import ./press { Mm, Sizes, Turn }
+import ./refusals
 import ./rules
 
 // Is true if the placement is on this face of the leaf, which is its front at an even position.
@@ -76,18 +77,6 @@ fn place_all(pages: [Page?], leaves: [Leaf], turns: [Turn]) -> List<Placement> {
   })
 }
 
-fn fold_sheet(fold: FoldSequence) -> Folded {
-  paper.fold_sheet(fold.steps) catch problem {
-    match problem {
-      :crease_crosses_page(step) => fail Mistake {
-        at: fold.step_offsets[step],
-        message: "this crease runs through a page, since the steps after it don't fold the packet down to its size",
-      }
-      :too_many_leaves(step) => fail plan.too_many_leaves(fold.step_offsets[step])
-    }
-  }
-}
-
 // Returns each section's sheet. A fold that no section uses is checked too.
 fn fold_sections(source: Plan) -> List<Folded> {
   claim if succeeds {
@@ -105,7 +94,8 @@ fn fold_sections(source: Plan) -> List<Folded> {
       if paper.fold_sheet(source.folds[done].steps) returns sheet { sheets[done] == sheet }
     }
 
-    sheets.push(fold_sheet(fold))
+    sheet = paper.fold_sheet(fold.steps) catch problem { fail refusals.bad_fold(problem, fold) }
+    sheets.push(sheet)
   }
 
   source.sections.map(section => sheets[section.fold])
@@ -164,60 +154,12 @@ fn gather(part: Part, sections: [List<Leaf>]) -> List<Leaf> {
       leaves = if at == parts.size - 1 {
         around
       } else {
-        binding.nest(around, leaves) else fail Mistake {
-          at: outer.at,
-          message: "nothing can be nested in this, since it doesn't open at one center fold on the left",
-        }
+        binding.nest(around, leaves) else fail refusals.no_center(outer.at)
       }
     }
   }
 
   leaves
-}
-
-fn paginate(source: Plan, positions: Size) -> List<Page?> {
-  paging.paginate(source.paging, positions) catch problem {
-    blanks = match problem {
-      :for_pages => ""
-      :for_blanks(count) =>
-        " and the {count.with_noun("blank", "blanks")} that recto and verso call for"
-    }
-
-    pages = source.paging.pages.with_noun("page", "pages")
-    fail Mistake {
-      at: source.pages_at,
-      message: "the sections hold {positions.with_commas()} pages, which is too few for {pages}{blanks}",
-    }
-  }
-}
-
-fn page_name(page: Page?) -> Text {
-  if page is some(number) { "page {number}" } else { "a blank" }
-}
-
-fn trim(source: Plan, leaves: [Leaf], pages: [Page?]) -> Binding {
-  binding.trim(leaves, source.trimmed) catch problem {
-    match problem {
-      :untrimmed_fold(edge, leaf, other) => {
-        section = source.sections[leaves[leaf].section]
-        joined = "{page_name(pages[2 * leaf + 1])} to {page_name(pages[2 * other])}"
-        edges = binding.closed_edges(leaves, source.trimmed).map(closed => closed.name).join(", ")
-        fail Mistake {
-          at: section.at,
-          message: "an untrimmed fold at the {edge.name} of section \"{section.name}\" joins {joined}; add \"trim {edges}\"",
-        }
-      }
-      :loose_leaf(leaf) => {
-        section = source.sections[leaves[leaf].section]
-        faces = "{page_name(pages[2 * leaf])} and {page_name(pages[2 * leaf + 1])}"
-        fail Mistake {
-          at: section.at,
-          message: "the leaf of section \"{section.name}\" with {faces} would fall out, since it has no fold at the spine, on the left; "
-            + "fold it another way, or add \"trim left\" for a glued spine",
-        }
-      }
-    }
-  }
 }
 
 fn put_on_paper(
@@ -234,27 +176,7 @@ fn put_on_paper(
 
   sizes = try source.sizes
   measure.measure(sizes, source.trimmed, sheets, leaves, placements) catch problem {
-    match problem {
-      :paper_too_small(number, needs) => {
-        section = source.sections[number]
-        stock = sizes.stocks[number]
-        needed = press.written_size(needs.width, needs.height)
-        given = press.written_size(stock.size.width, stock.size.height)
-        fail Mistake {
-          at: section.at,
-          message: "section \"{section.name}\" needs {needed} mm, but paper \"{stock.name}\" is {given} mm",
-        }
-      }
-      :no_width(leaf, creep) => {
-        section = source.sections[leaves[leaf].section]
-        page = page_name(placements[2 * leaf].page else placements[2 * leaf + 1].page)
-        fail Mistake {
-          at: section.at,
-          message: "a creep of {press.written(creep)} mm leaves {page} of section \"{section.name}\" no width, "
-            + "since a page is {press.written(sizes.page.width)} mm wide",
-        }
-      }
-    }
+    fail refusals.misfit(problem, source, sizes, placements)
   }
 }
 
@@ -268,18 +190,7 @@ fn add_bleed(source: Plan, placements: [Placement], measures: Measures?) -> List
   bleed = try sizes.bleed
   printed = ink.printed_areas(bleed, source.trimmed, placements, found.areas)
   ink.check_room(sizes.stocks, placements, found.areas, printed) catch clash {
-    (at, harm) = match clash {
-      :off_the_paper(at) => (at, "leave its paper")
-      :in_the_gripper(at) => (at, "enter the gripper margin")
-      :overlap(earlier, at) => (earlier, "overlap {page_name(placements[at].page)}")
-    }
-
-    section = source.sections[placements[at].spot.plate.section]
-    fail Mistake {
-      at: section.at,
-      message: "a bleed of {press.written(bleed)} mm makes {page_name(placements[at].page)} of section \"{section.name}\" {harm}, "
-        + "since the allowance is {press.written(sizes.allowance)} mm",
-    }
+    fail refusals.bleed_too_wide(clash, source, bleed, sizes.allowance, placements)
   }
 
   printed
@@ -298,14 +209,7 @@ fn check_allowance(source: Plan, leaves: [Leaf]) {
 
   sizes = source.sizes else return
   fold = measure.deepest_fold(leaves, sizes.stocks, source.trimmed) else return
-  if sizes.allowance > fold.depth { return }
-
-  section = source.sections[leaves[fold.leaf].section]
-  fail Mistake {
-    at: section.at,
-    message: "the knife misses a fold at the {fold.edge.name} of section \"{section.name}\"; "
-      + "the allowance must be more than {press.written(fold.depth)} mm",
-  }
+  if sizes.allowance <= fold.depth { fail refusals.missed_fold(fold, source, leaves) }
 }
 
 pub fn impose(source: Plan) -> Layout {
@@ -488,10 +392,16 @@ pub fn impose(source: Plan) -> Layout {
   sections = leaves_by_section(sheets)
   leaves = gather(source.booklet, sections)
   proof each_leaf_is_gathered_once(source.booklet, sections, sheets)
-  pages = paginate(source, 2 * leaves.size)
+  pages = paging.paginate(source.paging, 2 * leaves.size) catch problem {
+    fail refusals.too_many_pages(problem, source, 2 * leaves.size)
+  }
+
   turns = source.turns()
   placements = place_all(pages, leaves, turns)
-  spine = trim(source, leaves, pages)
+  spine = binding.trim(leaves, source.trimmed) catch problem {
+    fail refusals.bad_trim(problem, source, leaves, pages)
+  }
+
   proof spine_folds_pair_the_leaves(leaves, sheets)
   measures = put_on_paper(source, sheets, leaves, placements)
   printed = add_bleed(source, placements, measures)
