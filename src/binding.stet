@@ -1,4 +1,5 @@
-// Gathering folded sections into a booklet, and trimming it. The spine is the left edge.
+// What can be done with a pile of leaves: nesting others in it, and trimming it. The spine is the
+// left edge.
 import ./paper { Cell, Edge, Folded, Grid, Layer }
 
 // A layer of a section's sheet. A list of leaves runs from the front of the booklet to the back.

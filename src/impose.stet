@@ -1,81 +1,19 @@
 // Turning a plan into a layout. The paper is followed forward into a booklet, whose faces are then
 // numbered and traced back to the flat sheets.
-part proofs/gathering, proofs/placing, proofs/pairing, proofs/fitting
+part proofs/fitting
 
 import ./binding { Leaf }
+import ./gathering { comes_from, gathered, is_made_of, leaves_by_section }
 import ./ink
-import ./layout { Area, Layout, Measures, Placement, Plate, Spot }
+import ./layout { Area, Layout, Measures, Placement, Spot }
 import ./measure
-import ./paging { Hand, Page }
-import ./paper { Cell, Edge, Folded, Grid, Side }
-import ./plan { Part, Plan }
-import ./press { Mm, Sizes, Turn }
+import ./paging
+import ./paper { Edge, Folded, Grid }
+import ./placing { is_traced }
+import ./plan { Plan }
+import ./press { Mm, Sizes }
 import ./refusals
 import ./rules
-
-// Is true if the placement is on this face of the leaf, which is its front at an even position.
-pub spec fn is_face_of(placement: Placement, leaf: Leaf, position: Int, turns: [Turn]) -> Bool {
-  spot = placement.spot
-  turn = turns.get(leaf.section) else return false
-  pose = leaf.layer.pose
-  spot.plate.section == leaf.section
-    and (spot.plate.side == pose.up) == (position % 2 == 0)
-    and is_at(leaf.layer.cell, spot, leaf.grid, turn)
-    and placement.head == if spot.plate.side == :front { pose.head } else { turn.moves(pose.head) }
-}
-
-// Is true if the spot is on one side or the other of this cell.
-spec fn is_at(cell: Cell, spot: Spot, grid: Grid, turn: Turn) -> Bool {
-  match (spot.plate.side, turn) {
-    (:front, _) => cell.column == spot.column and cell.row == spot.row
-    (:back, :like_a_page) => cell.column == grid.columns - 1 - spot.column and cell.row == spot.row
-    (:back, :tumble) => cell.column == spot.column and cell.row == grid.rows - 1 - spot.row
-  }
-}
-
-// Is true if the layout is on these sheets, and goes through the faces of these leaves in order.
-spec fn is_traced(layout: Layout, leaves: [Leaf], sheets: [Folded]) -> Bool {
-  layout.grids == sheets.map(sheet => sheet.grid)
-    and layout.turns.size == sheets.size
-    and layout.placements.size == 2 * leaves.size
-    and every at, placement in layout.placements {
-      is_face_of(placement, leaves[at / 2], at, layout.turns)
-    }
-}
-
-fn place(page: Page?, leaf: Leaf, hand: Hand, turn: Turn) -> Placement {
-  cell = leaf.layer.cell
-  pose = leaf.layer.pose
-  plate = Plate {
-    section: leaf.section,
-    side: if hand == :recto { pose.up } else { pose.up.other() },
-  }
-
-  match plate.side {
-    :front => Placement {
-      page,
-      spot: Spot { plate, column: cell.column, row: cell.row },
-      head: pose.head,
-    }
-    :back => {
-      spot = match turn {
-        :like_a_page => Spot { plate, column: leaf.grid.columns - 1 - cell.column, row: cell.row }
-        :tumble => Spot { plate, column: cell.column, row: leaf.grid.rows - 1 - cell.row }
-      }
-
-      Placement { page, spot, head: turn.moves(pose.head) }
-    }
-  }
-}
-
-fn place_all(pages: [Page?], leaves: [Leaf], turns: [Turn]) -> List<Placement> {
-  require pages.size == 2 * leaves.size
-
-  List.filled_by(pages.size, at => {
-    leaf = leaves[at / 2]
-    place(pages[at], leaf, paging.hand_at(at), turns[leaf.section])
-  })
-}
 
 // Returns each section's sheet. A fold that no section uses is checked too.
 fn fold_sections(source: Plan) -> List<Folded> {
@@ -99,67 +37,6 @@ fn fold_sections(source: Plan) -> List<Folded> {
   }
 
   source.sections.map(section => sheets[section.fold])
-}
-
-fn leaves_by_section(sheets: [Folded]) -> List<List<Leaf>> {
-  claim are_leaves_of(result, sheets)
-
-  List.filled_by(sheets.size, number => binding.leaves_of(number, sheets[number]))
-}
-
-// Puts each list of leaves in the center of the one before.
-spec fn nested(parts: [[Leaf]]) -> [Leaf] {
-  if parts.is_empty() { [] } else { binding.wrapped(parts[0], nested(parts[1..])) }
-}
-
-// The leaves of a part, from front to back, as README.md defines them.
-spec fn gathered(part: Part, sections: [List<Leaf>]) -> [Leaf] {
-  match part.assembly {
-    :section(number) => sections.get(number) else []
-    :stack(parts) => parts.flat_map(next => gathered(next, sections))
-    :nest(parts) => nested(parts.map(next => gathered(next, sections)))
-  }
-}
-
-// Is true if everything that has something nested in it has a center.
-spec fn can_gather(part: Part, sections: [List<Leaf>]) -> Bool {
-  match part.assembly {
-    :section(_) => true
-    :stack(parts) => every next in parts { can_gather(next, sections) }
-    :nest(parts) => every at, next in parts {
-      can_gather(next, sections)
-        and (at == parts.size - 1 or binding.has_center(gathered(next, sections)))
-    }
-  }
-}
-
-spec fn from_section(leaves: [Leaf], number: Int) -> [Leaf] {
-  leaves.filter(leaf => leaf.section == number)
-}
-
-// `sections` has each section's leaves.
-fn gather(part: Part, sections: [List<Leaf>]) -> List<Leaf> {
-  claim succeeds == can_gather(part, sections)
-  claim if succeeds { result == gathered(part, sections) }
-
-  var leaves = List<Leaf>()
-  match part.assembly {
-    :section(number) => leaves.extend(sections[number])
-    :stack(parts) => for next in parts { leaves.append(gather(next, sections)) }
-    :nest(parts) => for at, outer in reverse parts {
-      // The nest is built from the inside out.
-      invariant leaves == nested(parts.map(next => gathered(next, sections))[at..])
-
-      around = gather(outer, sections)
-      leaves = if at == parts.size - 1 {
-        around
-      } else {
-        binding.nest(around, leaves) else fail refusals.no_center(outer.at)
-      }
-    }
-  }
-
-  leaves
 }
 
 fn put_on_paper(
@@ -390,19 +267,22 @@ pub fn impose(source: Plan) -> Layout {
 
   sheets = fold_sections(source)
   sections = leaves_by_section(sheets)
-  leaves = gather(source.booklet, sections)
-  proof each_leaf_is_gathered_once(source.booklet, sections, sheets)
+  leaves = gathering.gather(source.booklet, sections) catch problem {
+    fail refusals.no_center(problem)
+  }
+
+  proof gathering.each_leaf_is_gathered_once(source.booklet, sections, sheets)
   pages = paging.paginate(source.paging, 2 * leaves.size) catch problem {
     fail refusals.too_many_pages(problem, source, 2 * leaves.size)
   }
 
   turns = source.turns()
-  placements = place_all(pages, leaves, turns)
+  placements = placing.place_all(pages, leaves, turns)
   spine = binding.trim(leaves, source.trimmed) catch problem {
     fail refusals.bad_trim(problem, source, leaves, pages)
   }
 
-  proof spine_folds_pair_the_leaves(leaves, sheets)
+  proof gathering.spine_folds_pair_the_leaves(leaves, sheets)
   measures = put_on_paper(source, sheets, leaves, placements)
   printed = add_bleed(source, placements, measures)
   check_allowance(source, leaves)
@@ -419,10 +299,10 @@ pub fn impose(source: Plan) -> Layout {
     layout.placements.count(placement => placement.spot == spot)
       == Int(rules.is_on_a_sheet(layout, spot))
   } by {
-    each_place_is_used_once(layout, leaves, sheets, spot)
+    placing.each_place_is_used_once(layout, leaves, sheets, spot)
   }
 
-  proof every_fold_is_found(layout, leaves, sheets, source.trimmed)
+  proof placing.every_fold_is_found(layout, leaves, sheets, source.trimmed)
   if source.sizes is some(sizes) and measures is some(found) {
     proof pages_keep_clear(layout, found, leaves, sheets, sizes, source.trimmed)
     proof the_knife_has_paper_to_take(layout, found, leaves, sheets, sizes, source.trimmed)

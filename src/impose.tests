@@ -1,3 +1,6 @@
+import ./layout { Plate }
+import ./paper { Side }
+
 const folds = """
   fold folio = left over
   fold quarto = top over, left over

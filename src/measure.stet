@@ -5,9 +5,10 @@
 part proofs/creeping
 
 import ./binding { Leaf }
-import ./impose
+import ./gathering
 import ./layout { Area, Extent, Measures, Placement }
 import ./paper { Cell, Edge, Folded, Grid, Side }
+import ./placing
 import ./press { Length, Mm, Sizes, Stock, Turn }
 import ./rules
 
@@ -72,7 +73,7 @@ fn page_area(leaf: Leaf, side: Side, creep: Mm, sizes: Sizes, trimmed: [Edge]) -
   claim every placement: Placement {
     every at: Size {
       if placement.spot.plate.side == side
-          and impose.is_face_of(placement, leaf, at, turns_of(sizes)) {
+          and placing.is_face_of(placement, leaf, at, turns_of(sizes)) {
         rules.is_left_by_trimming(result, placement, at, leaf.grid, creep, sizes, trimmed)
       }
     }
@@ -215,9 +216,9 @@ pub spec fn are_faces(
 ) -> Bool {
   sizes.stocks.size == sheets.size
     and placements.size == 2 * leaves.size
-    and (every leaf in leaves { impose.comes_from(leaf, sheets) })
+    and (every leaf in leaves { gathering.comes_from(leaf, sheets) })
     and every at, placement in placements {
-      impose.is_face_of(placement, leaves[at / 2], at, turns_of(sizes))
+      placing.is_face_of(placement, leaves[at / 2], at, turns_of(sizes))
     }
 }
 

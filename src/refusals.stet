@@ -1,6 +1,7 @@
 // The words for each refusal that comes after a plan has been read. The other modules find what's
 // wrong, and these say it in the plan's own names.
 import ./binding { Leaf, TrimError }
+import ./gathering { NoCenter }
 import ./ink { Clash }
 import ./layout { Placement }
 import ./measure { Misfit, TrimmedFold }
@@ -23,10 +24,9 @@ pub fn bad_fold(problem: FoldError, fold: FoldSequence) -> Mistake {
   }
 }
 
-// `at` is where the plan has the part that something was to be nested in.
-pub fn no_center(at: Size) -> Mistake {
+pub fn no_center(problem: NoCenter) -> Mistake {
   Mistake {
-    at,
+    at: problem.at,
     message: "nothing can be nested in this, since it doesn't open at one center fold on the left",
   }
 }

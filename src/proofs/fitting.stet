@@ -30,6 +30,12 @@ proof fn pages_are_apart(
   prove place == rules.place_size(b.head, sizes, trimmed)
 }
 
+proof fn two_are_counted<T: Exact>(items: [T], a: Int, b: Int, test: fn(T) -> Bool) {
+  require 0 <= a < b < items.size, test(items[a]), test(items[b])
+
+  claim items.count(test) >= 2
+}
+
 proof fn pages_keep_clear(
   layout: Layout,
   measures: Measures,
@@ -107,7 +113,7 @@ proof fn the_knife_has_paper_to_take(
         rules.have_a_gap(measures.areas[a_at], measures.areas[b_at])
       }
     } by {
-      neighbors_share_a_fold(layout, leaves, sheets, a_at, b_at, border)
+      placing.neighbors_share_a_fold(layout, leaves, sheets, a_at, b_at, border)
       pages_are_apart(
         (measures.areas[a_at], measures.areas[b_at]),
         (a, b),

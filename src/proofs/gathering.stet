@@ -1,5 +1,5 @@
 // Why gathering never loses, repeats or reorders a section's leaves.
-part of impose
+part of gathering
 
 // A section that's bound once has all its leaves in the booklet, once each and in the order that
 // they were folded. One that isn't bound has none.
@@ -52,7 +52,7 @@ proof fn joining_keeps_a_section(piles: [[Leaf]], uses: [Int], own: [Leaf], numb
   }
 }
 
-spec fn is_cut_from(leaves: [Leaf], number: Size, sheet: Folded) -> Bool {
+pub spec fn is_cut_from(leaves: [Leaf], number: Size, sheet: Folded) -> Bool {
   leaves == sheet.layers.map(layer => Leaf { section: number, grid: sheet.grid, layer })
 }
 
@@ -69,12 +69,12 @@ pub spec fn comes_from(leaf: Leaf, sheets: [Folded]) -> Bool {
 }
 
 // Is true if the booklet is made of just these sheets, with each one's leaves once and in order.
-spec fn is_made_of(leaves: [Leaf], sheets: [Folded]) -> Bool {
+pub spec fn is_made_of(leaves: [Leaf], sheets: [Folded]) -> Bool {
   (every leaf in leaves { comes_from(leaf, sheets) })
     and every number, sheet in sheets { is_cut_from(from_section(leaves, number), number, sheet) }
 }
 
-proof fn each_leaf_is_gathered_once(booklet: Part, sections: [List<Leaf>], sheets: [Folded]) {
+pub proof fn each_leaf_is_gathered_once(booklet: Part, sections: [List<Leaf>], sheets: [Folded]) {
   require are_leaves_of(sections, sheets)
   require every number: Size { booklet.uses(number) == Int(number < sheets.size) }
 

@@ -1,11 +1,5 @@
 // Why the spine's folds pair off the leaves that have one.
-part of impose
-
-proof fn two_are_counted<T: Exact>(items: [T], a: Int, b: Int, test: fn(T) -> Bool) {
-  require 0 <= a < b < items.size, test(items[a]), test(items[b])
-
-  claim items.count(test) >= 2
-}
+part of gathering
 
 proof fn no_leaf_is_repeated(leaves: [Leaf], sheets: [Folded], a: Int, b: Int) {
   require is_made_of(leaves, sheets), 0 <= a < b < leaves.size
@@ -27,7 +21,7 @@ proof fn a_fold_has_another_end(leaves: [Leaf], sheets: [Folded], a: Int) {
   prove any leaf in own { leaf.layer.cell == cell }
 }
 
-proof fn spine_folds_pair_the_leaves(leaves: [Leaf], sheets: [Folded]) {
+pub proof fn spine_folds_pair_the_leaves(leaves: [Leaf], sheets: [Folded]) {
   require is_made_of(leaves, sheets)
 
   claim measure.are_paired(leaves)

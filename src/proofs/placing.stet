@@ -1,5 +1,5 @@
 // Why the rules about a layout's plates follow from those about its leaves.
-part of impose
+part of placing
 
 spec fn holds(leaf: Leaf, spot: Spot, turns: [Turn]) -> Bool {
   leaf.section == spot.plate.section
@@ -25,7 +25,7 @@ proof fn one_face_is_on_each_side(
   }
 }
 
-proof fn each_place_is_used_once(layout: Layout, leaves: [Leaf], sheets: [Folded], spot: Spot) {
+pub proof fn each_place_is_used_once(layout: Layout, leaves: [Leaf], sheets: [Folded], spot: Spot) {
   require is_made_of(leaves, sheets), is_traced(layout, leaves, sheets)
 
   claim layout.placements.count(placement => placement.spot == spot)
@@ -67,7 +67,7 @@ proof fn borders_are_edges(
     == if placement.spot.plate.side == :front { border } else { turns[leaf.section].moves(border) }
 }
 
-proof fn neighbors_share_a_fold(
+pub proof fn neighbors_share_a_fold(
   layout: Layout,
   leaves: [Leaf],
   sheets: [Folded],
@@ -94,7 +94,12 @@ proof fn neighbors_share_a_fold(
   prove b.layer.pose == a.layer.pose.turned_over(edge)
 }
 
-proof fn every_fold_is_found(layout: Layout, leaves: [Leaf], sheets: [Folded], trimmed: [Edge]) {
+pub proof fn every_fold_is_found(
+  layout: Layout,
+  leaves: [Leaf],
+  sheets: [Folded],
+  trimmed: [Edge],
+) {
   require is_made_of(leaves, sheets), is_traced(layout, leaves, sheets)
   require every leaf in leaves { is_trimmed(leaf, trimmed) }
 
