@@ -2,9 +2,9 @@
 part proofs/gathering, proofs/pairing
 
 import ./binding { Leaf }
-import ./measure
 import ./paper { Folded }
 import ./plan { Part }
+import ./rules { are_hinged }
 
 pub fn leaves_by_section(sheets: [Folded]) -> List<List<Leaf>> {
   claim are_leaves_of(result, sheets)

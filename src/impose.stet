@@ -3,6 +3,7 @@
 part proofs/fitting
 
 import ./binding { Leaf }
+import ./depth
 import ./gathering { comes_from, gathered, is_made_of, leaves_by_section }
 import ./ink
 import ./layout { Area, Layout, Measures, Placement, Spot }
@@ -49,7 +50,7 @@ fn put_on_paper(
     measure.are_faces(placements, leaves, sheets, sizes)
   }
 
-  proved require measure.are_paired(leaves)
+  proved require gathering.spine_folds_are_paired(leaves)
 
   sizes = try source.sizes
   measure.measure(sizes, source.trimmed, sheets, leaves, placements) catch problem {
@@ -71,22 +72,6 @@ fn add_bleed(source: Plan, placements: [Placement], measures: Measures?) -> List
   }
 
   printed
-}
-
-fn check_allowance(source: Plan, leaves: [Leaf]) {
-  proved require measure.are_paired(leaves)
-
-  // It's accepted exactly when it has no size, or the allowance gets past every trimmed fold.
-  claim succeeds
-    == if source.sizes is some(sizes) {
-      measure.cuts_every_fold(sizes.allowance.units, leaves, sizes.stocks, source.trimmed)
-    } else {
-      true
-    }
-
-  sizes = source.sizes else return
-  fold = measure.deepest_fold(leaves, sizes.stocks, source.trimmed) else return
-  if sizes.allowance <= fold.depth { fail refusals.missed_fold(fold, source, leaves) }
 }
 
 pub fn impose(source: Plan) -> Layout {
@@ -193,14 +178,14 @@ pub fn impose(source: Plan) -> Layout {
     result.measures is some(measures)
       and measures.creeps.size == leaves.size
       and every at, creep in measures.creeps {
-        creep.units == measure.creep_at(at, leaves, sizes.stocks, source.trimmed)
+        creep.units == rules.creep_at(at, leaves, sizes.stocks, source.trimmed)
       }
   }
 
   // The allowance gets past every fold at a trimmed edge.
   claim if succeeds and source.sizes is some(sizes) and fold_sections(source) returns sheets {
     leaves = gathered(source.booklet, leaves_by_section(sheets))
-    measure.cuts_every_fold(sizes.allowance.units, leaves, sizes.stocks, source.trimmed)
+    rules.cuts_every_fold(sizes.allowance.units, leaves, sizes.stocks, source.trimmed)
   }
 
   // Where the knife has to part two pages, there's paper between them for it to take.
@@ -282,10 +267,15 @@ pub fn impose(source: Plan) -> Layout {
     fail refusals.bad_trim(problem, source, leaves, pages)
   }
 
-  proof gathering.spine_folds_pair_the_leaves(leaves, sheets)
+  proof gathering.each_spine_fold_has_two_ends(leaves, sheets)
   measures = put_on_paper(source, sheets, leaves, placements)
   printed = add_bleed(source, placements, measures)
-  check_allowance(source, leaves)
+  if source.sizes is some(sizes) {
+    depth.check_allowance(leaves, sizes, source.trimmed) catch fold {
+      fail refusals.missed_fold(fold, source, leaves)
+    }
+  }
+
   layout = Layout {
     grids: sheets.map(sheet => sheet.grid),
     turns,

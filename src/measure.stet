@@ -1,13 +1,12 @@
-// Working out where each page lies on its paper.
+// Working out the rectangle that each finished page takes on its paper, and whether there's room.
 //
 // A leaf's place is its page, plus the allowance at each trimmed edge. A sheet's places butt
 // together in one block, which is centered on the front and stands on the gripper margin.
-part proofs/creeping
-
 import ./binding { Leaf }
+import ./depth
 import ./gathering
 import ./layout { Area, Extent, Measures, Placement }
-import ./paper { Cell, Edge, Folded, Grid, Side }
+import ./paper { Edge, Folded, Grid, Side }
 import ./placing
 import ./press { Length, Mm, Sizes, Stock, Turn }
 import ./rules
@@ -96,115 +95,6 @@ fn room_needed(sheet: Folded, stock: Stock, sizes: Sizes, trimmed: [Edge]) -> Ex
   Extent { width: block.width, height: block.height + stock.gripper * strips }
 }
 
-// A leaf's creep, in Mm's units: the thickness of the spine folds with an end on each side of it.
-pub spec fn creep_at(at: Int, leaves: [Leaf], stocks: [Stock], trimmed: [Edge]) -> Int {
-  has_creep = trimmed.has(:right) and not trimmed.has(:left)
-  if has_creep { thickness_across(leaves, stocks, at, at + 1) } else { 0 }
-}
-
-// Returns, for each leaf, the thickness of the spine folds around it.
-fn spine_depths(leaves: [Leaf], stocks: [Stock]) -> List<Mm> {
-  proved require are_paired(leaves)
-  claim result.size == leaves.size
-  claim every at, depth in result { depth.units == thickness_across(leaves, stocks, at, at + 1) }
-
-  // Going through the booklet, each spine fold begins at one leaf and ends at a later one.
-  var depths = List<Mm>(), passed = Set<(Size, Cell)>(), around = Mm(0)
-  for at, leaf in leaves {
-    invariant depths.size == at and around.units == thickness_across(leaves, stocks, at, at)
-    invariant every done in 0..at { passed.has((leaves[done].section, leaves[done].layer.cell)) }
-    invariant every key in passed {
-      any done in 0..at { key == (leaves[done].section, leaves[done].layer.cell) }
-    }
-
-    thickness = stocks[leaf.section].thickness
-    ends_a_fold = passed.has((leaf.section, leaf.layer.neighbor(:left)))
-    begins_a_fold = leaf.has_fold(:left) and not ends_a_fold
-    prove ends_a_fold == any other in 0..at { are_hinged(leaves, at, other) }
-    prove begins_a_fold == any other in at + 1..leaves.size { are_hinged(leaves, at, other) }
-    proof one_fold_ends_at_a_leaf(leaves, stocks, at, at)
-    if ends_a_fold { around -= thickness }
-    depths.push(around)
-    if begins_a_fold { around += thickness }
-    passed.add((leaf.section, leaf.layer.cell))
-  }
-
-  depths
-}
-
-// Returns how much each leaf loses at its outer edge.
-fn creeps_of(leaves: [Leaf], stocks: [Stock], trimmed: [Edge]) -> List<Mm> {
-  proved require are_paired(leaves)
-  claim result.size == leaves.size
-  claim every at, creep in result { creep.units == creep_at(at, leaves, stocks, trimmed) }
-
-  if trimmed.has(:left) or not trimmed.has(:right) { return List.filled(leaves.size, Mm(0)) }
-
-  spine_depths(leaves, stocks)
-}
-
-// How far in a leaf's fold at this edge lies, in Mm's units.
-pub spec fn depth_at(at: Int, edge: Edge, leaves: [Leaf], stocks: [Stock]) -> Int {
-  if edge == :left { thickness_across(leaves, stocks, at, at + 1) } else { 0 }
-}
-
-// Is true if cutting this much off each trimmed edge gets past every fold there.
-pub spec fn cuts_every_fold(cut: Int, leaves: [Leaf], stocks: [Stock], trimmed: [Edge]) -> Bool {
-  every at, leaf in leaves {
-    every edge: Edge {
-      if trimmed.has(edge) and leaf.has_fold(edge) { cut > depth_at(at, edge, leaves, stocks) }
-    }
-  }
-}
-
-// The fold at one edge of a leaf, and how far in it lies.
-pub data TrimmedFold { leaf: Size, edge: Edge, depth: Mm }
-
-// Returns the deepest fold at a trimmed edge, or the first of those that tie.
-pub fn deepest_fold(leaves: [Leaf], stocks: [Stock], trimmed: [Edge]) -> TrimmedFold? {
-  proved require are_paired(leaves)
-
-  // It's really there, and that deep. So no allowance is asked for that isn't needed.
-  claim if result is some(TrimmedFold { leaf, edge, depth }) {
-    leaf < leaves.size
-      and trimmed.has(edge)
-      and leaves[leaf].has_fold(edge)
-      and depth.units == depth_at(leaf, edge, leaves, stocks)
-  }
-
-  // A cut that gets past it gets past them all.
-  claim every at, leaf in leaves {
-    every edge: Edge {
-      if trimmed.has(edge) and leaf.has_fold(edge) {
-        result is some(fold) and fold.depth.units >= depth_at(at, edge, leaves, stocks)
-      }
-    }
-  }
-
-  depths = if trimmed.has(:left) { spine_depths(leaves, stocks) } else { [] }
-  var deepest: TrimmedFold? = none
-  for at, leaf in leaves {
-    invariant every done in 0..at {
-      every edge: Edge {
-        if trimmed.has(edge) and leaves[done].has_fold(edge) {
-          deepest is some(fold) and fold.depth.units >= depth_at(done, edge, leaves, stocks)
-        }
-      }
-    }
-
-    // Only the spine's folds have any depth, so that edge is tried first.
-    edge = [Edge.left, :top, :right, :bottom].first_where(
-      next => trimmed.has(next) and leaf.has_fold(next)
-    ) else continue
-    depth = if edge == :left { depths[at] } else { Mm(0) }
-    if deepest is not some(fold) or depth > fold.depth {
-      deepest = TrimmedFold { leaf: at, edge, depth }
-    }
-  }
-
-  deepest
-}
-
 pub type Misfit = paper_too_small(section: Size, needs: Extent) | no_width(leaf: Size, creep: Mm)
 
 // Is true if the placements are the faces of these leaves, which come from these sheets.
@@ -230,7 +120,7 @@ pub fn measure(
   placements: [Placement],
 ) -> Measures {
   proved require are_faces(placements, leaves, sheets, sizes)
-  proved require are_paired(leaves)
+  proved require gathering.spine_folds_are_paired(leaves)
 
   spec grids = sheets.map(sheet => sheet.grid)
   claim if succeeds {
@@ -261,13 +151,14 @@ pub fn measure(
   // Each leaf loses just its creep, and a plan is refused for creep only if that's the whole width.
   claim if succeeds {
     result.creeps.size == leaves.size and every at, creep in result.creeps {
-      creep.units == creep_at(at, leaves, sizes.stocks, trimmed) and 0 <= creep < sizes.page.width
+      creep.units == rules.creep_at(at, leaves, sizes.stocks, trimmed)
+        and 0 <= creep < sizes.page.width
     }
   }
 
   claim if fails Misfit.no_width(at, creep) {
     at < leaves.size
-      and creep.units == creep_at(at, leaves, sizes.stocks, trimmed)
+      and creep.units == rules.creep_at(at, leaves, sizes.stocks, trimmed)
       and creep >= sizes.page.width
   }
 
@@ -290,7 +181,7 @@ pub fn measure(
     needs.push(room)
   }
 
-  creeps = creeps_of(leaves, sizes.stocks, trimmed)
+  creeps = depth.creeps_of(leaves, sizes.stocks, trimmed)
   if creeps.find_where(creep => creep >= sizes.page.width) is some(leaf) {
     fail Misfit.no_width(leaf, creeps[leaf])
   }

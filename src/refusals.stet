@@ -1,10 +1,11 @@
 // The words for each refusal that comes after a plan has been read. The other modules find what's
 // wrong, and these say it in the plan's own names.
 import ./binding { Leaf, TrimError }
+import ./depth { TrimmedFold }
 import ./gathering { NoCenter }
 import ./ink { Clash }
 import ./layout { Placement }
-import ./measure { Misfit, TrimmedFold }
+import ./measure { Misfit }
 import ./paging { NoRoom, Page }
 import ./paper { FoldError }
 import ./plan { FoldSequence, Mistake, Plan }

@@ -1,5 +1,6 @@
 // The rules that `impose` claims of a finished layout. They look only at the plates, and use none
 // of the code that folds or places, so that a slip there can't change them too.
+import ./binding { Leaf }
 import ./layout { Area, Extent, Layout, Measures, Placement, Spot }
 import ./paper { Edge, Grid }
 import ./press { Length, Mm, Sizes, Stock }
@@ -217,6 +218,57 @@ pub spec fn have_room(
       and measures.needs.get(number) is some(needs)
       and is_room_for(needs, grid, place_size(placement.head, sizes, trimmed), stock)
       and fits(needs, stock)
+  }
+}
+
+// Creep and the knife, for a plan with a size. These look at the booklet's leaves, and both rest on
+// how deep a spine fold lies.
+
+// Is true if the leaves at these two positions are joined by a fold at the spine.
+pub spec fn are_hinged(leaves: [Leaf], a: Int, b: Int) -> Bool {
+  0 <= a < leaves.size
+    and 0 <= b < leaves.size
+    and binding.share_a_fold(leaves[a], leaves[b], :left)
+}
+
+pub spec fn thickness_of(leaf: Leaf, stocks: [Stock]) -> Int {
+  if stocks.get(leaf.section) is some(stock) { stock.thickness.units } else { 0 }
+}
+
+// Adds up the spine folds that run from a leaf before position `before` to one at `from` or later.
+pub spec fn thickness_across(leaves: [Leaf], stocks: [Stock], before: Int, from: Int) -> Int {
+  claim result >= 0
+
+  if not (0 < before <= leaves.size) { return 0 }
+
+  is_across = any other in from..leaves.size { are_hinged(leaves, before - 1, other) }
+  thickness_across(leaves, stocks, before - 1, from)
+    + if is_across { thickness_of(leaves[before - 1], stocks) } else { 0 }
+}
+
+// How far in a leaf's spine fold lies: the thickness of the spine folds with an end on each side of
+// the leaf.
+pub spec fn spine_depth(at: Int, leaves: [Leaf], stocks: [Stock]) -> Int {
+  thickness_across(leaves, stocks, at, at + 1)
+}
+
+// How much a leaf loses at its outer edge.
+pub spec fn creep_at(at: Int, leaves: [Leaf], stocks: [Stock], trimmed: [Edge]) -> Int {
+  has_creep = trimmed.has(:right) and not trimmed.has(:left)
+  if has_creep { spine_depth(at, leaves, stocks) } else { 0 }
+}
+
+// How far in a leaf's fold at this edge lies.
+pub spec fn depth_at(at: Int, edge: Edge, leaves: [Leaf], stocks: [Stock]) -> Int {
+  if edge == :left { spine_depth(at, leaves, stocks) } else { 0 }
+}
+
+// Is true if cutting this much off each trimmed edge gets past every fold there.
+pub spec fn cuts_every_fold(cut: Int, leaves: [Leaf], stocks: [Stock], trimmed: [Edge]) -> Bool {
+  every at, leaf in leaves {
+    every edge: Edge {
+      if trimmed.has(edge) and leaf.has_fold(edge) { cut > depth_at(at, edge, leaves, stocks) }
+    }
   }
 }
 

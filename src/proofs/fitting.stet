@@ -98,7 +98,7 @@ proof fn the_knife_has_paper_to_take(
   require is_made_of(leaves, sheets), is_traced(layout, leaves, sheets)
   require every creep in measures.creeps { creep >= 0 }
   require rules.are_left_by_trimming(measures, layout.placements, layout.grids, sizes, trimmed)
-  require measure.cuts_every_fold(sizes.allowance.units, leaves, sizes.stocks, trimmed)
+  require rules.cuts_every_fold(sizes.allowance.units, leaves, sizes.stocks, trimmed)
 
   claim every a_at, a in layout.placements {
     every b_at, b in layout.placements {
