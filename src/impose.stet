@@ -40,38 +40,35 @@ fn fold_sections(source: Plan) -> List<Folded> {
   source.sections.map(section => sheets[section.fold])
 }
 
+// The steps for a plan with a size. Their order decides which of several mistakes is reported.
 fn put_on_paper(
   source: Plan,
+  sizes: Sizes,
   sheets: [Folded],
   leaves: [Leaf],
   placements: [Placement],
-) -> Measures? {
-  proved require if source.sizes is some(sizes) {
-    measure.are_faces(placements, leaves, sheets, sizes)
-  }
-
+) -> Measures {
+  proved require measure.are_faces(placements, leaves, sheets, sizes)
   proved require gathering.spine_folds_are_paired(leaves)
 
-  sizes = try source.sizes
-  measure.measure(sizes, source.trimmed, sheets, leaves, placements) catch problem {
+  var measures = measure.measure(sizes, source.trimmed, sheets, leaves, placements) catch problem {
     fail refusals.misfit(problem, source, sizes, placements)
   }
-}
 
-fn add_bleed(source: Plan, placements: [Placement], measures: Measures?) -> List<Area?>? {
-  proved require if source.sizes is some(sizes) and measures is some(found) {
-    found.areas.size == placements.size
-      and every placement in placements { placement.spot.plate.section < sizes.stocks.size }
+  if sizes.bleed is some(bleed) {
+    printed = ink.printed_areas(bleed, source.trimmed, placements, measures.areas)
+    ink.check_room(sizes.stocks, placements, measures.areas, printed) catch clash {
+      fail refusals.bleed_too_wide(clash, source, bleed, sizes.allowance, placements)
+    }
+
+    measures.printed = printed
   }
 
-  (some(sizes), some(found)) = (source.sizes, measures) else return none
-  bleed = try sizes.bleed
-  printed = ink.printed_areas(bleed, source.trimmed, placements, found.areas)
-  ink.check_room(sizes.stocks, placements, found.areas, printed) catch clash {
-    fail refusals.bleed_too_wide(clash, source, bleed, sizes.allowance, placements)
+  depth.check_allowance(leaves, sizes, source.trimmed) catch fold {
+    fail refusals.missed_fold(fold, source, leaves)
   }
 
-  printed
+  measures
 }
 
 pub fn impose(source: Plan) -> Layout {
@@ -138,7 +135,7 @@ pub fn impose(source: Plan) -> Layout {
     is_traced(result, gathered(source.booklet, leaves_by_section(sheets)), sheets)
   }
 
-  claim if succeeds { (result.measures is none) == (source.sizes is none) }
+  claim if succeeds { result.measures?.sizes == source.sizes }
 
   // Each page is just what trimming leaves of its place, in a block that its paper has room for.
   claim if succeeds and source.sizes is some(sizes) and result.measures is some(measures) {
@@ -200,25 +197,28 @@ pub fn impose(source: Plan) -> Layout {
   }
 
   claim if succeeds {
-    (result.printed is not none) == (source.sizes is some(sizes) and sizes.bleed is not none)
+    (result.measures?.printed is not none)
+      == (source.sizes is some(sizes) and sizes.bleed is not none)
   }
 
   // Each page is printed past just its trimmed edges, by the bleed, and a blank isn't printed.
   claim if succeeds and source.sizes is some(sizes) and sizes.bleed is some(bleed) {
     result.measures is some(measures)
-      and result.printed is some(printed)
+      and result.measures?.printed is some(printed)
       and rules.are_grown(printed, measures.areas, result.placements, bleed, source.trimmed)
   }
 
   // The rectangle that a page is printed in covers the whole finished page.
-  claim if succeeds and result.measures is some(measures) and result.printed is some(printed) {
+  claim if succeeds
+      and result.measures is some(measures)
+      and result.measures?.printed is some(printed) {
     every at, placement in result.placements {
       placement.page is none or printed[at] is some(area) and rules.covers(area, measures.areas[at])
     }
   }
 
   // With their bleeds, a leaf's two pages still cover exactly the same piece of paper.
-  claim if succeeds and source.sizes is some(sizes) and result.printed is some(printed) {
+  claim if succeeds and source.sizes is some(sizes) and result.measures?.printed is some(printed) {
     every leaf in 0..result.placements.size / 2 {
       if printed[2 * leaf] is some(front) and printed[2 * leaf + 1] is some(back) {
         stock = sizes.stocks[result.placements[2 * leaf].spot.plate.section]
@@ -228,7 +228,7 @@ pub fn impose(source: Plan) -> Layout {
   }
 
   // No bleed leaves its paper or enters the gripper margin.
-  claim if succeeds and source.sizes is some(sizes) and result.printed is some(printed) {
+  claim if succeeds and source.sizes is some(sizes) and result.measures?.printed is some(printed) {
     every at, placement in result.placements {
       if printed[at] is some(area) {
         rules.is_printable(area, sizes.stocks[placement.spot.plate.section])
@@ -237,7 +237,9 @@ pub fn impose(source: Plan) -> Layout {
   }
 
   // No bleed overlaps another page, that page's bleed, or a blank.
-  claim if succeeds and result.measures is some(measures) and result.printed is some(printed) {
+  claim if succeeds
+      and result.measures is some(measures)
+      and result.measures?.printed is some(printed) {
     every b_at, b in result.placements {
       every a_at in 0..b_at {
         if result.placements[a_at].spot.plate == b.spot.plate {
@@ -268,22 +270,9 @@ pub fn impose(source: Plan) -> Layout {
   }
 
   proof gathering.each_spine_fold_has_two_ends(leaves, sheets)
-  measures = put_on_paper(source, sheets, leaves, placements)
-  printed = add_bleed(source, placements, measures)
-  if source.sizes is some(sizes) {
-    depth.check_allowance(leaves, sizes, source.trimmed) catch fold {
-      fail refusals.missed_fold(fold, source, leaves)
-    }
-  }
-
-  layout = Layout {
-    grids: sheets.map(sheet => sheet.grid),
-    turns,
-    placements,
-    binding: spine,
-    measures,
-    printed,
-  }
+  measures = source.sizes.map(sizes => put_on_paper(source, sizes, sheets, leaves, placements))
+  grids = sheets.map(sheet => sheet.grid)
+  layout = Layout { grids, turns, placements, binding: spine, measures }
 
   prove every spot: Spot {
     layout.placements.count(placement => placement.spot == spot)

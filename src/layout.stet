@@ -2,7 +2,7 @@
 import ./binding { Binding }
 import ./paging { Page }
 import ./paper { Edge, Grid, Side }
-import ./press { Mm, Turn }
+import ./press { Mm, Sizes, Turn }
 
 // One side of one section's sheet.
 pub data Plate { section: Size, side: Side }
@@ -29,10 +29,13 @@ pub fn Area.without(self, edge: Edge, strip: Mm) -> Area {
   }
 }
 
+// Where everything lies on real paper.
 pub data Measures {
-  needs: List<Extent>,  // for each section: its block and gripper strips
-  creeps: List<Mm>,     // for each leaf
-  areas: List<Area>,    // for each placement: the finished page
+  sizes: Sizes,                  // as the plan gives them
+  needs: List<Extent>,           // for each section: its block and gripper strips
+  creeps: List<Mm>,              // for each leaf
+  areas: List<Area>,             // for each placement: the finished page
+  printed: List<Area?>? = none,  // with a bleed, for each placement: the ink, which a blank lacks
 }
 
 pub data Layout {
@@ -40,6 +43,5 @@ pub data Layout {
   turns: List<Turn>,            // for each section
   placements: List<Placement>,  // in reading order
   binding: Binding,
-  measures: Measures?,    // if the plan has a size
-  printed: List<Area?>?,  // if it has a bleed, for each placement: the ink, which a blank lacks
+  measures: Measures?,  // if the plan has a size
 }

@@ -190,5 +190,5 @@ pub fn measure(
     page_area(leaves[at / 2], placements[at].spot.plate.side, creeps[at / 2], sizes, trimmed)
   })
 
-  Measures { needs, creeps, areas }
+  Measures { sizes, needs, creeps, areas }
 }

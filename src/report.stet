@@ -1,7 +1,7 @@
 // Writing a layout out for people to read.
 import ./binding { Binding }
 import ./color
-import ./layout { Area, Layout, Placement, Plate, Spot }
+import ./layout { Area, Layout, Measures, Placement, Plate, Spot }
 import ./paging { Page }
 import ./paper { Edge, Grid, Side, Step }
 import ./plan { Plan }
@@ -92,17 +92,16 @@ fn blank_runs(placements: [Placement]) -> List<Text> {
   found
 }
 
-fn size_lines(source: Plan, layout: Layout) -> Text {
-  (some(sizes), some(measures)) = (source.sizes, layout.measures) else return ""
+fn size_lines(measures: Measures) -> Text {
+  sizes = measures.sizes
   most = measures.creeps.max() else panic("a booklet has no leaves")
   creep = if most == 0 { "none" } else { "up to {written(most)} mm" }
   bleed = if sizes.bleed is some(length) { "Bleed: {written(length)} mm\n" } else { "" }
   "Size: {written_size(sizes.page.width, sizes.page.height)} mm\n{bleed}Creep: {creep}\n"
 }
 
-fn paper_line(source: Plan, layout: Layout, section: Size) -> Text {
-  (some(sizes), some(measures)) = (source.sizes, layout.measures) else return ""
-  stock = sizes.stocks[section]
+fn paper_line(measures: Measures, section: Size) -> Text {
+  stock = measures.sizes.stocks[section]
   needs = measures.needs[section]
   needed = written_size(needs.width, needs.height)
   "  Paper {stock.name}: needs {needed} of {written_size(stock.size.width, stock.size.height)} mm\n"
@@ -113,11 +112,12 @@ fn summary(source: Plan, layout: Layout) -> Text {
   trimmed = Edge.all.filter(edge => source.trimmed.has(edge)).map(edge => edge.name)
   pages = source.paging.pages.with_noun("page", "pages")
   sheets = source.sections.size.with_noun("sheet", "sheets")
+  size = if layout.measures is some(measures) { size_lines(measures) } else { "" }
   """
     {pages} in a booklet of {layout.placements.size.with_commas()}, on {sheets}
     Blanks: {if blanks.is_empty() { "none" } else { blanks.join(", ") }}
     Trim: {if trimmed.is_empty() { "none" } else { trimmed.join(", ") }}
-    {size_lines(source, layout)}Spine: {binding_advice(layout.binding)}
+    {size}Spine: {binding_advice(layout.binding)}
 
     """
 }
@@ -167,7 +167,7 @@ pub fn sheets(source: Plan, layout: Layout) -> Text {
     fold = source.folds[section.fold]
     grid = layout.grids[number]
     text.add("\nSection {section.name}: {fold.name}, {grid.columns} across and {grid.rows} down\n")
-    text.add(paper_line(source, layout, number))
+    if layout.measures is some(measures) { text.add(paper_line(measures, number)) }
     for at, step in fold.steps { text.add("  {at + 1}. {instruction(step)}\n") }
 
     for side in Side.all {
@@ -194,23 +194,25 @@ fn add_fields(edit text: Text, area: Area) {
   for length in [area.x, area.y, area.width, area.height] { text.add(",{written(length)}") }
 }
 
+fn add_rectangles(edit text: Text, measures: Measures, at: Size) {
+  add_fields(edit text, measures.areas[at])
+  printed = measures.printed else return
+  if printed[at] is some(area) { add_fields(edit text, area) } else { text.add(",,,,") }
+}
+
 // Has a row for each position, in reading order. A section's name never needs quotes.
 pub fn csv(source: Plan, layout: Layout) -> Text {
   in_color = color.color_plates(source.color, layout.placements)
   var text = "page,section,side,column,row,rotation,color"
   if layout.measures is not none { text.add(",x,y,width,height") }
-  if layout.printed is not none { text.add(",print_x,print_y,print_width,print_height") }
+  if layout.measures?.printed is not none { text.add(",print_x,print_y,print_width,print_height") }
   text.add("\n")
   for at, Placement { page, spot, head } in layout.placements {
     text.add(if page is some(number) { "{number}," } else { "blank," })
     text.add("{source.sections[spot.plate.section].name},{spot.plate.side.name},")
     text.add("{spot.column + 1},{spot.row + 1},{degrees_clockwise(head)},")
     text.add(if in_color.has(spot.plate) { "yes" } else { "no" })
-    if layout.measures is some(measures) { add_fields(edit text, measures.areas[at]) }
-    if layout.printed is some(printed) {
-      if printed[at] is some(area) { add_fields(edit text, area) } else { text.add(",,,,") }
-    }
-
+    if layout.measures is some(measures) { add_rectangles(edit text, measures, at) }
     text.add("\n")
   }
 
