@@ -63,15 +63,7 @@ pub fn check_room(stocks: [Stock], placements: [Placement], finished: [Area], pr
     }
   }
 
-  claim if succeeds {
-    every at, placement in placements {
-      every earlier in 0..at {
-        if placements[earlier].spot.plate == placement.spot.plate {
-          rules.are_apart(taken[earlier], taken[at])
-        }
-      }
-    }
-  }
+  claim if succeeds { rules.no_bleeds_overlap(printed, finished, placements) }
 
   // A bleed is refused only for a clash that's really there.
   claim if fails Clash.off_the_paper(at) {

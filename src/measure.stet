@@ -123,11 +123,12 @@ pub fn measure(
   proved require gathering.spine_folds_are_paired(leaves)
 
   spec grids = sheets.map(sheet => sheet.grid)
+  claim if succeeds { identical(result.sizes, sizes) and result.printed is none }
   claim if succeeds {
-    rules.are_left_by_trimming(result, placements, grids, sizes, trimmed)
+    rules.are_left_by_trimming(result, placements, grids, trimmed)
   }
 
-  claim if succeeds { rules.have_room(result, placements, grids, sizes, trimmed) }
+  claim if succeeds { rules.have_room(result, placements, grids, trimmed) }
   claim if succeeds {
     every at, leaf in leaves {
       rules.are_the_same_paper(

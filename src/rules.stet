@@ -1,15 +1,53 @@
-// The rules that `impose` claims of a finished layout. They look only at the plates, and use none
-// of the code that folds or places, so that a slip there can't change them too.
+// The rules that `impose` claims of a finished layout, in four parts: for any plan, for a size, for
+// creep and the knife, and for a bleed. They look only at the plates, and use none of the code that
+// folds, places or measures, so that a slip there can't change them too. The exception is the third
+// part, which has to ask the leaves where their folds are.
+//
+// One more claim, that the pages follow the gathered leaves, is in the terms of gathering.stet and
+// placing.stet.
 import ./binding { Leaf }
 import ./layout { Area, Extent, Layout, Measures, Placement, Spot }
+import ./paging { Paging }
 import ./paper { Edge, Grid }
+import ./plan { Plan }
 import ./press { Length, Mm, Sizes, Stock }
+
+// ---- Any plan ----
+
+// The booklet has every page once, in order, and blanks everywhere else.
+pub spec fn has_every_page_once(layout: Layout, asked: Paging) -> Bool {
+  paging.without_blanks(layout.placements.map(placement => placement.page))
+    == range_list(1, asked.pages + 1)
+}
+
+// A page that has to be a recto is on the front of its leaf, and a verso is on the back.
+pub spec fn obeys_recto_and_verso(layout: Layout, asked: Paging) -> Bool {
+  every at, placement in layout.placements {
+    if placement.page is some(page) and asked.hands.get(page) is some(hand) {
+      (hand == :recto) == (at % 2 == 0)
+    }
+  }
+}
+
+// A sheet is tumbled exactly when its section's paper says so.
+pub spec fn tumbles_as_its_papers_say(layout: Layout, source: Plan) -> Bool {
+  layout.turns.size == source.sections.size and every number, turn in layout.turns {
+    (turn == :tumble) == (source.sizes is some(sizes) and sizes.stocks[number].turn == :tumble)
+  }
+}
 
 // Is true if the place is on one of the sheets.
 pub spec fn is_on_a_sheet(layout: Layout, spot: Spot) -> Bool {
   layout.grids.get(spot.plate.section) is some(grid)
     and 0 <= spot.column < grid.columns
     and 0 <= spot.row < grid.rows
+}
+
+// Every place on both sides of every sheet is used exactly once, and nothing is off the sheets.
+pub spec fn uses_every_place_once(layout: Layout) -> Bool {
+  every spot: Spot {
+    layout.placements.count(placement => placement.spot == spot) == Int(is_on_a_sheet(layout, spot))
+  }
 }
 
 // Is true if the two are printed on the same piece of paper, with their heads at the same edge of
@@ -33,6 +71,15 @@ pub spec fn are_back_to_back(layout: Layout, a: Placement, b: Placement) -> Bool
           | (:left, :left)
           | (:right, :right)
     }
+}
+
+// A leaf's two faces are consecutive pages, printed back to back.
+pub spec fn has_consecutive_pages_back_to_back(layout: Layout) -> Bool {
+  layout.placements.size % 2 == 0 and every leaf in 0..layout.placements.size / 2 {
+    front = layout.placements[2 * leaf]
+    back = layout.placements[2 * leaf + 1]
+    paging.follows(front.page, back.page) and are_back_to_back(layout, front, back)
+  }
 }
 
 // Is true if `b` is the next place to `a` on the same plate, toward this edge of the plate.
@@ -65,6 +112,13 @@ pub spec fn are_parted(a: Placement, a_at: Int, b: Placement, trimmed: [Edge]) -
   }
 }
 
+// No two pages are left joined by a fold, except at the spine.
+pub spec fn leaves_no_pages_joined(layout: Layout, trimmed: [Edge]) -> Bool {
+  every at, a in layout.placements {
+    every b in layout.placements { are_parted(a, at, b, trimmed) }
+  }
+}
+
 // Is true unless the two are neighbors on a plate that no fold could bring into their positions.
 // They have to be a recto and a verso, and meet head to head, foot to foot or side to same side.
 pub spec fn meet_at_a_fold(a: Placement, a_at: Int, b: Placement, b_at: Int) -> Bool {
@@ -74,6 +128,13 @@ pub spec fn meet_at_a_fold(a: Placement, a_at: Int, b: Placement, b_at: Int) -> 
         a_at % 2 != b_at % 2 and booklet_edge(a, a_at, a_border) == booklet_edge(b, b_at, b_border)
       }
     }
+  }
+}
+
+// No page is turned or placed in a way that would take a tear.
+pub spec fn folds_without_a_tear(layout: Layout) -> Bool {
+  every a_at, a in layout.placements {
+    every b_at, b in layout.placements { meet_at_a_fold(a, a_at, b, b_at) }
   }
 }
 
@@ -92,13 +153,27 @@ pub spec fn hangs_from_the_spine(layout: Layout, placement: Placement, position:
   }
 }
 
-// The rest are for a plan with a size. Their sums are in Mm's units.
+// No leaf falls out.
+pub spec fn holds_every_leaf(layout: Layout) -> Bool {
+  every at, placement in layout.placements { hangs_from_the_spine(layout, placement, at) }
+}
+
+// ---- A size ----
+// From here on, a length that's an Int is in Mm's units.
 
 // Is true if the two rectangles, on opposite sides of a sheet, are the same piece of its paper.
 pub spec fn are_the_same_paper(a: Area, b: Area, stock: Stock) -> Bool {
   a.width == b.width and a.height == b.height and match stock.turn {
     :like_a_page => a.y == b.y and a.x + a.width + b.x == stock.size.width
     :tumble => a.x == b.x and a.y + a.height + b.y == stock.size.height
+  }
+}
+
+// A leaf's two pages cover exactly the same piece of paper.
+pub spec fn pages_back_each_other(measures: Measures, placements: [Placement]) -> Bool {
+  every leaf in 0..placements.size / 2 {
+    stock = measures.sizes.stocks[placements[2 * leaf].spot.plate.section]
+    are_the_same_paper(measures.areas[2 * leaf], measures.areas[2 * leaf + 1], stock)
   }
 }
 
@@ -109,19 +184,24 @@ pub spec fn is_printable(area: Area, stock: Stock) -> Bool {
     and 0 <= area.y < area.y + area.height <= stock.size.height - stock.gripper
 }
 
+// No page leaves its paper or enters the gripper margin.
+pub spec fn pages_are_printable(measures: Measures, placements: [Placement]) -> Bool {
+  every at, placement in placements {
+    is_printable(measures.areas[at], measures.sizes.stocks[placement.spot.plate.section])
+  }
+}
+
 pub spec fn are_apart(a: Area, b: Area) -> Bool {
   a.x + a.width <= b.x or b.x + b.width <= a.x or a.y + a.height <= b.y or b.y + b.height <= a.y
 }
 
-// Is true if the two don't even touch.
-pub spec fn have_a_gap(a: Area, b: Area) -> Bool {
-  a.x + a.width < b.x or b.x + b.width < a.x or a.y + a.height < b.y or b.y + b.height < a.y
-}
-
-// Is true if the two are neighbors on a plate, and the fold between them is at a trimmed edge.
-pub spec fn meet_at_a_trimmed_edge(a: Placement, a_at: Int, b: Placement, trimmed: [Edge]) -> Bool {
-  any border: Edge {
-    is_beside(a.spot, b.spot, border) and trimmed.has(booklet_edge(a, a_at, border))
+pub spec fn no_pages_overlap(measures: Measures, placements: [Placement]) -> Bool {
+  every b_at, b in placements {
+    every a_at in 0..b_at {
+      if placements[a_at].spot.plate == b.spot.plate {
+        are_apart(measures.areas[a_at], measures.areas[b_at])
+      }
+    }
   }
 }
 
@@ -189,13 +269,14 @@ pub spec fn is_left_by_trimming(
     and area.height.units == height - top - bottom
 }
 
+// Each page is just what trimming leaves of its place.
 pub spec fn are_left_by_trimming(
   measures: Measures,
   placements: [Placement],
   grids: [Grid],
-  sizes: Sizes,
   trimmed: [Edge],
 ) -> Bool {
+  sizes = measures.sizes
   measures.areas.size == placements.size and every at, placement in placements {
     grids.get(placement.spot.plate.section) is some(grid)
       and measures.creeps.get(at / 2) is some(creep)
@@ -208,9 +289,9 @@ pub spec fn have_room(
   measures: Measures,
   placements: [Placement],
   grids: [Grid],
-  sizes: Sizes,
   trimmed: [Edge],
 ) -> Bool {
+  sizes = measures.sizes
   every placement in placements {
     number = placement.spot.plate.section
     grids.get(number) is some(grid)
@@ -221,8 +302,8 @@ pub spec fn have_room(
   }
 }
 
-// Creep and the knife, for a plan with a size. These look at the booklet's leaves, and both rest on
-// how deep a spine fold lies.
+// ---- Creep and the knife ----
+// These need a size too. Both rest on how deep a spine fold lies.
 
 // Is true if the leaves at these two positions are joined by a fold at the spine.
 pub spec fn are_hinged(leaves: [Leaf], a: Int, b: Int) -> Bool {
@@ -258,6 +339,12 @@ pub spec fn creep_at(at: Int, leaves: [Leaf], stocks: [Stock], trimmed: [Edge]) 
   if has_creep { spine_depth(at, leaves, stocks) } else { 0 }
 }
 
+pub spec fn has_the_creeps_of(measures: Measures, leaves: [Leaf], trimmed: [Edge]) -> Bool {
+  measures.creeps.size == leaves.size and every at, creep in measures.creeps {
+    creep.units == creep_at(at, leaves, measures.sizes.stocks, trimmed)
+  }
+}
+
 // How far in a leaf's fold at this edge lies.
 pub spec fn depth_at(at: Int, edge: Edge, leaves: [Leaf], stocks: [Stock]) -> Int {
   if edge == :left { spine_depth(at, leaves, stocks) } else { 0 }
@@ -272,13 +359,51 @@ pub spec fn cuts_every_fold(cut: Int, leaves: [Leaf], stocks: [Stock], trimmed: 
   }
 }
 
-// The rest are for a plan with a bleed.
+// Is true if the two don't even touch.
+pub spec fn have_a_gap(a: Area, b: Area) -> Bool {
+  a.x + a.width < b.x or b.x + b.width < a.x or a.y + a.height < b.y or b.y + b.height < a.y
+}
+
+// Is true if the two are neighbors on a plate, and the fold between them is at a trimmed edge.
+pub spec fn meet_at_a_trimmed_edge(a: Placement, a_at: Int, b: Placement, trimmed: [Edge]) -> Bool {
+  any border: Edge {
+    is_beside(a.spot, b.spot, border) and trimmed.has(booklet_edge(a, a_at, border))
+  }
+}
+
+// Where the knife has to part two pages, there's paper between them for it to take.
+pub spec fn the_knife_has_paper(
+  measures: Measures,
+  placements: [Placement],
+  trimmed: [Edge],
+) -> Bool {
+  every a_at, a in placements {
+    every b_at, b in placements {
+      if meet_at_a_trimmed_edge(a, a_at, b, trimmed) {
+        have_a_gap(measures.areas[a_at], measures.areas[b_at])
+      }
+    }
+  }
+}
+
+// ---- A bleed ----
 
 pub spec fn covers(outer: Area, inner: Area) -> Bool {
   outer.x <= inner.x
     and outer.y <= inner.y
     and inner.x + inner.width <= outer.x + outer.width
     and inner.y + inner.height <= outer.y + outer.height
+}
+
+// The rectangle that a page is printed in covers the whole finished page.
+pub spec fn bleeds_cover_their_pages(
+  printed: [Area?],
+  finished: [Area],
+  placements: [Placement],
+) -> Bool {
+  every at, placement in placements {
+    placement.page is none or printed[at] is some(area) and covers(area, finished[at])
+  }
 }
 
 spec fn bleed_at(edge: Edge, bleed: Length, trimmed: [Edge]) -> Int {
@@ -321,6 +446,42 @@ pub spec fn are_grown(
           is_grown(area, finished[at], placement, at, bleed, trimmed)
         }
     }
+}
+
+// With their bleeds, a leaf's two pages still cover exactly the same piece of paper.
+pub spec fn bleeds_back_each_other(
+  printed: [Area?],
+  stocks: [Stock],
+  placements: [Placement],
+) -> Bool {
+  every leaf in 0..placements.size / 2 {
+    if printed[2 * leaf] is some(front) and printed[2 * leaf + 1] is some(back) {
+      stock = stocks[placements[2 * leaf].spot.plate.section]
+      are_the_same_paper(front, back, stock)
+    }
+  }
+}
+
+// No bleed leaves its paper or enters the gripper margin.
+pub spec fn bleeds_are_printable(
+  printed: [Area?],
+  stocks: [Stock],
+  placements: [Placement],
+) -> Bool {
+  every at, placement in placements {
+    if printed[at] is some(area) { is_printable(area, stocks[placement.spot.plate.section]) }
+  }
+}
+
+// No bleed overlaps another page, that page's bleed, or a blank.
+pub spec fn no_bleeds_overlap(printed: [Area?], finished: [Area], placements: [Placement]) -> Bool {
+  every b_at, b in placements {
+    every a_at in 0..b_at {
+      if placements[a_at].spot.plate == b.spot.plate {
+        are_apart(printed[a_at] else finished[a_at], printed[b_at] else finished[b_at])
+      }
+    }
+  }
 }
 
 pub spec fn is_on_the_paper(area: Area, stock: Stock) -> Bool {

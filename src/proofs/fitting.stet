@@ -41,9 +41,10 @@ proof fn pages_keep_clear(
   measures: Measures,
   leaves: [Leaf],
   sheets: [Folded],
-  sizes: Sizes,
   trimmed: [Edge],
 ) {
+  spec sizes = measures.sizes
+
   require is_made_of(leaves, sheets), is_traced(layout, leaves, sheets)
   require sizes.stocks.size == sheets.size
   require every spot: Spot {
@@ -52,8 +53,8 @@ proof fn pages_keep_clear(
 
   require measures.creeps.size == leaves.size,
     every creep in measures.creeps { 0 <= creep < sizes.page.width }
-  require rules.are_left_by_trimming(measures, layout.placements, layout.grids, sizes, trimmed)
-  require rules.have_room(measures, layout.placements, layout.grids, sizes, trimmed)
+  require rules.are_left_by_trimming(measures, layout.placements, layout.grids, trimmed)
+  require rules.have_room(measures, layout.placements, layout.grids, trimmed)
 
   claim every at, placement in layout.placements {
     rules.is_printable(measures.areas[at], sizes.stocks[placement.spot.plate.section])
@@ -92,12 +93,13 @@ proof fn the_knife_has_paper_to_take(
   measures: Measures,
   leaves: [Leaf],
   sheets: [Folded],
-  sizes: Sizes,
   trimmed: [Edge],
 ) {
+  spec sizes = measures.sizes
+
   require is_made_of(leaves, sheets), is_traced(layout, leaves, sheets)
   require every creep in measures.creeps { creep >= 0 }
-  require rules.are_left_by_trimming(measures, layout.placements, layout.grids, sizes, trimmed)
+  require rules.are_left_by_trimming(measures, layout.placements, layout.grids, trimmed)
   require rules.cuts_every_fold(sizes.allowance.units, leaves, sizes.stocks, trimmed)
 
   claim every a_at, a in layout.placements {
@@ -125,4 +127,23 @@ proof fn the_knife_has_paper_to_take(
       )
     }
   }
+}
+
+// A leaf's two pages grow at the same edges of the paper, so their bleeds stay back to back.
+proof fn bleeds_follow_their_pages(
+  layout: Layout,
+  measures: Measures,
+  printed: [Area?],
+  bleed: Length,
+  trimmed: [Edge],
+) {
+  spec stocks = measures.sizes.stocks
+
+  require layout.turns == stocks.map(stock => stock.turn)
+  require rules.has_consecutive_pages_back_to_back(layout)
+  require rules.are_grown(printed, measures.areas, layout.placements, bleed, trimmed)
+  require rules.pages_back_each_other(measures, layout.placements)
+
+  claim rules.bleeds_cover_their_pages(printed, measures.areas, layout.placements)
+  claim rules.bleeds_back_each_other(printed, stocks, layout.placements)
 }
