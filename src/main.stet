@@ -7,7 +7,8 @@ import io
 import scan
 import unicode
 import ./impose
-import ./plan { Mistake }
+import ./mistakes { Mistake }
+import ./plan
 import ./report
 
 // Works out where each page of a booklet goes on the press sheets.

@@ -1,13 +1,11 @@
 // Reading a plan. README.md describes the language.
-import scan
-import unicode
+import ./mistakes { Mistake, expected, too_many_leaves }
 import ./paging { Hand, Page, Paging }
 import ./paper { Count, Edge, Fold, Share, Side, Step, Way }
-import ./press { Dimensions, Length, Mm, Sizes, Stock, Turn }
+import ./press { Dimensions, Length, Sizes, Stock, Turn }
+import ./tokens { Reader }
 
-// A reason to reject a plan. Here and below, `at` is a byte offset in the plan's text.
-pub data Mistake { at: Size?, message: Text }
-
+// Here and below, `at` is a byte offset in the plan's text.
 pub data FoldSequence { name: Text, steps: List<Step>, step_offsets: List<Size> }
 pub data Section { name: Text, fold: Size, at: Size }
 
@@ -55,7 +53,7 @@ data Mention { page: Page, at: Size }
 
 // The text that's left, and what the statements so far have said.
 type Parser {
-  input: scan.Scanner,
+  input: Reader,
   pages: Mention? = none,
   blanks_before: Page? = none,
   hands: Map<Int, Hand> = Map(),
@@ -90,64 +88,12 @@ spec fn Parser.has_tally(self) -> Bool {
   }
 }
 
-const digits = ascii_set("0123456789")
-
-// Skips spaces and comments, and returns where the next token starts.
-fn Parser.next_offset(edit self) -> Size {
-  _ = @input.skip_to_token()
-  @input.offset()
-}
-
-fn expected(at: Size, what: Str) -> Mistake { Mistake { at, message: "expected {what}" } }
-
-fn Parser.symbol(edit self, symbol: Str) {
-  at = @next_offset()
-  if not @input.eat(symbol) { fail expected(at, "\"{symbol}\"") }
-}
-
-fn Parser.is_at_digit(edit self) -> Bool { @input.skip_to_token() is some('0'..='9') }
-
-fn continues_a_word(c: Char) -> Bool { unicode.is_letter(c) or c is '0'..='9' | '_' | '-' }
-
-// Reads a keyword or a name. `what` says what belongs here, in case there's neither.
-fn Parser.word(edit self, what: Str) -> (Text, Size) {
-  at = @next_offset()
-  if @input.peek() is not some(first) or not unicode.is_letter(first) { fail expected(at, what) }
-
-  word = @input.eat_chars_while(continues_a_word)
-  (word, at)
-}
-
-// Reads this keyword only if it comes next, and isn't the start of a longer word.
-fn Parser.eat_word(edit self, keyword: Str) -> Bool {
-  _ = @input.skip_to_token()
-  var ahead = copy @input
-  ahead.eat_chars_while(continues_a_word) == keyword and @input.eat(keyword)
-}
-
-fn Parser.keyword<T: Owned>(edit self, what: Str, meaning: fn(Str) -> T?) -> T {
-  (word, at) = @word(what)
-  meaning(word) else fail expected(at, "{what}, but found \"{word}\"")
-}
-
-fn Parser.number(edit self, what: Str) -> Int {
-  at = @next_offset()
-  if not @is_at_digit() { fail expected(at, what) }
-
-  @input.eat_while(digits).to_int() else fail Mistake { at, message: "this number is too large" }
-}
-
 fn Parser.page(edit self) -> Mention {
-  at = @next_offset()
-  page = Page.of(@number("a page number")) else fail Mistake { at, message: "pages count from 1" }
+  at = @input.next_offset()
+  page = Page.of(@input.number("a page number"))
+    else fail Mistake { at, message: "pages count from 1" }
   @mentions.push(Mention { page, at })
   Mention { page, at }
-}
-
-// If a comma is the very next thing, returns how many digits follow it, and otherwise 0.
-fn Parser.digits_after_comma(self) -> Size {
-  var ahead = copy @input
-  if ahead.eat(",") { ahead.eat_while(digits).size } else { 0 }
 }
 
 // A mistake in a list may come of a thousands comma, as page 0 does of 1,000. So once there's been
@@ -164,7 +110,10 @@ fn Parser.listed_page(edit self) -> Mention? {
     none
   }
 
-  if @thousands_comma is none and @digits_after_comma() == 3 { @thousands_comma = @input.offset() }
+  if @thousands_comma is none and @input.digits_after_comma() == 3 {
+    @thousands_comma = @input.offset()
+  }
+
   mention
 }
 
@@ -180,55 +129,18 @@ fn Parser.check_commas(self) {
   if @after_comma is some(mistake) { fail mistake }
 }
 
-fn Parser.length(edit self) -> Length {
-  at = @next_offset()
-  if not @is_at_digit() { fail expected(at, "a length in millimeters") }
+fn read_share(edit input: Reader) -> Share {
+  if not input.is_at_digit() { return Share { parts: 1, of: 2 } }
 
-  @input.skip_while(digits)
-  if @input.eat(".") and not (1 <= @input.eat_while(digits).size <= 3) {
-    fail expected(at, "one to three digits after the decimal point")
-  }
-
-  if @digits_after_comma() > 0 {
-    fail Mistake { at, message: "a length takes a decimal point, and never a comma" }
-  }
-
-  too_long = Mistake { at, message: "a length can be at most {press.max_length.with_commas()} mm" }
-  Length.of(Mm.read(@input.text_since(at)) else fail too_long) else fail too_long
-}
-
-fn Parser.length_above_zero(edit self, what: Str) -> Length {
-  at = @next_offset()
-  length = @length()
-  if length == 0 { fail Mistake { at, message: "a {what} can't be 0" } }
-  length
-}
-
-// WIDTH x HEIGHT
-fn Parser.dimensions(edit self) -> Dimensions {
-  width = @length_above_zero("width")
-  @symbol("x")
-  Dimensions { width, height: @length_above_zero("height") }
-}
-
-fn Parser.has_more(edit self) -> Bool { @input.eat_token(",") }
-
-fn Parser.share(edit self) -> Share {
-  if not @is_at_digit() { return Share { parts: 1, of: 2 } }
-
-  at = @next_offset()
-  parts = @number("a fraction")
-  @symbol("/")
-  of = @number("the rest of the fraction")
+  at = input.next_offset()
+  parts = input.number("a fraction")
+  input.symbol("/")
+  of = input.number("the rest of the fraction")
   if not (0 < parts < of) { fail expected(at, "a fraction between 0 and 1, such as 1/3") }
 
   common = parts.gcd(of)
   if of / common > paper.max_leaves { fail too_many_leaves(at) }
   Share { parts: parts / common, of: of / common }
-}
-
-pub fn too_many_leaves(at: Size) -> Mistake {
-  Mistake { at, message: "this needs a sheet of more than {paper.max_leaves.with_commas()} leaves" }
 }
 
 table turn_named(word: Str) -> Step? {
@@ -237,34 +149,35 @@ table turn_named(word: Str) -> Step? {
   else               => none
 }
 
-fn Parser.step(edit self) -> Step {
+fn read_step(edit input: Reader) -> Step {
   what = "a step: top, right, bottom, left, turn or flip"
-  (word, at) = @word(what)
+  (word, at) = input.word(what)
   if word == "flip" { return :flip }
-  if word == "turn" { return @keyword("clockwise or counterclockwise", turn_named) }
+  if word == "turn" {
+    return input.keyword("clockwise or counterclockwise", turn_named)
+  }
 
   edge = Edge.from_name(word) else fail expected(at, "{what}, but found \"{word}\"")
-  share = @share()
-  way = @keyword("over or under", name => Way.from_name(name))
+  share = read_share(edit input)
+  way = input.keyword("over or under", name => Way.from_name(name))
   :fold(Fold { edge, share, way })
 }
 
 // fold NAME = STEP, ...
 fn Parser.fold_statement(edit self) {
-  (name, at) = @word("a name for the fold")
+  (name, at) = @input.word("a name for the fold")
   if @fold_numbers.has(name) {
     fail Mistake { at, message: "there's already a fold \"{name}\"" }
   }
 
-  @symbol("=")
+  @input.symbol("=")
 
   var fold = FoldSequence { name, steps: [], step_offsets: [] }
-  if not @input.eat_keyword("flat", ascii_set_where(c => c.is_letter())) {
-    loop {
-      fold.step_offsets.push(@next_offset())
-      fold.steps.push(@step())
-      if not @has_more() { break }
-    }
+  if not @input.eat_letters("flat") {
+    @input.each_item((edit input) => {
+      fold.step_offsets.push(input.next_offset())
+      fold.steps.push(read_step(edit input))
+    })
   }
 
   @fold_numbers[name] = @folds.size
@@ -275,25 +188,25 @@ type PaperOption = gripper | thickness | tumble
 
 // paper NAME = WIDTH x HEIGHT, OPTION, ...
 fn Parser.paper_statement(edit self) {
-  (name, at) = @word("a name for the paper")
+  (name, at) = @input.word("a name for the paper")
   if @stocks.has(name) {
     fail Mistake { at, message: "there's already a paper \"{name}\"" }
   }
 
-  @symbol("=")
+  @input.symbol("=")
 
-  var stock = Stock { name, size: @dimensions() }, given = List<PaperOption>()
-  while @has_more() {
-    option_at = @next_offset()
-    option = @keyword("gripper, thickness or tumble", word => PaperOption.from_name(word))
+  var stock = Stock { name, size: @input.dimensions() }, given = List<PaperOption>()
+  while @input.has_more() {
+    option_at = @input.next_offset()
+    option = @input.keyword("gripper, thickness or tumble", word => PaperOption.from_name(word))
     if given.has(option) {
       fail Mistake { at: option_at, message: "a paper can have only one \"{option.name}\"" }
     }
 
     given.push(option)
     match option {
-      :gripper => stock.gripper = @length()
-      :thickness => stock.thickness = @length()
+      :gripper => stock.gripper = @input.length()
+      :thickness => stock.thickness = @input.length()
       :tumble => stock.turn = :tumble
     }
   }
@@ -302,23 +215,19 @@ fn Parser.paper_statement(edit self) {
 }
 
 fn Parser.stock(edit self) -> Stock {
-  (name, at) = @word("the name of a paper")
+  (name, at) = @input.word("the name of a paper")
   @stocks.get(name) else fail Mistake { at, message: "no paper \"{name}\" has been defined" }
 }
 
 // section NAME, ... = FOLD, which may be followed by: on PAPER
 fn Parser.section_statement(edit self) {
   var names = List<(Text, Size)>()
-  loop {
-    names.push(@word("a name for the section"))
-    if not @has_more() { break }
-  }
-
-  @symbol("=")
-  (fold_name, fold_at) = @word("the name of a fold")
+  @input.each_item((edit input) => names.push(input.word("a name for the section")))
+  @input.symbol("=")
+  (fold_name, fold_at) = @input.word("the name of a fold")
   fold = @fold_numbers.get(fold_name)
     else fail Mistake { at: fold_at, message: "no fold \"{fold_name}\" has been defined" }
-  stock: Stock? = if @eat_word("on") { @stock() } else { none }
+  stock: Stock? = if @input.eat_word("on") { @stock() } else { none }
 
   for (name, at) in names {
     if @section_numbers.has(name) {
@@ -345,8 +254,8 @@ fn Parser.part(edit self) -> Part {
     }
   }
 
-  (word, at) = @word("a section, nest(...) or stack(...)")
-  if not @input.eat_token("(") {
+  (word, at) = @input.word("a section, nest(...) or stack(...)")
+  if not @input.eat_symbol("(") {
     section = @section_named(word, at)
     if @bound.has(section) {
       fail Mistake { at, message: "section \"{word}\" is bound twice" }
@@ -358,9 +267,9 @@ fn Parser.part(edit self) -> Part {
 
   if word != "nest" and word != "stack" { fail expected(at, "nest or stack, but found \"{word}\"") }
   var parts: List<Part> = [@part()]
-  while @has_more() { parts.push(@part()) }
+  while @input.has_more() { parts.push(@part()) }
 
-  @symbol(")")
+  @input.symbol(")")
   Part { assembly: if word == "nest" { :nest(parts) } else { :stack(parts) }, at }
 }
 
@@ -371,30 +280,28 @@ fn Parser.hand_statement(edit self, hand: Hand) {
       @mistake_in_list(Mistake { at, message: "page {page} can't be both a recto and a verso" })
     }
 
-    if not @has_more() { break }
+    if not @input.has_more() { break }
   }
 }
 
 // trim EDGE, ...
 fn Parser.trim_statement(edit self) {
-  loop {
-    edge = @keyword("top, right, bottom or left", name => Edge.from_name(name))
-    @trimmed.push_unique(edge)
-    if not @has_more() { break }
-  }
+  @input.each_item((edit input) => {
+    @trimmed.push_unique(input.keyword("top, right, bottom or left", name => Edge.from_name(name)))
+  })
 }
 
 // PAGE, PAGE-PAGE, SECTION front or SECTION back
 fn Parser.color_request(edit self) {
-  if not @is_at_digit() {
-    (name, at) = @word("a page number or a section")
-    side = @keyword("front or back", word => Side.from_name(word))
+  if not @input.is_at_digit() {
+    (name, at) = @input.word("a page number or a section")
+    side = @input.keyword("front or back", word => Side.from_name(word))
     @color_sides.push((name, at, side))
     return
   }
 
   start = @listed_page()
-  end = if @input.eat_token("-") { @listed_page() } else { start }
+  end = if @input.eat_symbol("-") { @listed_page() } else { start }
   (some(first), some(last)) = (start, end) else return
   if last.page < first.page {
     return @mistake_in_list(Mistake { at: first.at, message: "this range runs backward" })
@@ -422,9 +329,9 @@ fn Parser.statement(edit self) {
   proved require @has_tally()
   claim if succeeds { @has_tally() }
 
-  at = @next_offset()
+  at = @input.next_offset()
   what = "a statement ({Statement.all.map(statement => statement.name).join(", ")})"
-  statement = @keyword(what, name => Statement.from_name(name))
+  statement = @input.keyword(what, name => Statement.from_name(name))
   repeated = Mistake { at, message: "a plan can have only one \"{statement.name}\"" }
   if statement is :allowance | :bleed | :paper and @without_size is none {
     message = "\"{statement.name}\" needs a statement such as \"size 135 x 205\""
@@ -447,26 +354,26 @@ fn Parser.statement(edit self) {
     :trim => @trim_statement()
     :blanks => {
       if @blanks_before is not none { fail repeated }
-      _ = @keyword("\"before\"", word => if word == "before" { true } else { none })
+      _ = @input.keyword("\"before\"", word => if word == "before" { true } else { none })
       @blanks_before = @page().page
     }
     :recto => @hand_statement(:recto)
     :verso => @hand_statement(:verso)
     :color => loop {
       @color_request()
-      if not @has_more() { break }
+      if not @input.has_more() { break }
     }
     :size => {
       if @page_size is not none { fail repeated }
-      @page_size = @dimensions()
+      @page_size = @input.dimensions()
     }
     :allowance => {
       if @allowance is not none { fail repeated }
-      @allowance = @length()
+      @allowance = @input.length()
     }
     :bleed => {
       if @bleed is not none { fail repeated }
-      @bleed = @length()
+      @bleed = @input.length()
     }
     :paper => @paper_statement()
   }
@@ -498,8 +405,8 @@ fn missing(example: Str) -> Mistake {
 }
 
 pub fn parse(text: Str) -> Plan {
-  var parser = Parser { input: scan.new(text, scan.Comments { line: "#" }) }
-  while parser.input.skip_to_token() is not none {
+  var parser = Parser { input: Reader(text) }
+  while not parser.input.is_at_end() {
     parser.statement() catch mistake {
       parser.check_commas()
       fail mistake

@@ -6,9 +6,10 @@ import ./gathering { NoCenter }
 import ./ink { Clash }
 import ./layout { Placement }
 import ./measure { Misfit }
+import ./mistakes { Mistake }
 import ./paging { NoRoom, Page }
 import ./paper { FoldError }
-import ./plan { FoldSequence, Mistake, Plan }
+import ./plan { FoldSequence, Plan }
 import ./press { Length, Sizes, written, written_size }
 
 fn page_name(page: Page?) -> Text {
@@ -21,7 +22,7 @@ pub fn bad_fold(problem: FoldError, fold: FoldSequence) -> Mistake {
       at: fold.step_offsets[step],
       message: "this crease runs through a page, since the steps after it don't fold the packet down to its size",
     }
-    :too_many_leaves(step) => plan.too_many_leaves(fold.step_offsets[step])
+    :too_many_leaves(step) => mistakes.too_many_leaves(fold.step_offsets[step])
   }
 }
 

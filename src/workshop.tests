@@ -8,6 +8,7 @@
 // x grows to the right, y toward the reader and z upward. A page is 4 units wide and 4 high.
 import csv
 import ./impose
+import ./mistakes { Mistake }
 import ./plan
 import ./report
 
@@ -408,7 +409,7 @@ fn check(sections: [Section], blanks: Int) {
   trial = trial_run(sections)
   described = definitions(sections) + bind_statement(sections)
   dummy = make_booklet(trial, sections) else {
-    expect compile("pages 1\n{described}{trim_all}") fails plan.Mistake { message, .. }
+    expect compile("pages 1\n{described}{trim_all}") fails Mistake { message, .. }
       and message.starts_with("nothing can be nested")
     return
   }
@@ -599,7 +600,7 @@ fn check_knife(text: Str, folds: [Fold], job: Job) {
   })
 
   for allowance in [deepest, max(deepest - thousandth * job.extra_allowance, 0)] {
-    expect compile("{text}allowance {in_mm(allowance)}") fails plan.Mistake { message, .. }
+    expect compile("{text}allowance {in_mm(allowance)}") fails Mistake { message, .. }
       and complaints.has(message)
   }
 }
@@ -692,7 +693,7 @@ fn check_on_paper(sections: [Section], job: Job) {
 
   // The thickest nests need so much allowance that no paper is large enough.
   if sheets.any(sheet => max(sheet.paper.x, sheet.paper.y) > 10_000 * millimeter) {
-    expect compile(text) fails plan.Mistake { message, .. }
+    expect compile(text) fails Mistake { message, .. }
       and message == "a length can be at most 10,000 mm"
     return
   }
@@ -759,7 +760,7 @@ fn check_on_paper(sections: [Section], job: Job) {
       smaller[number].paper = paper
       expect compile(
         "size {page.written()}\n" + on_sheets(sections, smaller, job) + rest
-      ) fails plan.Mistake { message, .. }
+      ) fails Mistake { message, .. }
         and message.starts_with("section \"s{number}\" needs {needs.written()} mm")
     }
   }
@@ -768,7 +769,7 @@ fn check_on_paper(sections: [Section], job: Job) {
     narrow = Span { ..page, x: most }
     expect compile(
       "size {narrow.written()}\n" + on_sheets(sections, sheets, job) + rest
-    ) fails plan.Mistake { message, .. } and message.starts_with("a creep of {in_mm(most)} mm")
+    ) fails Mistake { message, .. } and message.starts_with("a creep of {in_mm(most)} mm")
   }
 }
 
@@ -863,7 +864,7 @@ fn check_bleed(text: Str, sections: [Section], sheets: [Sheet], trimmed: [Border
     if rectangle is some(ink) { expect ink.edges() == patches[at].edges(widest) }
   }
 
-  expect compile("{text}bleed {in_mm(too_wide)}") fails plan.Mistake { message, .. }
+  expect compile("{text}bleed {in_mm(too_wide)}") fails Mistake { message, .. }
     and message.starts_with("a bleed of {in_mm(too_wide)} mm")
 }
 
