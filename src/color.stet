@@ -2,7 +2,7 @@
 // every page on such a plate can use color at no extra cost.
 import ./layout { Placement, Plate }
 import ./paging { Page }
-import ./plan { ColorRequest }
+import ./requests { ColorRequest }
 
 // Goes through the pages that were asked for, one by one. The claims use this and the code doesn't,
 // so that a slip in either one shows.

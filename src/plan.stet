@@ -1,9 +1,10 @@
 // Reading a plan. README.md describes the language.
 import ./mistakes { Mistake, expected, too_many_leaves }
 import ./paging { Hand, Page, Paging }
-import ./paper { Count, Edge, Fold, Share, Side, Step, Way }
+import ./paper { Count, Edge, Fold, Share, Step, Way }
 import ./press { Dimensions, Length, Sizes, Stock, Turn }
-import ./tokens { Reader }
+import ./requests { ColorRequest, Request }
+import ./tokens { Mention, Reader }
 
 // Here and below, `at` is a byte offset in the plan's text.
 pub data FoldSequence { name: Text, steps: List<Step>, step_offsets: List<Size> }
@@ -26,8 +27,6 @@ pub spec fn Part.uses(self, section: Int) -> Int {
   }
 }
 
-pub type ColorRequest = pages(first: Page, last: Page) | side(section: Size, side: Side)
-
 pub type Plan {
   pub readonly paging: Paging,
   pub readonly pages_at: Size,
@@ -49,17 +48,12 @@ pub fn Plan.turns(self) -> List<Turn> {
   sizes.stocks.map(stock => stock.turn)
 }
 
-data Mention { page: Page, at: Size }
-
 // The text that's left, and what the statements so far have said.
 type Parser {
   input: Reader,
   pages: Mention? = none,
-  blanks_before: Page? = none,
-  hands: Map<Int, Hand> = Map(),
-  mentions: List<Mention> = [],   // These are checked at the end, since `pages` may come later.
-  thousands_comma: Size? = none,  // the first in a list that could be inside a number, as in 1,024
-  after_comma: Mistake? = none,   // This is what's wrong if that comma turns out to be allowed.
+  blanks_before: Mention? = none,
+  requests: List<Request> = [],
   folds: List<FoldSequence> = [],
   fold_numbers: Map<Text, Size> = Map(),
   sections: List<Section> = [],
@@ -67,8 +61,6 @@ type Parser {
   bound: Set<Size> = Set(),
   booklet: Part? = none,
   trimmed: List<Edge> = [],
-  color: List<ColorRequest> = [],
-  color_sides: List<(Text, Size, Side)> = [],  // These sections may be defined later.
   page_size: Dimensions? = none,
   allowance: Length? = none,
   bleed: Length? = none,
@@ -88,54 +80,13 @@ spec fn Parser.has_tally(self) -> Bool {
   }
 }
 
-fn Parser.page(edit self) -> Mention {
-  at = @input.next_offset()
-  page = Page.of(@input.number("a page number"))
-    else fail Mistake { at, message: "pages count from 1" }
-  @mentions.push(Mention { page, at })
-  Mention { page, at }
-}
-
-// A mistake in a list may come of a thousands comma, as page 0 does of 1,000. So once there's been
-// such a comma, reading goes on, to find out how long the plan is.
-fn Parser.mistake_in_list(edit self, take mistake: Mistake) {
-  if @thousands_comma is none { fail mistake }
-  if @after_comma is none { @after_comma = mistake }
-}
-
-// Returns none if there's a mistake that has to wait.
-fn Parser.listed_page(edit self) -> Mention? {
-  mention: Mention? = @page() catch mistake {
-    @mistake_in_list(mistake)
-    none
-  }
-
-  if @thousands_comma is none and @input.digits_after_comma() == 3 {
-    @thousands_comma = @input.offset()
-  }
-
-  mention
-}
-
-// Under 1,000 pages, no page number has a thousands comma, so 1,100 can only be two pages.
-fn Parser.check_commas(self) {
-  if @thousands_comma is some(at) and @pages is some(pages) and pages.page >= 1000 {
-    fail Mistake {
-      at,
-      message: "this could be one page number or two; drop the comma, or put a space after it",
-    }
-  }
-
-  if @after_comma is some(mistake) { fail mistake }
-}
-
 fn read_share(edit input: Reader) -> Share {
   if not input.is_at_digit() { return Share { parts: 1, of: 2 } }
 
   at = input.next_offset()
-  parts = input.number("a fraction")
+  parts = input.numeral().value("a fraction")
   input.symbol("/")
-  of = input.number("the rest of the fraction")
+  of = input.numeral().value("the rest of the fraction")
   if not (0 < parts < of) { fail expected(at, "a fraction between 0 and 1, such as 1/3") }
 
   common = parts.gcd(of)
@@ -273,41 +224,11 @@ fn Parser.part(edit self) -> Part {
   Part { assembly: if word == "nest" { :nest(parts) } else { :stack(parts) }, at }
 }
 
-// recto PAGE, ... or verso PAGE, ...
-fn Parser.hand_statement(edit self, hand: Hand) {
-  loop {
-    if @listed_page() is some(Mention { page, at }) and @hands.get_or_insert(page, hand) != hand {
-      @mistake_in_list(Mistake { at, message: "page {page} can't be both a recto and a verso" })
-    }
-
-    if not @input.has_more() { break }
-  }
-}
-
 // trim EDGE, ...
 fn Parser.trim_statement(edit self) {
   @input.each_item((edit input) => {
     @trimmed.push_unique(input.keyword("top, right, bottom or left", name => Edge.from_name(name)))
   })
-}
-
-// PAGE, PAGE-PAGE, SECTION front or SECTION back
-fn Parser.color_request(edit self) {
-  if not @input.is_at_digit() {
-    (name, at) = @input.word("a page number or a section")
-    side = @input.keyword("front or back", word => Side.from_name(word))
-    @color_sides.push((name, at, side))
-    return
-  }
-
-  start = @listed_page()
-  end = if @input.eat_symbol("-") { @listed_page() } else { start }
-  (some(first), some(last)) = (start, end) else return
-  if last.page < first.page {
-    return @mistake_in_list(Mistake { at: first.at, message: "this range runs backward" })
-  }
-
-  @color.push(:pages(first.page, last.page))
 }
 
 type Statement =
@@ -341,7 +262,7 @@ fn Parser.statement(edit self) {
   match statement {
     :pages => {
       if @pages is not none { fail repeated }
-      @pages = @page()
+      @pages = @input.numeral().page()
     }
     :fold => @fold_statement()
     :section => @section_statement()
@@ -355,14 +276,13 @@ fn Parser.statement(edit self) {
     :blanks => {
       if @blanks_before is not none { fail repeated }
       _ = @input.keyword("\"before\"", word => if word == "before" { true } else { none })
-      @blanks_before = @page().page
+      @blanks_before = @input.numeral().page()
     }
-    :recto => @hand_statement(:recto)
-    :verso => @hand_statement(:verso)
-    :color => loop {
-      @color_request()
-      if not @input.has_more() { break }
+    :recto | :verso => {
+      hand: Hand = if statement == :recto { :recto } else { :verso }
+      @input.each_item((edit input) => @requests.push(requests.read_hand(edit input, hand)))
     }
+    :color => @input.each_item((edit input) => @requests.push(requests.read_color(edit input)))
     :size => {
       if @page_size is not none { fail repeated }
       @page_size = @input.dimensions()
@@ -377,6 +297,44 @@ fn Parser.statement(edit self) {
     }
     :paper => @paper_statement()
   }
+}
+
+// Reads statements until the text ends, or one can't be read. Returns what's wrong with that one.
+fn Parser.read_statements(edit self) -> Mistake? {
+  proved require @has_tally()
+  claim if result is none { @has_tally() }
+
+  while not @input.is_at_end() {
+    @statement() catch mistake { return mistake }
+  }
+
+  none
+}
+
+// Of the pages that are past the last, the first in the text is named.
+fn Parser.check_pages_exist(self, listed: [Mention], last: Page) {
+  var beyond = listed.filter(mention => mention.page > last)
+  if @blanks_before is some(mention) and mention.page > last { beyond.push(mention) }
+  if beyond.min_by(mention => mention.at) is some(Mention { page, at }) {
+    fail Mistake { at, message: "there's no page {page}, since the last is {last}" }
+  }
+}
+
+fn Parser.check_all_bound(self) {
+  for number, section in @sections {
+    if not @bound.has(number) {
+      fail Mistake { at: section.at, message: "section \"{section.name}\" is left out of \"bind\"" }
+    }
+  }
+}
+
+fn Parser.color_sides(self) -> List<ColorRequest> {
+  var sides = List<ColorRequest>()
+  for request in @requests {
+    if request is :color_side(name, at, side) { sides.push(:side(@section_named(name, at), side)) }
+  }
+
+  sides
 }
 
 fn Parser.sizes(self) -> Sizes? {
@@ -406,41 +364,31 @@ fn missing(example: Str) -> Mistake {
 
 pub fn parse(text: Str) -> Plan {
   var parser = Parser { input: Reader(text) }
-  while not parser.input.is_at_end() {
-    parser.statement() catch mistake {
-      parser.check_commas()
-      fail mistake
-    }
-  }
+  unreadable = parser.read_statements()
 
-  parser.check_commas()
+  // Whatever may depend on a later statement is judged here, and the first of these to fail is the
+  // one that's reported. The lists go first, since they all come before any unreadable statement.
+  asked = requests.asked_pages(parser.requests, parser.pages?.page)
+  if unreadable is some(mistake) { fail mistake }
   pages = parser.pages else fail missing("pages 16")
   booklet = parser.booklet else fail missing("bind nest(cover, body)")
-  for Mention { page, at } in parser.mentions {
-    if page > pages.page {
-      fail Mistake { at, message: "there's no page {page}, since the last is {pages.page}" }
-    }
-  }
-
-  for number, section in parser.sections {
-    if not parser.bound.has(number) {
-      fail Mistake { at: section.at, message: "section \"{section.name}\" is left out of \"bind\"" }
-    }
-  }
-
-  for (name, at, side) in parser.color_sides {
-    parser.color.push(:side(parser.section_named(name, at), side))
-  }
-
+  parser.check_pages_exist(asked.mentions, pages.page)
+  parser.check_all_bound()
+  color = asked.color + parser.color_sides()
   sizes = parser.sizes()
+
   Plan {
-    paging: Paging { pages: pages.page, blanks_before: parser.blanks_before, hands: parser.hands },
+    paging: Paging {
+      pages: pages.page,
+      blanks_before: parser.blanks_before?.page,
+      hands: asked.hands,
+    },
     pages_at: pages.at,
     folds: parser.folds,
     sections: parser.sections,
     booklet,
     trimmed: parser.trimmed,
-    color: parser.color,
+    color,
     sizes,
   }
 }

@@ -2,6 +2,7 @@
 import scan
 import unicode
 import ./mistakes { Mistake, expected }
+import ./paging { Page }
 import ./press { Dimensions, Length, Mm }
 
 // The text that's left.
@@ -59,14 +60,30 @@ pub fn Reader.keyword<T: Owned>(edit self, what: Str, meaning: fn(Str) -> T?) ->
   meaning(word) else fail expected(at, "{what}, but found \"{word}\"")
 }
 
-pub fn Reader.number(edit self, what: Str) -> Int {
-  at = @next_offset()
-  if not @is_at_digit() { fail expected(at, what) }
+// The digits from `at` to `end`, which are judged only when their value is asked for. There are
+// none if something else stood in a number's place.
+pub type Numeral { parsed: Int?, pub readonly at: Size, pub readonly end: Size }
 
-  @input.eat_while(digits).to_int() else fail Mistake { at, message: "this number is too large" }
+pub fn Reader.numeral(edit self) -> Numeral {
+  at = @next_offset()
+  parsed = @input.eat_while(digits).to_int()
+  Numeral { parsed, at, end: @input.offset() }
 }
 
-pub fn Reader.offset(self) -> Size { @input.offset() }
+pub fn Numeral.value(self, what: Str) -> Int {
+  if @at == @end { fail expected(@at, what) }
+
+  @parsed else fail Mistake { at: @at, message: "this number is too large" }
+}
+
+// A page number, and where the plan has it.
+pub data Mention { page: Page, at: Size }
+
+pub fn Numeral.page(self) -> Mention {
+  page = Page.of(@value("a page number"))
+    else fail Mistake { at: @at, message: "pages count from 1" }
+  Mention { page, at: @at }
+}
 
 // If a comma is the very next thing, returns how many digits follow it, and otherwise 0.
 pub fn Reader.digits_after_comma(self) -> Size {
