@@ -1,7 +1,7 @@
 // Reading a plan. README.md describes the language.
 import ./mistakes { Mistake, expected, too_many_leaves }
-import ./paging { Hand, Page, Paging }
-import ./paper { Count, Edge, Fold, Share, Step, Way }
+import ./paging { Page, Paging }
+import ./paper { Edge, Fold, Share, Step, Way }
 import ./press { Dimensions, Length, Sizes, Stock, Turn }
 import ./requests { ColorRequest, Request }
 import ./tokens { Mention, Reader }
@@ -48,9 +48,35 @@ pub fn Plan.turns(self) -> List<Turn> {
   sizes.stocks.map(stock => stock.turn)
 }
 
+table Statement | is_repeatable: Bool | needs_size: Bool {
+  pages         | false               | false
+  fold          | true                | false
+  section       | true                | false
+  bind          | false               | false
+  trim          | true                | false
+  blanks        | false               | false
+  recto         | true                | false
+  verso         | true                | false
+  color         | true                | false
+  size          | false               | false
+  allowance     | false               | true
+  bleed         | false               | true
+  paper         | true                | true
+}
+
+// What the statements so far have said about real paper.
+data Sizing {
+  page: Dimensions? = none,
+  allowance: Length = 0,
+  bleed: Length? = none,
+  stocks: Map<Text, Stock> = Map(),
+  section_stocks: Map<Size, Stock> = Map(),
+}
+
 // The text that's left, and what the statements so far have said.
 type Parser {
   input: Reader,
+  given: Map<Statement, Size> = Map(),  // where each kind of statement first came, in that order
   pages: Mention? = none,
   blanks_before: Mention? = none,
   requests: List<Request> = [],
@@ -61,13 +87,9 @@ type Parser {
   bound: Set<Size> = Set(),
   booklet: Part? = none,
   trimmed: List<Edge> = [],
-  page_size: Dimensions? = none,
-  allowance: Length? = none,
-  bleed: Length? = none,
-  stocks: Map<Text, Stock> = Map(),
-  section_stocks: Map<Size, Stock> = Map(),
-  without_size: Mistake? = none,  // This is what's wrong if `size` never comes.
+  sizing: Sizing = Sizing {},
 }
+  claim @booklet is none or @given.has(:bind)
   claim every _, number in @fold_numbers { number < @folds.size }
   claim every section in @sections { section.fold < @folds.size }
   claim every _, number in @section_numbers { number < @sections.size }
@@ -140,7 +162,7 @@ type PaperOption = gripper | thickness | tumble
 // paper NAME = WIDTH x HEIGHT, OPTION, ...
 fn Parser.paper_statement(edit self) {
   (name, at) = @input.word("a name for the paper")
-  if @stocks.has(name) {
+  if @sizing.stocks.has(name) {
     fail Mistake { at, message: "there's already a paper \"{name}\"" }
   }
 
@@ -162,12 +184,12 @@ fn Parser.paper_statement(edit self) {
     }
   }
 
-  @stocks[name] = stock
+  @sizing.stocks[name] = stock
 }
 
 fn Parser.stock(edit self) -> Stock {
   (name, at) = @input.word("the name of a paper")
-  @stocks.get(name) else fail Mistake { at, message: "no paper \"{name}\" has been defined" }
+  @sizing.stocks.get(name) else fail Mistake { at, message: "no paper \"{name}\" has been defined" }
 }
 
 // section NAME, ... = FOLD, which may be followed by: on PAPER
@@ -185,7 +207,7 @@ fn Parser.section_statement(edit self) {
       fail Mistake { at, message: "there's already a section \"{name}\"" }
     }
 
-    if stock is some(named) { @section_stocks[@sections.size] = named }
+    if stock is some(named) { @sizing.section_stocks[@sections.size] = named }
     @section_numbers[name] = @sections.size
     @sections.push(Section { name, fold, at })
   }
@@ -231,70 +253,47 @@ fn Parser.trim_statement(edit self) {
   })
 }
 
-type Statement =
-  | pages
-  | fold
-  | section
-  | bind
-  | trim
-  | blanks
-  | recto
-  | verso
-  | color
-  | size
-  | allowance
-  | bleed
-  | paper
+// blanks before PAGE
+fn Parser.blanks_statement(edit self) {
+  _ = @input.keyword("\"before\"", word => if word == "before" { true } else { none })
+  @blanks_before = @input.numeral().page()
+}
+
+// recto REQUEST, ... and likewise verso and color
+fn Parser.list_statement(edit self, read_request: fn(edit Reader) -> Request fails Mistake) {
+  @input.each_item((edit input) => @requests.push(read_request(edit input)))
+}
+
+const any_statement: Text =
+  "a statement ({Statement.all.map(statement => statement.name).join(", ")})"
 
 fn Parser.statement(edit self) {
   proved require @has_tally()
   claim if succeeds { @has_tally() }
 
   at = @input.next_offset()
-  what = "a statement ({Statement.all.map(statement => statement.name).join(", ")})"
-  statement = @input.keyword(what, name => Statement.from_name(name))
-  repeated = Mistake { at, message: "a plan can have only one \"{statement.name}\"" }
-  if statement is :allowance | :bleed | :paper and @without_size is none {
-    message = "\"{statement.name}\" needs a statement such as \"size 135 x 205\""
-    @without_size = Mistake { at, message }
+  statement = @input.keyword(any_statement, name => Statement.from_name(name))
+  if not @given.has(statement) {
+    @given[statement] = at
+  } else if not statement.is_repeatable {
+    fail Mistake { at, message: "a plan can have only one \"{statement.name}\"" }
   }
 
   match statement {
-    :pages => {
-      if @pages is not none { fail repeated }
-      @pages = @input.numeral().page()
-    }
+    :pages => @pages = @input.numeral().page()
     :fold => @fold_statement()
     :section => @section_statement()
-    :bind => {
-      if @booklet is not none { fail repeated }
-      @booklet = @part() catch TooDeep {} {
-        fail Mistake { at, message: "there are too many brackets inside one another" }
-      }
+    :bind => @booklet = @part() catch TooDeep {} {
+      fail Mistake { at, message: "there are too many brackets inside one another" }
     }
     :trim => @trim_statement()
-    :blanks => {
-      if @blanks_before is not none { fail repeated }
-      _ = @input.keyword("\"before\"", word => if word == "before" { true } else { none })
-      @blanks_before = @input.numeral().page()
-    }
-    :recto | :verso => {
-      hand: Hand = if statement == :recto { :recto } else { :verso }
-      @input.each_item((edit input) => @requests.push(requests.read_hand(edit input, hand)))
-    }
-    :color => @input.each_item((edit input) => @requests.push(requests.read_color(edit input)))
-    :size => {
-      if @page_size is not none { fail repeated }
-      @page_size = @input.dimensions()
-    }
-    :allowance => {
-      if @allowance is not none { fail repeated }
-      @allowance = @input.length()
-    }
-    :bleed => {
-      if @bleed is not none { fail repeated }
-      @bleed = @input.length()
-    }
+    :blanks => @blanks_statement()
+    :recto => @list_statement((edit input) => requests.read_hand(edit input, :recto))
+    :verso => @list_statement((edit input) => requests.read_hand(edit input, :verso))
+    :color => @list_statement(requests.read_color)
+    :size => @sizing.page = @input.dimensions()
+    :allowance => @sizing.allowance = @input.length()
+    :bleed => @sizing.bleed = @input.length()
     :paper => @paper_statement()
   }
 }
@@ -321,6 +320,10 @@ fn Parser.check_pages_exist(self, listed: [Mention], last: Page) {
 }
 
 fn Parser.check_all_bound(self) {
+  claim if succeeds {
+    every number: Size { @bound.has(number) == (number < @sections.size) }
+  }
+
   for number, section in @sections {
     if not @bound.has(number) {
       fail Mistake { at: section.at, message: "section \"{section.name}\" is left out of \"bind\"" }
@@ -340,14 +343,20 @@ fn Parser.color_sides(self) -> List<ColorRequest> {
 fn Parser.sizes(self) -> Sizes? {
   claim if succeeds and result is some(sizes) { sizes.stocks.size == @sections.size }
 
-  page = @page_size else {
-    if @without_size is some(mistake) { fail mistake }
+  page = @sizing.page else {
+    for statement, at in @given {
+      if statement.needs_size {
+        message = "\"{statement.name}\" needs a statement such as \"size 135 x 205\""
+        fail Mistake { at, message }
+      }
+    }
+
     return none
   }
 
   var stocks = List<Stock>()
   for number, section in @sections {
-    stock = @section_stocks.get(number) else fail Mistake {
+    stock = @sizing.section_stocks.get(number) else fail Mistake {
       at: section.at,
       message: "section \"{section.name}\" needs a paper, since the plan has a size; add \"on\" and a paper's name after its fold",
     }
@@ -355,7 +364,7 @@ fn Parser.sizes(self) -> Sizes? {
     stocks.push(stock)
   }
 
-  Sizes { page, allowance: @allowance else 0, bleed: @bleed, stocks }
+  Sizes { page, allowance: @sizing.allowance, bleed: @sizing.bleed, stocks }
 }
 
 fn missing(example: Str) -> Mistake {

@@ -25,7 +25,7 @@ test "a whole plan" {
     trim top
     """)
 
-  hands = Map<Int, Hand>.of_pairs([(3, :recto), (6, :verso), (8, :verso)])
+  hands = Map<Int, paging.Hand>.of_pairs([(3, :recto), (6, :verso), (8, :verso)])
   expect plan.paging == Paging { pages: 10, blanks_before: 9, hands }
   expect plan.folds[0].steps.is_empty()
   expect plan.folds[1].steps == [
