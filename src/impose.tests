@@ -1,3 +1,4 @@
+import ./helpers { verdict }
 import ./layout { Plate }
 import ./paper { Side }
 
@@ -20,12 +21,9 @@ fn shown(layout: Layout, section: Size, side: Side) -> Text {
 }
 
 fn complaint(text: Str) -> Text {
-  _ = layout(text) catch mistake {
-    at = mistake.at else panic("the mistake has no place")
-    return "{(folds + text)[at..].words().first() else ""} -> {mistake.message}"
-  }
-
-  "accepted"
+  said = verdict(folds + text, whole => { _ = impose(plan.parse(whole)) })
+  if said != "accepted" and not said.contains(" -> ") { panic("the mistake has no place") }
+  said
 }
 
 test "the printers' usual schemes for 4, 8 and 16 pages" {

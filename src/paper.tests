@@ -1,8 +1,4 @@
-fn part(edge: Edge, parts: Count, of: Count, way: Way = :over) -> Step {
-  :fold(Fold { edge, share: Share { parts, of }, way })
-}
-
-fn half(edge: Edge, way: Way = :over) -> Step { part(edge, 1, 2, way) }
+import ./helpers { crease, half }
 
 // Describes the layers from top to bottom, by column, row, upper side and head.
 fn pile(steps: [Step]) -> Text {
@@ -28,10 +24,10 @@ test "a second fold reverses the layers of its flap" {
 }
 
 test "a letter fold, a zigzag, and a flap that overhangs" {
-  expect pile([part(:left, 1, 3), half(:right)]) == "2,0 back top; 0,0 back top; 1,0 front top"
-  expect pile([part(:left, 1, 3), half(:right, :under)])
+  expect pile([crease(:left, 1, 3), half(:right)]) == "2,0 back top; 0,0 back top; 1,0 front top"
+  expect pile([crease(:left, 1, 3), half(:right, :under)])
     == "0,0 back top; 1,0 front top; 2,0 back top"
-  expect pile([part(:left, 2, 3), half(:right)]) == "0,0 front top; 1,0 back top; 2,0 front top"
+  expect pile([crease(:left, 2, 3), half(:right)]) == "0,0 front top; 1,0 back top; 2,0 front top"
 }
 
 test "turning and flipping" {
@@ -44,13 +40,13 @@ test "turning and flipping" {
 
 test "the sheet's size follows from the folds" {
   expect fold_sheet([half(:left), half(:top), half(:left)]).grid == Grid { columns: 4, rows: 2 }
-  expect fold_sheet([part(:top, 1, 3), half(:top), :turn_clockwise, half(:top)]).grid
+  expect fold_sheet([crease(:top, 1, 3), half(:top), :turn_clockwise, half(:top)]).grid
     == Grid { columns: 2, rows: 3 }
 }
 
 test "a crease can't run through a page" {
-  expect fold_sheet([half(:top), part(:left, 1, 3)]) fails :crease_crosses_page(1)
-  expect fold_sheet([part(:left, 1, 4), half(:left)]) fails :crease_crosses_page(0)
+  expect fold_sheet([half(:top), crease(:left, 1, 3)]) fails :crease_crosses_page(1)
+  expect fold_sheet([crease(:left, 1, 4), half(:left)]) fails :crease_crosses_page(0)
 }
 
 test "the largest sheet" {

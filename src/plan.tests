@@ -1,13 +1,10 @@
+import ./helpers { verdict }
+import ./paging { Hand }
+
 const start = "pages 4 fold f = left over section a = f "
 
-// Returns the message, after the word that it points at.
 fn complaint(text: Str) -> Text {
-  _ = parse(text) catch mistake {
-    at = mistake.at else return mistake.message
-    return "{text[at..].words().first() else "<end>"} -> {mistake.message}"
-  }
-
-  "accepted"
+  verdict(text, whole => { _ = parse(whole) })
 }
 
 test "a whole plan" {
@@ -25,7 +22,7 @@ test "a whole plan" {
     trim top
     """)
 
-  hands = Map<Int, paging.Hand>.of_pairs([(3, :recto), (6, :verso), (8, :verso)])
+  hands = Map<Int, Hand>.of_pairs([(3, :recto), (6, :verso), (8, :verso)])
   expect plan.paging == Paging { pages: 10, blanks_before: 9, hands }
   expect plan.folds[0].steps.is_empty()
   expect plan.folds[1].steps == [

@@ -1,17 +1,12 @@
-import ./impose
+import ./output { csv_for, sheets_for }
 
 test "runs of pages" {
   expect runs([]) == ""
   expect runs([1, 4, 5, 8, 9, 10]) == "1, 4-5, 8-10"
 }
 
-fn report(text: Str) -> Text {
-  source = plan.parse(text)
-  sheets(source, impose.impose(source))
-}
-
 test "blanks at the start, in the middle and at the end" {
-  text = report("""
+  text = sheets_for("""
     pages 3  verso 1  recto 3  verso 2
     fold f = left over  section a, b = f  bind stack(a, b)
     """)
@@ -21,7 +16,7 @@ test "blanks at the start, in the middle and at the end" {
 }
 
 test "a roll fold's spine has no folds side by side" {
-  text = report("""
+  text = sheets_for("""
     pages 8  fold roll = right 1/4 over, right 1/3 over, left over  section a = roll
     bind a  trim right
     """)
@@ -29,7 +24,7 @@ test "a roll fold's spine has no folds side by side" {
 }
 
 test "each kind of step is put in words" {
-  text = report("""
+  text = sheets_for("""
     pages 6  fold f = flip, top 1/3 under, turn clockwise, left over, turn counterclockwise
     section a = f  bind a  trim left, top, bottom
     """)
@@ -45,7 +40,7 @@ test "each kind of step is put in words" {
 }
 
 test "the pages that share a color side" {
-  text = report("""
+  text = sheets_for("""
     pages 20  fold folio = left over  fold octavo = right over, top over, left over
     section capa = folio  section miolo = octavo  bind nest(capa, miolo)  trim top, right
     color 10-11, 3, capa back
@@ -61,7 +56,7 @@ test "the pages that share a color side" {
 }
 
 test "color sides are listed in the order of the diagrams" {
-  expect report("pages 8 fold f = left over section a, b = f bind nest(b, a) color 1-3")
+  expect sheets_for("pages 8 fold f = left over section a, b = f bind nest(b, a) color 1-3")
     .contains("""
       Color: 3 of 4 sides
         a back: needed for 3; available to 6
@@ -72,7 +67,7 @@ test "color sides are listed in the order of the diagrams" {
 }
 
 test "a diagram's cells widen for long page numbers" {
-  text = report("""
+  text = sheets_for("""
     pages 1024  fold f = left over{", top over".repeat(8)}  section a = f
     bind a  trim top, right, bottom, left
     """)
@@ -82,10 +77,10 @@ test "a diagram's cells widen for long page numbers" {
 
 test "color follows a page that a blank has moved" {
   start = "pages 2 fold f = left over section a = f bind a color 1 "
-  expect report(start).contains("Color: 1 of 2 sides\n  a back: needed for 1\n")
-  expect report(start + "verso 1")
+  expect sheets_for(start).contains("Color: 1 of 2 sides\n  a back: needed for 1\n")
+  expect sheets_for(start + "verso 1")
     .contains("1 of 2 sides\n  a front: needed for 1; available to 2\n")
-  expect report(start + "verso 1 color a back").contains("  a back: no pages\n")
+  expect sheets_for(start + "verso 1 color a back").contains("  a back: no pages\n")
 }
 
 test "blanks go only where they're needed or spare, and are all listed" (
@@ -120,9 +115,7 @@ test "blanks go only where they're needed or spare, and are all listed" (
     next -= 1
   }
 
-  source = plan.parse(text)
-  layout = impose.impose(source)
-  expect csv(source, layout).lines()[1..].map(line => line.cut(',').0.to_int()) == booklet
+  expect csv_for(text).lines()[1..].map(line => line.cut(',').0.to_int()) == booklet
 
   var listed = List<Text>()
   for page, blanks in booklet.split_where(slot => slot is not none) {
@@ -130,7 +123,7 @@ test "blanks go only where they're needed or spare, and are all listed" (
     listed.push("{blanks.size} {if page == 0 { "before page 1" } else { "after page {page}" }}")
   }
 
-  expect sheets(source, layout).contains("\nBlanks: {listed.join(", ")}\n")
+  expect sheets_for(text).contains("\nBlanks: {listed.join(", ")}\n")
 }
 
 test "only a tumbled back says so, and the legend explains it only if there is one" {
@@ -138,7 +131,7 @@ test "only a tumbled back says so, and the legend explains it only if there is o
     pages 8  fold f = left over  size 1 x 1  paper plain = 2 x 1  paper turned = 2 x 1, tumble
     section a = f on plain  section b = f on
     """
-  text = report(start + " turned bind nest(a, b) color 3")
+  text = sheets_for(start + " turned bind nest(a, b) color 3")
   expect text.contains("""
     Start folding with the front up.
     A tumbled back is drawn as you see it after turning the sheet head to foot.
@@ -151,11 +144,11 @@ test "only a tumbled back says so, and the legend explains it only if there is o
       ┌───────┬───────┐
       │  3 ↓  │  6 ↓  │
     """)
-  expect not report(start + " plain bind nest(a, b)").contains("tumbled")
+  expect not sheets_for(start + " plain bind nest(a, b)").contains("tumbled")
 }
 
 test "the size is in the summary, and each section says how much of its paper it needs" {
-  text = report("""
+  text = sheets_for("""
     pages 2  size 100.50 x 150  paper p = 110 x 160.125, gripper 0.010  fold f = flat
     section a = f on p  bind a  trim left
     """)
@@ -169,6 +162,6 @@ test "a bleed adds its line to the summary, even if it's 0, and changes nothing 
     section a = f on p  bind a  trim top, right
     """
   (given, shown) = each<(Str, Str)>(("0", "0"), ("1.250", "1.25"))
-  expect report("bleed {given} {text}")
-    == report(text).replace("mm\nCreep:", "mm\nBleed: {shown} mm\nCreep:")
+  expect sheets_for("bleed {given} {text}")
+    == sheets_for(text).replace("mm\nCreep:", "mm\nBleed: {shown} mm\nCreep:")
 }

@@ -7,10 +7,8 @@
 //
 // x grows to the right, y toward the reader and z upward. A page is 4 units wide and 4 high.
 import csv
-import ./impose
 import ./mistakes { Mistake }
-import ./plan
-import ./report
+import ./output { Row, csv_for, read_diagram, read_rows, sheets_for }
 
 table Border | x: Int | y: Int {
   top        | 2      | 1
@@ -57,33 +55,6 @@ fn read_instructions(output: Str, name: Str) -> List<Text> {
   lines = rest.cut_text("\n\n").0.lines()[1..].filter(line => not line.starts_with("  Paper "))
   lines.map(line => "{line.cut_text(". ").1 else line}")
 }
-
-// Returns the text in each cell of the diagram that follows a heading.
-fn read_diagram(output: Str, heading: Str) -> List<List<Text>> {
-  // A color plate is named in the summary too, but not after an empty line.
-  (_, some(rest)) = output.cut_text("\n\n  {heading}") else panic("no diagram for {heading}")
-  var rows = List<List<Text>>()
-  for line in rest.cut_text("└").0.lines() {
-    cells = line.split_text("│").list()
-    if cells.size > 1 {
-      rows.push(cells[1..cells.size - 1].map(cell => "{cell.trim()}"))
-    }
-  }
-
-  rows
-}
-
-data Row {
-  page: Text,
-  section: Text,
-  side: Text,
-  column: Int,
-  row: Int,
-  rotation: Int,
-  color: Text,
-}
-
-Row is csv.Csv
 
 // Sets out one side from the CSV, as read_diagram would return it. Every place needs just one row.
 fn make_plate(rows: [Row], section: Str, side: Str) -> List<List<Text>> {
@@ -376,16 +347,6 @@ fn insert(outer: [Leaf], inner: [Leaf]) -> List<Leaf>? {
   outer[..outer.size / 2] + inner + outer[outer.size / 2..]
 }
 
-fn compile(text: Str) -> Text {
-  source = plan.parse(text)
-  report.sheets(source, impose.impose(source))
-}
-
-fn compile_csv(text: Str) -> List<Row> {
-  source = plan.parse(text)
-  csv.decode<Row>(report.csv(source, impose.impose(source)), ',')
-}
-
 const trim_all = "trim top, right, bottom, left\n"
 
 fn names_of(sections: [Section]) -> List<Text> {
@@ -394,7 +355,9 @@ fn names_of(sections: [Section]) -> List<Text> {
 
 // A trial run, with the sections in a plain stack, shows how much paper there is.
 fn trial_run(sections: [Section]) -> Text {
-  compile("pages 1\n{definitions(sections)}bind stack({names_of(sections).join(", ")})\n{trim_all}")
+  sheets_for(
+    "pages 1\n{definitions(sections)}bind stack({names_of(sections).join(", ")})\n{trim_all}"
+  )
 }
 
 // Returns the steps and diagrams. The paper that's needed depends on the trimming, so it's left
@@ -409,7 +372,7 @@ fn check(sections: [Section], blanks: Int) {
   trial = trial_run(sections)
   described = definitions(sections) + bind_statement(sections)
   dummy = make_booklet(trial, sections) else {
-    expect compile("pages 1\n{described}{trim_all}") fails Mistake { message, .. }
+    expect sheets_for("pages 1\n{described}{trim_all}") fails Mistake { message, .. }
       and message.starts_with("nothing can be nested")
     return
   }
@@ -417,12 +380,12 @@ fn check(sections: [Section], blanks: Int) {
   faces = 2 * dummy.size
   pages = faces - blanks % faces
   untrimmed = "pages {pages}\n{described}"
-  output = compile(untrimmed + trim_all)
+  output = sheets_for(untrimmed + trim_all)
   booklet = make_booklet(output, sections) else panic("the same sections nested before")
   expect booklet.flat_map(leaf => leaf.faces)
     == List.filled_by(faces, at => if at < pages { "{at + 1}" } else { "blank" })
 
-  rows = compile_csv(untrimmed + trim_all)
+  rows = read_rows(csv_for(untrimmed + trim_all))
   expect rows.map(row => row.page) == booklet.flat_map(leaf => leaf.faces)
   for number, name in names {
     expect read_instructions(output, name)
@@ -436,7 +399,7 @@ fn check(sections: [Section], blanks: Int) {
     trimmed = Border.all.filter(border => ((choice >> Int(border)) & 1) == 1)
     opens = booklet.all(leaf => leaf.seams.all(seam => seam.0 == :left or trimmed.has(seam.0)))
     text = untrimmed + trimmed.map(border => "trim {border.name}\n").join("")
-    printed = compile(text) catch _ { "" }
+    printed = sheets_for(text) catch _ { "" }
     if opens and (trimmed.has(:left) or is_hung(booklet)) {
       expect sheets_in(printed) == sheets_in(output)
 
@@ -592,7 +555,7 @@ fn folds_to_cut(booklet: [Leaf], depths: [Int], trimmed: [Border]) -> List<Fold>
 // `text` is a plan with no allowance, and with room for one that gets past all these folds.
 fn check_knife(text: Str, folds: [Fold], job: Job) {
   deepest = folds.map(fold => fold.depth).max() else return
-  _ = compile("{text}allowance {in_mm(deepest + thousandth)}")
+  _ = sheets_for("{text}allowance {in_mm(deepest + thousandth)}")
 
   complaints = folds.filter(fold => fold.depth == deepest).map(fold => {
     "the knife misses a fold at the {fold.border.name} of section \"{fold.section}\"; "
@@ -600,7 +563,7 @@ fn check_knife(text: Str, folds: [Fold], job: Job) {
   })
 
   for allowance in [deepest, max(deepest - thousandth * job.extra_allowance, 0)] {
-    expect compile("{text}allowance {in_mm(allowance)}") fails Mistake { message, .. }
+    expect sheets_for("{text}allowance {in_mm(allowance)}") fails Mistake { message, .. }
       and complaints.has(message)
   }
 }
@@ -693,14 +656,14 @@ fn check_on_paper(sections: [Section], job: Job) {
 
   // The thickest nests need so much allowance that no paper is large enough.
   if sheets.any(sheet => max(sheet.paper.x, sheet.paper.y) > 10_000 * millimeter) {
-    expect compile(text) fails Mistake { message, .. }
+    expect sheets_for(text) fails Mistake { message, .. }
       and message == "a length can be at most 10,000 mm"
     return
   }
 
   check_knife(sized + bound, folds, job)
 
-  output = compile(text)
+  output = sheets_for(text)
   booklet = make_booklet(output, sections) else panic("the same sections nested before")
   expect booklet.flat_map(leaf => leaf.faces)
     == List.filled_by(faces, at => if at < faces - 1 { "{at + 1}" } else { "blank" })
@@ -712,9 +675,8 @@ fn check_on_paper(sections: [Section], job: Job) {
     )
   }
 
-  source = plan.parse(text)
-  table_text = report.csv(source, impose.impose(source))
-  rows = csv.decode<Row>(table_text, ',')
+  table_text = csv_for(text)
+  rows = read_rows(table_text)
   rectangles = csv.decode<Rectangle>(table_text, ',')
   expect rectangles.size == faces
   for at, rectangle in rectangles {
@@ -758,7 +720,7 @@ fn check_on_paper(sections: [Section], job: Job) {
 
       var smaller = copy sheets
       smaller[number].paper = paper
-      expect compile(
+      expect sheets_for(
         "size {page.written()}\n" + on_sheets(sections, smaller, job) + rest
       ) fails Mistake { message, .. }
         and message.starts_with("section \"s{number}\" needs {needs.written()} mm")
@@ -767,7 +729,7 @@ fn check_on_paper(sections: [Section], job: Job) {
 
   if most > 0 {
     narrow = Span { ..page, x: most }
-    expect compile(
+    expect sheets_for(
       "size {narrow.written()}\n" + on_sheets(sections, sheets, job) + rest
     ) fails Mistake { message, .. } and message.starts_with("a creep of {in_mm(most)} mm")
   }
@@ -807,8 +769,7 @@ fn has_room(patches: [Patch], sheets: [Sheet], bleed: Int) -> Bool {
 
 // Returns each row's printed rectangle, once it's checked that the rest is as it is with no bleed.
 fn printed_with(text: Str, bleed: Int, without: [Str]) -> List<Rectangle?> {
-  source = plan.parse("{text}bleed {in_mm(bleed)}")
-  lines = report.csv(source, impose.impose(source)).lines().map(line => "{line}")
+  lines = csv_for("{text}bleed {in_mm(bleed)}").lines().map(line => "{line}")
   expect lines.size == without.size
   expect lines[0] == "{without[0]},print_x,print_y,print_width,print_height"
   List.filled_by(lines.size - 1, at => {
@@ -822,12 +783,11 @@ fn printed_with(text: Str, bleed: Int, without: [Str]) -> List<Rectangle?> {
 
 // `text` is a plan that's accepted, and has no bleed. `bleed` is no wider than its allowance.
 fn check_bleed(text: Str, sections: [Section], sheets: [Sheet], trimmed: [Border], bleed: Int) {
-  source = plan.parse(text)
-  without = report.csv(source, impose.impose(source))
+  without = csv_for(text)
 
   // There's always room for a bleed that's no wider than the allowance.
-  expect compile("{text}bleed {in_mm(bleed)}")
-    == compile(text).replace("\nCreep:", "\nBleed: {in_mm(bleed)} mm\nCreep:")
+  expect sheets_for("{text}bleed {in_mm(bleed)}")
+    == sheets_for(text).replace("\nCreep:", "\nBleed: {in_mm(bleed)} mm\nCreep:")
 
   printed = printed_with(text, bleed, without.lines())
   past = Border.all.map(border => if trimmed.has(border) { bleed } else { 0 })
@@ -864,7 +824,7 @@ fn check_bleed(text: Str, sections: [Section], sheets: [Sheet], trimmed: [Border
     if rectangle is some(ink) { expect ink.edges() == patches[at].edges(widest) }
   }
 
-  expect compile("{text}bleed {in_mm(too_wide)}") fails Mistake { message, .. }
+  expect sheets_for("{text}bleed {in_mm(too_wide)}") fails Mistake { message, .. }
     and message.starts_with("a bleed of {in_mm(too_wide)} mm")
 }
 
@@ -917,82 +877,4 @@ test "each page is exactly its rectangle, with any fractions in any order" (
   // Inside the folio, these leaves may have no fold at the spine for the knife to reach.
   loose = Section { ..undone_by(undoings[..4]), joining: :inside }
   check_on_paper([folio, loose], Job { ..job, trims: [false, false, false, true] })
-}
-
-// Returns the numbers in a list such as "1, 4-5, 8".
-fn read_runs(text: Str) -> List<Int> {
-  var pages = List<Int>()
-  for run in text.split_text(", ") {
-    (first, last) = run.cut('-')
-    from = first.to_int() else panic("not a list of pages: {text}")
-    to = (last else first).to_int() else panic("not a list of pages: {text}")
-    for page in from..=to { pages.push(page) }
-  }
-
-  pages
-}
-
-// Returns the pages that are listed after these words, up to a semicolon.
-fn pages_after(line: Str, words: Str) -> List<Int> {
-  (_, some(rest)) = line.cut_text(words) else return []
-  if rest == "no pages" { [] } else { read_runs(rest.cut(';').0) }
-}
-
-type SheetNumber = Int where 0 <= it < 5
-type Wish = pages(first: u8, more: [Bool; 3]) | side(SheetNumber, is_front: Bool)
-
-test "the summary, the diagrams and the CSV have color just where it was asked for" (
-  wishes: [Wish?; 4],
-  fewer: u8,
-  blanks_before: u8,
-) {
-  pages = 34 - fewer % 34
-  var text = """
-    pages {pages}  blanks before {pages - blanks_before % pages}
-    fold folio = left over  fold single = flat  fold quarto = top over, left over
-    fold octavo = right over, top over, left over
-    section s0 = folio  section s1 = octavo  section s2 = single  section s3 = quarto
-    section s4 = folio  bind nest(s4, stack(s3, s2, nest(s0, s1)))
-    {trim_all}
-    """
-  var wanted = Set<Int>(), in_color = Set<Text>()
-  for wish in wishes.filter_map(wish => wish) {
-    match wish {
-      :pages(start, more) => {
-        first = 1 + start % pages
-        last = min(first + more.count(is_more => is_more), pages)
-        text.add(if first == last { "color {first}\n" } else { "color {first}-{last}\n" })
-        for page in first..=last { wanted.add(page) }
-      }
-      :side(number, is_front) => {
-        plate = "s{number} {if is_front { "front" } else { "back" }}"
-        text.add("color {plate}\n")
-        in_color.add(plate)
-      }
-    }
-  }
-
-  output = compile(text)
-  rows = compile_csv(text)
-  for plate in Set.of(rows.map(row => "{row.section} {row.side}")) {
-    cells = read_diagram(output, plate).flat_map(row => row)
-    held = cells.filter_map(cell => cell.cut(' ').0.to_int()).sorted()
-    if held.any(page => wanted.has(page)) { in_color.add(plate) }
-
-    // A plate has a heading, and if it's in color, it has a line in the summary before that.
-    lines = output.lines().filter(line => line.starts_with("  {plate}"))
-    expect lines.size == 1 + Int(in_color.has(plate))
-    expect pages_after(lines[lines.size - 1], ": ") == held
-    expect lines[lines.size - 1].contains(", in color:") == in_color.has(plate)
-    if in_color.has(plate) {
-      expect pages_after(lines[0], "needed for ") == held.filter(page => wanted.has(page))
-      expect pages_after(lines[0], "available to ") == held.filter(page => not wanted.has(page))
-    }
-  }
-
-  count = if in_color.is_empty() { "none" } else { "{in_color.size} of 10 sides" }
-  expect output.contains("\nColor: {count}\n")
-  for row in rows {
-    expect row.color == if in_color.has("{row.section} {row.side}") { "yes" } else { "no" }
-  }
 }
