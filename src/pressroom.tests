@@ -1,0 +1,415 @@
+// The model of workshop.tests, on real paper. It prints the CSV's rectangles, with and without a
+// bleed, and checks where folding takes them. It shares no code with the compiler either.
+import csv
+import ./mistakes { Mistake }
+import ./output { csv_for, read_diagram, read_rows, sheets_for }
+import ./workshop {
+  Border, Leaf, Point, Recipe, Section, Undoing, bind_statement, define_sections, folio, is_hung,
+  make_booklet, outline, perform, trial_run, turned_back, undone_by,
+}
+
+// On real paper, a millimeter is this many units. So every length is a multiple of 4, and `outline`
+// is exact.
+const millimeter: Int = 40_000
+const thousandth: Int = millimeter / 1000
+
+fn in_mm(units: Int) -> Text {
+  var digits = (units % millimeter / 4).zero_pad(4)
+  while digits.ends_with("0") { _ = digits.pop() }
+  "{units / millimeter}{if digits.is_empty() { "" } else { "." }}{digits}"
+}
+
+fn in_units(text: Str) -> Int {
+  (whole, fraction) = text.cut('.')
+  units = 4 * ("{whole}{(fraction else "").pad_end(4, '0')}".to_int() else panic("not a length"))
+  expect in_mm(units) == text
+  units
+}
+
+data Span { x: Int, y: Int }
+
+fn Span.written(self) -> Text { "{in_mm(@x)} x {in_mm(@y)}" }
+
+// These are in thousandths of a millimeter. The spare is what a paper has beyond what's needed.
+data Supply { spare_x: u16, spare_y: u16, gripper: u16, thickness: u8 }
+
+data Job {
+  extra_width: u8,
+  extra_height: u16,
+  extra_allowance: u8,
+  bleed: u8,
+  more_blanks: u8,
+  trims: [Bool; 4],
+  supplies: [Supply; 4],
+}
+
+// A sheet of paper, and the block of places that's cut out of it.
+data Sheet { columns: Int, rows: Int, place: Span, needs: Span, paper: Span, gripper: Int }
+
+data Rectangle { section: Text, side: Text, x: Text, y: Text, width: Text, height: Text }
+
+Rectangle is csv.Csv
+
+// Returns, for each leaf, the thickness of every spine fold that has both ends of its own inside.
+fn depths_in(booklet: [Leaf], supplies: [Supply]) -> List<Int> {
+  var folds = Map<Text, List<Int>>()
+  for at, leaf in booklet {
+    for (border, name) in leaf.seams {
+      if border == :left { folds.get_or_insert(name, []).push(at) }
+    }
+  }
+
+  var depths = List.filled(booklet.size, 0)
+  for _, inner in folds {
+    for name, outer in folds {
+      if not (outer[0] < inner[0] and inner[1] < outer[1]) { continue }
+
+      number = name.cut(' ').0[1..].to_int() else panic("a seam doesn't name its section")
+      for at in inner { depths[at] += thousandth * supplies[number].thickness }
+    }
+  }
+
+  depths
+}
+
+// A fold that the knife has to get past.
+data Fold { border: Border, section: Text, depth: Int }
+
+fn folds_to_cut(booklet: [Leaf], depths: [Int], trimmed: [Border]) -> List<Fold> {
+  var folds = List<Fold>()
+  for at, leaf in booklet {
+    for (border, name) in leaf.seams {
+      depth = if border == :left { depths[at] } else { 0 }
+      if trimmed.has(border) { folds.push(Fold { border, section: name.cut(' ').0, depth }) }
+    }
+  }
+
+  folds
+}
+
+// `text` is a plan with no allowance, and with room for one that gets past all these folds.
+fn check_knife(text: Str, folds: [Fold], job: Job) {
+  deepest = folds.map(fold => fold.depth).max() else return
+  _ = sheets_for("{text}allowance {in_mm(deepest + thousandth)}")
+
+  complaints = folds.filter(fold => fold.depth == deepest).map(fold => {
+    "the knife misses a fold at the {fold.border.name} of section \"{fold.section}\"; "
+      + "the allowance must be more than {in_mm(deepest)} mm"
+  })
+
+  for allowance in [deepest, max(deepest - thousandth * job.extra_allowance, 0)] {
+    expect sheets_for("{text}allowance {in_mm(allowance)}") fails Mistake { message, .. }
+      and complaints.has(message)
+  }
+}
+
+// Prints a rectangle, cuts out the block and folds it. Returns the rectangle's left, right, top and
+// bottom, from the top left of the folded section.
+fn fold_rectangle(rectangle: Rectangle, sheet: Sheet, section: Section) -> (Int, Int, Int, Int) {
+  (x, y) = (in_units(rectangle.x), in_units(rectangle.y))
+  (right, bottom) = (x + in_units(rectangle.width), y + in_units(rectangle.height))
+  expect 0 <= x < right <= sheet.paper.x and 0 <= y < bottom <= sheet.paper.y - sheet.gripper
+
+  var points: List<Point> = [
+    Point { x, y, z: 1, mark: :ink("") },
+    Point { x: right, y: bottom, z: 1, mark: :ink("") },
+  ]
+  if rectangle.side == "back" {
+    points = turned_back(points, sheet.paper.x, sheet.paper.y, section.is_tumbled)
+  }
+
+  // Every line between places gets a point, so that the packet's outline is always marked.
+  block_x = (sheet.paper.x - sheet.columns * sheet.place.x) / 2
+  block_y = sheet.paper.y - sheet.gripper - sheet.rows * sheet.place.y
+  for line in 0..=max(sheet.columns, sheet.rows) {
+    points.push(Point {
+      x: block_x + min(line, sheet.columns) * sheet.place.x,
+      y: block_y + min(line, sheet.rows) * sheet.place.y,
+      z: 0,
+      mark: :seam(""),
+    })
+  }
+
+  for action in section.actions { points = perform(points, action) }
+  (packet_left, _, packet_top, _) = outline(points[2..])
+  outline(points[..2].map(p => Point { ..p, x: p.x - packet_left, y: p.y - packet_top }))
+}
+
+fn check_on_paper(sections: [Section], job: Job) {
+  trial = trial_run(sections)
+  dummy = make_booklet(trial, sections) else return
+
+  // The job's edges are trimmed, and so is any other that has to be.
+  trimmed = Border.all.filter(
+    border => job.trims[Int(border)] or match border {
+      :left => not is_hung(dummy)
+      else => dummy.any(leaf => leaf.seams.any(seam => seam.0 == border))
+    }
+  )
+
+  // The allowance is enough to get past every fold there, and may be 0 if there's none.
+  depths = depths_in(dummy, job.supplies)
+  folds = folds_to_cut(dummy, depths, trimmed)
+  least = folds.map(fold => fold.depth + thousandth).max() else 0
+  allowance = least + thousandth * job.extra_allowance
+  cut = Border.all.map(border => if trimmed.has(border) { allowance } else { 0 })
+  [cut_top, cut_right, cut_bottom, cut_left] = cut else panic("a page has four borders")
+
+  has_creep = trimmed.has(:right) and not trimmed.has(:left)
+  creeps = if has_creep { depths } else { List.filled(dummy.size, 0) }
+  most = creeps.max() else panic("no leaves")
+  page = Span {
+    x: most + thousandth * (1 + 17 * Int(job.extra_width)),
+    y: thousandth * (2 + Int(job.extra_height)),
+  }
+
+  sheets = List.filled_by(sections.size, number => {
+    front = read_diagram(trial, "s{number} front")
+    var place = Span { x: cut_left + page.x + cut_right, y: cut_top + page.y + cut_bottom }
+    for action in sections[number].actions {
+      if action is :turn(_) { place = Span { x: place.y, y: place.x } }
+    }
+
+    supply = job.supplies[number]
+    gripper = thousandth * supply.gripper
+    strips = if sections[number].is_tumbled { 2 * gripper } else { gripper }
+    needs = Span { x: front[0].size * place.x, y: front.size * place.y + strips }
+    paper = Span {
+      x: needs.x + thousandth * supply.spare_x,
+      y: needs.y + thousandth * supply.spare_y,
+    }
+
+    Sheet { columns: front[0].size, rows: front.size, place, needs, paper, gripper }
+  })
+
+  faces = 2 * dummy.size
+  bound = "pages {faces - 1}\n{bind_statement(sections)}"
+    + trimmed.map(border => "trim {border.name}\n").join("")
+  rest = "{bound}allowance {in_mm(allowance)}\n"
+  sized = "size {page.written()}\n" + define_on_sheets(sections, sheets, job)
+  text = sized + rest
+
+  // The thickest nests need so much allowance that no paper is large enough.
+  if sheets.any(sheet => max(sheet.paper.x, sheet.paper.y) > 10_000 * millimeter) {
+    expect sheets_for(text) fails Mistake { message, .. }
+      and message == "a length can be at most 10,000 mm"
+    return
+  }
+
+  check_knife(sized + bound, folds, job)
+
+  output = sheets_for(text)
+  booklet = make_booklet(output, sections) else panic("the same sections nested before")
+  expect booklet.flat_map(leaf => leaf.faces)
+    == List.filled_by(faces, at => if at < faces - 1 { "{at + 1}" } else { "blank" })
+  creep = if most == 0 { "none" } else { "up to {in_mm(most)} mm" }
+  expect output.contains("\nSize: {page.written()} mm\nCreep: {creep}\n")
+  for number, sheet in sheets {
+    expect output.contains(
+      "  Paper p{number}: needs {sheet.needs.written()} of {sheet.paper.written()} mm\n"
+    )
+  }
+
+  table_text = csv_for(text)
+  rows = read_rows(table_text)
+  rectangles = csv.decode<Rectangle>(table_text, ',')
+  expect rectangles.size == faces
+  for at, rectangle in rectangles {
+    number = rectangle.section[1..].to_int() else panic("not a section")
+    sheet = sheets[number]
+
+    // Once it's folded, the rectangle is just what the knife leaves.
+    expect fold_rectangle(rectangle, sheet, sections[number])
+      == (cut_left, cut_left + page.x - creeps[at / 2], cut_top, cut_top + page.y)
+
+    // It starts in the place where the diagram has its page.
+    is_tumbled_back = rectangle.side == "back" and sections[number].is_tumbled
+    block_x = (sheet.paper.x - sheet.needs.x) / 2
+    block_y = if is_tumbled_back {
+      sheet.gripper
+    } else {
+      sheet.paper.y - sheet.gripper - sheet.rows * sheet.place.y
+    }
+
+    expect rows[at].column == 1 + (in_units(rectangle.x) - block_x) / sheet.place.x
+    expect rows[at].row == 1 + (in_units(rectangle.y) - block_y) / sheet.place.y
+  }
+
+  pages = faces - job.more_blanks % faces
+  check_bleed(
+    text.replace("pages {faces - 1}\n", "pages {pages}\n"),
+    sections,
+    sheets,
+    trimmed,
+    allowance - thousandth * job.bleed % max(allowance, 1),
+  )
+
+  // A thousandth less than is needed, of a paper or of the page's width, is refused.
+  for number, sheet in sheets {
+    needs = sheet.needs
+    for paper in [
+      Span { ..needs, x: needs.x - thousandth },
+      Span { ..needs, y: needs.y - thousandth },
+    ] {
+      if paper.x == 0 or paper.y == 0 { continue }
+
+      var smaller = copy sheets
+      smaller[number].paper = paper
+      expect sheets_for(
+        "size {page.written()}\n" + define_on_sheets(sections, smaller, job) + rest
+      ) fails Mistake { message, .. }
+        and message.starts_with("section \"s{number}\" needs {needs.written()} mm")
+    }
+  }
+
+  if most > 0 {
+    narrow = Span { ..page, x: most }
+    expect sheets_for(
+      "size {narrow.written()}\n" + define_on_sheets(sections, sheets, job) + rest
+    ) fails Mistake { message, .. } and message.starts_with("a creep of {in_mm(most)} mm")
+  }
+}
+
+// A page's ink, or a blank. Both lists go left, right, top and bottom, as its side is seen.
+data Patch { section: Int, side: Text, finished: List<Int>, growth: List<Int> }
+
+fn Patch.edges(self, bleed: Int) -> List<Int> {
+  List.filled_by(4, at => @finished[at] + bleed * @growth[at])
+}
+
+fn Rectangle.edges(self) -> List<Int> {
+  (x, y) = (in_units(@x), in_units(@y))
+  [x, x + in_units(@width), y, y + in_units(@height)]
+}
+
+fn has_room(patches: [Patch], sheets: [Sheet], bleed: Int) -> Bool {
+  inked = patches.map(patch => patch.edges(bleed))
+  for at, patch in patches {
+    sheet = sheets[patch.section]
+    [left, right, top, bottom] = inked[at] else panic("a rectangle has four edges")
+    if left < 0 or top < 0 or right > sheet.paper.x or bottom > sheet.paper.y - sheet.gripper {
+      return false
+    }
+
+    for earlier, other in inked[..at] {
+      if left >= other[1] or right <= other[0] or top >= other[3] or bottom <= other[2] { continue }
+      if patches[earlier].section == patch.section and patches[earlier].side == patch.side {
+        return false
+      }
+    }
+  }
+
+  true
+}
+
+// Returns each row's printed rectangle, once it's checked that the rest is as it is with no bleed.
+fn printed_with(text: Str, bleed: Int, without: [Str]) -> List<Rectangle?> {
+  lines = csv_for("{text}bleed {in_mm(bleed)}").lines().map(line => "{line}")
+  expect lines.size == without.size
+  expect lines[0] == "{without[0]},print_x,print_y,print_width,print_height"
+  List.filled_by(lines.size - 1, at => {
+    added = lines[at + 1].strip_prefix("{without[at + 1]},") else panic("a bleed changed a row")
+    [page, section, side, ..] = without[at + 1].split(',').list() else panic("a row is short")
+    [x, y, width, height] = added.split(',').list() else panic("a bleed adds four fields")
+    expect (page == "blank") == (added == ",,,")
+    if page == "blank" { none } else { Rectangle { section, side, x, y, width, height } }
+  })
+}
+
+// `text` is a plan that's accepted, and has no bleed. `bleed` is no wider than its allowance.
+fn check_bleed(text: Str, sections: [Section], sheets: [Sheet], trimmed: [Border], bleed: Int) {
+  without = csv_for(text)
+
+  // There's always room for a bleed that's no wider than the allowance.
+  expect sheets_for("{text}bleed {in_mm(bleed)}")
+    == sheets_for(text).replace("\nCreep:", "\nBleed: {in_mm(bleed)} mm\nCreep:")
+
+  printed = printed_with(text, bleed, without.lines())
+  past = Border.all.map(border => if trimmed.has(border) { bleed } else { 0 })
+  var patches = List<Patch>()
+  for at, finished in csv.decode<Rectangle>(without, ',') {
+    section = finished.section[1..].to_int() else panic("not a section")
+    edges = finished.edges()
+    var growth = List.filled(4, 0)
+    if printed[at] is some(ink) {
+      // Once it's folded, the ink runs past the page by the bleed at just the trimmed edges.
+      (left, right, top, bottom) = fold_rectangle(finished, sheets[section], sections[section])
+      expect fold_rectangle(ink, sheets[section], sections[section])
+        == (left - past[3], right + past[1], top - past[0], bottom + past[2])
+
+      // It's in the page's own place, and not another that folds to the same spot.
+      inked = ink.edges()
+      growth = List.filled_by(4, edge => (inked[edge] - edges[edge]).sign())
+      expect inked == List.filled_by(4, edge => edges[edge] + bleed * growth[edge])
+    }
+
+    patches.push(Patch { section, side: finished.side, finished: edges, growth })
+  }
+
+  if bleed == 0 or trimmed.is_empty() { return }
+
+  // The widest bleed that has room is printed in full, and a thousandth more is refused.
+  var widest = bleed, too_wide = 10_000 * millimeter
+  while too_wide - widest > thousandth {
+    step = min(widest, (too_wide - widest) / thousandth / 2 * thousandth)
+    if has_room(patches, sheets, widest + step) { widest += step } else { too_wide = widest + step }
+  }
+
+  for at, rectangle in printed_with(text, widest, without.lines()) {
+    if rectangle is some(ink) { expect ink.edges() == patches[at].edges(widest) }
+  }
+
+  expect sheets_for("{text}bleed {in_mm(too_wide)}") fails Mistake { message, .. }
+    and message.starts_with("a bleed of {in_mm(too_wide)} mm")
+}
+
+fn define_on_sheets(sections: [Section], sheets: [Sheet], job: Job) -> Text {
+  define_sections(sections, List.filled_by(sheets.size, number => {
+    thickness = in_mm(thousandth * job.supplies[number].thickness)
+    "{sheets[number].paper.written()}, thickness {thickness}, gripper {in_mm(sheets[number].gripper)}"
+  }))
+}
+
+test "printed, folded and trimmed, each page is exactly its rectangle" (
+  first: (Recipe, Bool),
+  more: [(Recipe, Bool)?; 3],
+  job: Job,
+) {
+  set_time_limit(120s)
+  chosen = [first] + more.filter_map(choice => choice)
+  sections = chosen.map(((recipe, is_tumbled)) => Section { ..recipe.section(), is_tumbled })
+  check_on_paper(sections, job)
+
+  // Few of those have creep, since it takes a last fold at the spine, and a spine that isn't
+  // trimmed.
+  hung = chosen.map(((recipe, is_tumbled)) => Section {
+    ..Recipe { ..recipe, ends_at_spine: true }.section(),
+    is_tumbled,
+  })
+
+  check_on_paper(hung, Job { ..job, trims: [false, true, false, false] })
+
+  // With the spine trimmed, the knife has to reach those folds.
+  check_on_paper(hung, Job { ..job, trims: [false, false, false, true] })
+}
+
+test "each page is exactly its rectangle, with any fractions in any order" (
+  undoings: [Undoing; 6],
+  is_tumbled: Bool,
+  job: Job,
+) {
+  set_time_limit(120s)
+  check_on_paper([Section { ..undone_by(undoings), is_tumbled }], job)
+
+  inner = Section {
+    ..undone_by([:fold(:left, 0, true, true)] + undoings[..5]),
+    is_tumbled,
+    joining: :inside,
+  }
+
+  check_on_paper([folio, inner], Job { ..job, trims: [false, true, false, false] })
+
+  // Inside the folio, these leaves may have no fold at the spine for the knife to reach.
+  loose = Section { ..undone_by(undoings[..4]), joining: :inside }
+  check_on_paper([folio, loose], Job { ..job, trims: [false, false, false, true] })
+}
