@@ -4,8 +4,8 @@ import csv
 import ./mistakes { Mistake }
 import ./output { csv_for, read_diagram, read_rows, sheets_for }
 import ./workshop {
-  Border, Leaf, Point, Recipe, Section, Undoing, bind_statement, define_sections, folio, is_hung,
-  make_booklet, outline, perform, trial_run, turned_back, undone_by,
+  Border, Bounds, Leaf, Point, Recipe, Section, Undoing, bind_statement, define_sections, folio,
+  is_hung, make_booklet, outline, perform, trial_run, turned_back, undone_by,
 }
 
 // On real paper, a millimeter is this many units. So every length is a multiple of 4, and `outline`
@@ -46,9 +46,38 @@ data Job {
 // A sheet of paper, and the block of places that's cut out of it.
 data Sheet { columns: Int, rows: Int, place: Span, needs: Span, paper: Span, gripper: Int }
 
+// How far to go outward at each side of a rectangle.
+data Margins { top: Int, right: Int, bottom: Int, left: Int }
+
+fn margins_at(borders: [Border], width: Int) -> Margins {
+  Margins {
+    top: if borders.has(:top) { width } else { 0 },
+    right: if borders.has(:right) { width } else { 0 },
+    bottom: if borders.has(:bottom) { width } else { 0 },
+    left: if borders.has(:left) { width } else { 0 },
+  }
+}
+
+fn grown(bounds: Bounds, margins: Margins) -> Bounds {
+  Bounds {
+    top: bounds.top - margins.top,
+    right: bounds.right + margins.right,
+    bottom: bounds.bottom + margins.bottom,
+    left: bounds.left - margins.left,
+  }
+}
+
+// The CSV's columns for one rectangle.
 data Rectangle { section: Text, side: Text, x: Text, y: Text, width: Text, height: Text }
 
 Rectangle is csv.Csv
+
+fn Rectangle.section_number(self) -> Int { @section[1..].to_int() else panic("not a section") }
+
+fn Rectangle.bounds(self) -> Bounds {
+  (left, top) = (in_units(@x), in_units(@y))
+  Bounds { top, right: left + in_units(@width), bottom: top + in_units(@height), left }
+}
 
 // Returns, for each leaf, the thickness of every spine fold that has both ends of its own inside.
 fn depths_in(booklet: [Leaf], supplies: [Supply]) -> List<Int> {
@@ -103,15 +132,14 @@ fn check_knife(text: Str, folds: [Fold], job: Job) {
   }
 }
 
-// Prints a rectangle, cuts out the block and folds it. Returns the rectangle's left, right, top and
-// bottom, from the top left of the folded section.
-fn fold_rectangle(rectangle: Rectangle, sheet: Sheet, section: Section) -> (Int, Int, Int, Int) {
-  (x, y) = (in_units(rectangle.x), in_units(rectangle.y))
-  (right, bottom) = (x + in_units(rectangle.width), y + in_units(rectangle.height))
-  expect 0 <= x < right <= sheet.paper.x and 0 <= y < bottom <= sheet.paper.y - sheet.gripper
+// Prints a rectangle, cuts out the block and folds it. Returns where the rectangle then is, from
+// the top left of the folded section.
+fn fold_rectangle(rectangle: Rectangle, sheet: Sheet, section: Section) -> Bounds {
+  Bounds { top, right, bottom, left } = rectangle.bounds()
+  expect 0 <= left < right <= sheet.paper.x and 0 <= top < bottom <= sheet.paper.y - sheet.gripper
 
   var points: List<Point> = [
-    Point { x, y, z: 1, mark: :ink("") },
+    Point { x: left, y: top, z: 1, mark: :ink("") },
     Point { x: right, y: bottom, z: 1, mark: :ink("") },
   ]
   if rectangle.side == "back" {
@@ -131,8 +159,8 @@ fn fold_rectangle(rectangle: Rectangle, sheet: Sheet, section: Section) -> (Int,
   }
 
   for action in section.actions { points = perform(points, action) }
-  (packet_left, _, packet_top, _) = outline(points[2..])
-  outline(points[..2].map(p => Point { ..p, x: p.x - packet_left, y: p.y - packet_top }))
+  packet = outline(points[2..])
+  outline(points[..2].map(p => Point { ..p, x: p.x - packet.left, y: p.y - packet.top }))
 }
 
 fn check_on_paper(sections: [Section], job: Job) {
@@ -152,8 +180,7 @@ fn check_on_paper(sections: [Section], job: Job) {
   folds = folds_to_cut(dummy, depths, trimmed)
   least = folds.map(fold => fold.depth + thousandth).max() else 0
   allowance = least + thousandth * job.extra_allowance
-  cut = Border.all.map(border => if trimmed.has(border) { allowance } else { 0 })
-  [cut_top, cut_right, cut_bottom, cut_left] = cut else panic("a page has four borders")
+  cut = margins_at(trimmed, allowance)
 
   has_creep = trimmed.has(:right) and not trimmed.has(:left)
   creeps = if has_creep { depths } else { List.filled(dummy.size, 0) }
@@ -165,7 +192,7 @@ fn check_on_paper(sections: [Section], job: Job) {
 
   sheets = List.filled_by(sections.size, number => {
     front = read_diagram(trial, "s{number} front")
-    var place = Span { x: cut_left + page.x + cut_right, y: cut_top + page.y + cut_bottom }
+    var place = Span { x: cut.left + page.x + cut.right, y: cut.top + page.y + cut.bottom }
     for action in sections[number].actions {
       if action is :turn(_) { place = Span { x: place.y, y: place.x } }
     }
@@ -215,12 +242,16 @@ fn check_on_paper(sections: [Section], job: Job) {
   rectangles = csv.decode<Rectangle>(table_text, ',')
   expect rectangles.size == faces
   for at, rectangle in rectangles {
-    number = rectangle.section[1..].to_int() else panic("not a section")
+    number = rectangle.section_number()
     sheet = sheets[number]
 
     // Once it's folded, the rectangle is just what the knife leaves.
-    expect fold_rectangle(rectangle, sheet, sections[number])
-      == (cut_left, cut_left + page.x - creeps[at / 2], cut_top, cut_top + page.y)
+    expect fold_rectangle(rectangle, sheet, sections[number]) == Bounds {
+      top: cut.top,
+      right: cut.left + page.x - creeps[at / 2],
+      bottom: cut.top + page.y,
+      left: cut.left,
+    }
 
     // It starts in the place where the diagram has its page.
     is_tumbled_back = rectangle.side == "back" and sections[number].is_tumbled
@@ -270,29 +301,34 @@ fn check_on_paper(sections: [Section], job: Job) {
   }
 }
 
-// A page's ink, or a blank. Both lists go left, right, top and bottom, as its side is seen.
-data Patch { section: Int, side: Text, finished: List<Int>, growth: List<Int> }
+// A page's ink, or a blank. `bleeding` has the sides that a bleed moves, as its plate is seen.
+data Patch { section: Int, side: Text, finished: Bounds, bleeding: List<Border> }
 
-fn Patch.edges(self, bleed: Int) -> List<Int> {
-  List.filled_by(4, at => @finished[at] + bleed * @growth[at])
-}
+fn Patch.inked(self, bleed: Int) -> Bounds { grown(@finished, margins_at(@bleeding, bleed)) }
 
-fn Rectangle.edges(self) -> List<Int> {
-  (x, y) = (in_units(@x), in_units(@y))
-  [x, x + in_units(@width), y, y + in_units(@height)]
+fn sides_that_differ(a: Bounds, b: Bounds) -> List<Border> {
+  Border.all.filter(border => match border {
+    :top => a.top != b.top
+    :right => a.right != b.right
+    :bottom => a.bottom != b.bottom
+    :left => a.left != b.left
+  })
 }
 
 fn has_room(patches: [Patch], sheets: [Sheet], bleed: Int) -> Bool {
-  inked = patches.map(patch => patch.edges(bleed))
+  inked = patches.map(patch => patch.inked(bleed))
   for at, patch in patches {
     sheet = sheets[patch.section]
-    [left, right, top, bottom] = inked[at] else panic("a rectangle has four edges")
+    Bounds { top, right, bottom, left } = inked[at]
     if left < 0 or top < 0 or right > sheet.paper.x or bottom > sheet.paper.y - sheet.gripper {
       return false
     }
 
     for earlier, other in inked[..at] {
-      if left >= other[1] or right <= other[0] or top >= other[3] or bottom <= other[2] { continue }
+      if left >= other.right or right <= other.left or top >= other.bottom or bottom <= other.top {
+        continue
+      }
+
       if patches[earlier].section == patch.section and patches[earlier].side == patch.side {
         return false
       }
@@ -325,25 +361,22 @@ fn check_bleed(text: Str, sections: [Section], sheets: [Sheet], trimmed: [Border
     == sheets_for(text).replace("\nCreep:", "\nBleed: {in_mm(bleed)} mm\nCreep:")
 
   printed = printed_with(text, bleed, without.lines())
-  past = Border.all.map(border => if trimmed.has(border) { bleed } else { 0 })
   var patches = List<Patch>()
   for at, finished in csv.decode<Rectangle>(without, ',') {
-    section = finished.section[1..].to_int() else panic("not a section")
-    edges = finished.edges()
-    var growth = List.filled(4, 0)
+    section = finished.section_number()
+    var patch = Patch { section, side: finished.side, finished: finished.bounds(), bleeding: [] }
     if printed[at] is some(ink) {
       // Once it's folded, the ink runs past the page by the bleed at just the trimmed edges.
-      (left, right, top, bottom) = fold_rectangle(finished, sheets[section], sections[section])
+      page = fold_rectangle(finished, sheets[section], sections[section])
       expect fold_rectangle(ink, sheets[section], sections[section])
-        == (left - past[3], right + past[1], top - past[0], bottom + past[2])
+        == grown(page, margins_at(trimmed, bleed))
 
       // It's in the page's own place, and not another that folds to the same spot.
-      inked = ink.edges()
-      growth = List.filled_by(4, edge => (inked[edge] - edges[edge]).sign())
-      expect inked == List.filled_by(4, edge => edges[edge] + bleed * growth[edge])
+      patch.bleeding = sides_that_differ(ink.bounds(), patch.finished)
+      expect ink.bounds() == patch.inked(bleed)
     }
 
-    patches.push(Patch { section, side: finished.side, finished: edges, growth })
+    patches.push(patch)
   }
 
   if bleed == 0 or trimmed.is_empty() { return }
@@ -356,7 +389,7 @@ fn check_bleed(text: Str, sections: [Section], sheets: [Sheet], trimmed: [Border
   }
 
   for at, rectangle in printed_with(text, widest, without.lines()) {
-    if rectangle is some(ink) { expect ink.edges() == patches[at].edges(widest) }
+    if rectangle is some(ink) { expect ink.bounds() == patches[at].inked(widest) }
   }
 
   expect sheets_for("{text}bleed {in_mm(too_wide)}") fails Mistake { message, .. }

@@ -128,18 +128,21 @@ fn lowest(points: [Point], key: fn(Point) -> Int) -> Int {
   points.map(key).min() else panic("no paper")
 }
 
-// Returns the smallest and largest x and y that the paper reaches.
-pub fn outline(points: [Point]) -> (Int, Int, Int, Int) {
-  (
-    lowest(points, p => p.x).floor_div(4) * 4,
-    -lowest(points, p => -p.x).floor_div(4) * 4,
-    lowest(points, p => p.y).floor_div(4) * 4,
-    -lowest(points, p => -p.y).floor_div(4) * 4,
-  )
+// A rectangle, by where each of its sides is.
+pub data Bounds { top: Int, right: Int, bottom: Int, left: Int }
+
+// Returns how far the paper reaches.
+pub fn outline(points: [Point]) -> Bounds {
+  Bounds {
+    top: lowest(points, p => p.y).floor_div(4) * 4,
+    right: -lowest(points, p => -p.x).floor_div(4) * 4,
+    bottom: -lowest(points, p => -p.y).floor_div(4) * 4,
+    left: lowest(points, p => p.x).floor_div(4) * 4,
+  }
 }
 
 pub fn perform(points: [Point], action: Action) -> List<Point> {
-  (left, right, top, bottom) = outline(points)
+  Bounds { top, right, bottom, left } = outline(points)
   match action {
     :flip => points.map(p => Point { ..p, x: -p.x, z: -p.z })
     :turn(true) => points.map(p => Point { ..p, x: -p.y, y: p.x })
@@ -172,7 +175,7 @@ pub data Leaf { faces: List<Text> = [], seams: List<(Border, Text)> = [] }
 
 // Returns the leaves from the top down. A page that isn't upright says so.
 fn read_leaves(points: [Point]) -> List<Leaf> {
-  (left, right, top, bottom) = outline(points)
+  Bounds { top, right, bottom, left } = outline(points)
   if right - left != 4 or bottom - top != 4 { panic("the packet isn't the size of a page") }
 
   var leaves = List<Leaf>()
