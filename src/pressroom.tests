@@ -43,8 +43,23 @@ data Job {
   supplies: [Supply; 4],
 }
 
+// Returns the same job, with only this border chosen for trimming.
+fn Job.trimming(self, border: Border) -> Job {
+  var trims = [false; 4]
+  trims[Int(border)] = true
+  Job { ..self, trims }
+}
+
 // A sheet of paper, and the block of places that's cut out of it.
-data Sheet { columns: Int, rows: Int, place: Span, needs: Span, paper: Span, gripper: Int }
+data Sheet {
+  columns: Int,
+  rows: Int,
+  place: Span,
+  needs: Span,
+  paper: Span,
+  gripper: Int,
+  thickness: Int,
+}
 
 // How far to go outward at each side of a rectangle.
 data Margins { top: Int, right: Int, bottom: Int, left: Int }
@@ -116,19 +131,125 @@ fn folds_to_cut(booklet: [Leaf], depths: [Int], trimmed: [Border]) -> List<Fold>
   folds
 }
 
-// `text` is a plan with no allowance, and with room for one that gets past all these folds.
-fn check_knife(text: Str, folds: [Fold], job: Job) {
-  deepest = folds.map(fold => fold.depth).max() else return
-  _ = sheets_for("{text}allowance {in_mm(deepest + thousandth)}")
+// A plan on real paper, and what the model expects of it.
+data Order {
+  sections: List<Section>,
+  sheets: List<Sheet>,  // for each section
+  pages: Int,
+  page: Span,
+  trimmed: List<Border>,
+  allowance: Int,
+  folds: List<Fold>,  // at the trimmed borders
+  creeps: List<Int>,  // for each leaf
+}
 
-  complaints = folds.filter(fold => fold.depth == deepest).map(fold => {
+fn Order.faces(self) -> Int { 2 * @creeps.size }
+
+fn Order.most_creep(self) -> Int { @creeps.max() else panic("no leaves") }
+
+// Returns the plan's text.
+fn Order.written(self) -> Text {
+  papers = @sheets.map(sheet => {
+    "{sheet.paper.written()}, thickness {in_mm(sheet.thickness)}, gripper {in_mm(sheet.gripper)}"
+  })
+
+  "size {@page.written()}\n{define_sections(@sections, papers)}"
+    + "pages {@pages}\n{bind_statement(@sections)}"
+    + @trimmed.map(border => "trim {border.name}\n").join("")
+    + "allowance {in_mm(@allowance)}\n"
+}
+
+fn Order.with_bleed(self, bleed: Int) -> Text { "{@written()}bleed {in_mm(bleed)}" }
+
+// The job's edges are trimmed, and so is any other that has to be.
+fn choose_trimming(booklet: [Leaf], job: Job) -> List<Border> {
+  Border.all.filter(
+    border => job.trims[Int(border)] or match border {
+      :left => not is_hung(booklet)
+      else => booklet.any(leaf => leaf.seams.any(seam => seam.0 == border))
+    }
+  )
+}
+
+// `front` is the section's diagram, and `upright` is the size of a place in the folded booklet.
+fn choose_sheet(section: Section, front: [List<Text>], upright: Span, supply: Supply) -> Sheet {
+  var place = upright
+  for action in section.actions {
+    if action is :turn(_) { place = Span { x: place.y, y: place.x } }
+  }
+
+  (columns, rows) = (front[0].size, front.size)
+  gripper = thousandth * supply.gripper
+  strips = if section.is_tumbled { 2 * gripper } else { gripper }
+  needs = Span { x: columns * place.x, y: rows * place.y + strips }
+  paper = Span {
+    x: needs.x + thousandth * supply.spare_x,
+    y: needs.y + thousandth * supply.spare_y,
+  }
+
+  Sheet { columns, rows, place, needs, paper, gripper, thickness: thousandth * supply.thickness }
+}
+
+// Returns a plan with one blank and room for everything, or none if the sections can't be gathered.
+fn choose_order(sections: [Section], job: Job) -> Order? {
+  trial = trial_run(sections)
+  dummy = try make_booklet(trial, sections)
+  trimmed = choose_trimming(dummy, job)
+
+  // The allowance is enough to get past every fold there, and may be 0 if there's none.
+  depths = depths_in(dummy, job.supplies)
+  folds = folds_to_cut(dummy, depths, trimmed)
+  least = folds.map(fold => fold.depth + thousandth).max() else 0
+  allowance = least + thousandth * job.extra_allowance
+
+  // The page is wide enough for its creep.
+  has_creep = trimmed.has(:right) and not trimmed.has(:left)
+  creeps = if has_creep { depths } else { List.filled(dummy.size, 0) }
+  most_creep = creeps.max() else panic("no leaves")
+  page = Span {
+    x: most_creep + thousandth * (1 + 17 * Int(job.extra_width)),
+    y: thousandth * (2 + Int(job.extra_height)),
+  }
+
+  cut = margins_at(trimmed, allowance)
+  place = Span { x: cut.left + page.x + cut.right, y: cut.top + page.y + cut.bottom }
+  sheets = List.filled_by(sections.size, number => {
+    front = read_diagram(trial, "s{number} front")
+    choose_sheet(sections[number], front, place, job.supplies[number])
+  })
+
+  Order { sections, sheets, pages: 2 * dummy.size - 1, page, trimmed, allowance, folds, creeps }
+}
+
+// An allowance that's a thousandth past the deepest fold is accepted, and any less is refused.
+fn check_knife(order: Order, job: Job) {
+  deepest = order.folds.map(fold => fold.depth).max() else return
+  _ = sheets_for(Order { ..order, allowance: deepest + thousandth }.written())
+
+  complaints = order.folds.filter(fold => fold.depth == deepest).map(fold => {
     "the knife misses a fold at the {fold.border.name} of section \"{fold.section}\"; "
       + "the allowance must be more than {in_mm(deepest)} mm"
   })
 
   for allowance in [deepest, max(deepest - thousandth * job.extra_allowance, 0)] {
-    expect sheets_for("{text}allowance {in_mm(allowance)}") fails Mistake { message, .. }
+    expect sheets_for(Order { ..order, allowance }.written()) fails Mistake { message, .. }
       and complaints.has(message)
+  }
+}
+
+// The diagrams fold into the booklet, and the size, the creep and each paper are given rightly.
+fn check_printed_sheets(order: Order) {
+  output = sheets_for(order.written())
+  booklet = make_booklet(output, order.sections) else panic("the same sections nested before")
+  expect booklet.flat_map(leaf => leaf.faces)
+    == List.filled_by(order.faces(), at => if at < order.pages { "{at + 1}" } else { "blank" })
+
+  creep = if order.most_creep() == 0 { "none" } else { "up to {in_mm(order.most_creep())} mm" }
+  expect output.contains("\nSize: {order.page.written()} mm\nCreep: {creep}\n")
+  for number, sheet in order.sheets {
+    expect output.contains(
+      "  Paper p{number}: needs {sheet.needs.written()} of {sheet.paper.written()} mm\n"
+    )
   }
 }
 
@@ -163,100 +284,28 @@ fn fold_rectangle(rectangle: Rectangle, sheet: Sheet, section: Section) -> Bound
   outline(points[..2].map(p => Point { ..p, x: p.x - packet.left, y: p.y - packet.top }))
 }
 
-fn check_on_paper(sections: [Section], job: Job) {
-  trial = trial_run(sections)
-  dummy = make_booklet(trial, sections) else return
-
-  // The job's edges are trimmed, and so is any other that has to be.
-  trimmed = Border.all.filter(
-    border => job.trims[Int(border)] or match border {
-      :left => not is_hung(dummy)
-      else => dummy.any(leaf => leaf.seams.any(seam => seam.0 == border))
-    }
-  )
-
-  // The allowance is enough to get past every fold there, and may be 0 if there's none.
-  depths = depths_in(dummy, job.supplies)
-  folds = folds_to_cut(dummy, depths, trimmed)
-  least = folds.map(fold => fold.depth + thousandth).max() else 0
-  allowance = least + thousandth * job.extra_allowance
-  cut = margins_at(trimmed, allowance)
-
-  has_creep = trimmed.has(:right) and not trimmed.has(:left)
-  creeps = if has_creep { depths } else { List.filled(dummy.size, 0) }
-  most = creeps.max() else panic("no leaves")
-  page = Span {
-    x: most + thousandth * (1 + 17 * Int(job.extra_width)),
-    y: thousandth * (2 + Int(job.extra_height)),
-  }
-
-  sheets = List.filled_by(sections.size, number => {
-    front = read_diagram(trial, "s{number} front")
-    var place = Span { x: cut.left + page.x + cut.right, y: cut.top + page.y + cut.bottom }
-    for action in sections[number].actions {
-      if action is :turn(_) { place = Span { x: place.y, y: place.x } }
-    }
-
-    supply = job.supplies[number]
-    gripper = thousandth * supply.gripper
-    strips = if sections[number].is_tumbled { 2 * gripper } else { gripper }
-    needs = Span { x: front[0].size * place.x, y: front.size * place.y + strips }
-    paper = Span {
-      x: needs.x + thousandth * supply.spare_x,
-      y: needs.y + thousandth * supply.spare_y,
-    }
-
-    Sheet { columns: front[0].size, rows: front.size, place, needs, paper, gripper }
-  })
-
-  faces = 2 * dummy.size
-  bound = "pages {faces - 1}\n{bind_statement(sections)}"
-    + trimmed.map(border => "trim {border.name}\n").join("")
-  rest = "{bound}allowance {in_mm(allowance)}\n"
-  sized = "size {page.written()}\n" + define_on_sheets(sections, sheets, job)
-  text = sized + rest
-
-  // The thickest nests need so much allowance that no paper is large enough.
-  if sheets.any(sheet => max(sheet.paper.x, sheet.paper.y) > 10_000 * millimeter) {
-    expect sheets_for(text) fails Mistake { message, .. }
-      and message == "a length can be at most 10,000 mm"
-    return
-  }
-
-  check_knife(sized + bound, folds, job)
-
-  output = sheets_for(text)
-  booklet = make_booklet(output, sections) else panic("the same sections nested before")
-  expect booklet.flat_map(leaf => leaf.faces)
-    == List.filled_by(faces, at => if at < faces - 1 { "{at + 1}" } else { "blank" })
-  creep = if most == 0 { "none" } else { "up to {in_mm(most)} mm" }
-  expect output.contains("\nSize: {page.written()} mm\nCreep: {creep}\n")
-  for number, sheet in sheets {
-    expect output.contains(
-      "  Paper p{number}: needs {sheet.needs.written()} of {sheet.paper.written()} mm\n"
-    )
-  }
-
-  table_text = csv_for(text)
+fn check_rectangles(order: Order) {
+  table_text = csv_for(order.written())
   rows = read_rows(table_text)
   rectangles = csv.decode<Rectangle>(table_text, ',')
-  expect rectangles.size == faces
+  expect rectangles.size == order.faces()
+
+  cut = margins_at(order.trimmed, order.allowance)
   for at, rectangle in rectangles {
-    number = rectangle.section_number()
-    sheet = sheets[number]
+    section = order.sections[rectangle.section_number()]
+    sheet = order.sheets[rectangle.section_number()]
 
     // Once it's folded, the rectangle is just what the knife leaves.
-    expect fold_rectangle(rectangle, sheet, sections[number]) == Bounds {
+    expect fold_rectangle(rectangle, sheet, section) == Bounds {
       top: cut.top,
-      right: cut.left + page.x - creeps[at / 2],
-      bottom: cut.top + page.y,
+      right: cut.left + order.page.x - order.creeps[at / 2],
+      bottom: cut.top + order.page.y,
       left: cut.left,
     }
 
     // It starts in the place where the diagram has its page.
-    is_tumbled_back = rectangle.side == "back" and sections[number].is_tumbled
     block_x = (sheet.paper.x - sheet.needs.x) / 2
-    block_y = if is_tumbled_back {
+    block_y = if rectangle.side == "back" and section.is_tumbled {
       sheet.gripper
     } else {
       sheet.paper.y - sheet.gripper - sheet.rows * sheet.place.y
@@ -265,18 +314,11 @@ fn check_on_paper(sections: [Section], job: Job) {
     expect rows[at].column == 1 + (in_units(rectangle.x) - block_x) / sheet.place.x
     expect rows[at].row == 1 + (in_units(rectangle.y) - block_y) / sheet.place.y
   }
+}
 
-  pages = faces - job.more_blanks % faces
-  check_bleed(
-    text.replace("pages {faces - 1}\n", "pages {pages}\n"),
-    sections,
-    sheets,
-    trimmed,
-    allowance - thousandth * job.bleed % max(allowance, 1),
-  )
-
-  // A thousandth less than is needed, of a paper or of the page's width, is refused.
-  for number, sheet in sheets {
+// A paper that's a thousandth smaller than its section needs, either way, is refused.
+fn check_too_little_paper(order: Order) {
+  for number, sheet in order.sheets {
     needs = sheet.needs
     for paper in [
       Span { ..needs, x: needs.x - thousandth },
@@ -284,21 +326,22 @@ fn check_on_paper(sections: [Section], job: Job) {
     ] {
       if paper.x == 0 or paper.y == 0 { continue }
 
-      var smaller = copy sheets
-      smaller[number].paper = paper
-      expect sheets_for(
-        "size {page.written()}\n" + define_on_sheets(sections, smaller, job) + rest
-      ) fails Mistake { message, .. }
+      var smaller = copy order
+      smaller.sheets[number].paper = paper
+      expect sheets_for(smaller.written()) fails Mistake { message, .. }
         and message.starts_with("section \"s{number}\" needs {needs.written()} mm")
     }
   }
+}
 
-  if most > 0 {
-    narrow = Span { ..page, x: most }
-    expect sheets_for(
-      "size {narrow.written()}\n" + define_on_sheets(sections, sheets, job) + rest
-    ) fails Mistake { message, .. } and message.starts_with("a creep of {in_mm(most)} mm")
-  }
+// A page that's no wider than the most creep is refused.
+fn check_too_narrow_a_page(order: Order) {
+  most = order.most_creep()
+  if most == 0 { return }
+
+  narrow = Order { ..order, page: Span { ..order.page, x: most } }
+  expect sheets_for(narrow.written()) fails Mistake { message, .. }
+    and message.starts_with("a creep of {in_mm(most)} mm")
 }
 
 // A page's ink, or a blank. `bleeding` has the sides that a bleed moves, as its plate is seen.
@@ -339,8 +382,8 @@ fn has_room(patches: [Patch], sheets: [Sheet], bleed: Int) -> Bool {
 }
 
 // Returns each row's printed rectangle, once it's checked that the rest is as it is with no bleed.
-fn printed_with(text: Str, bleed: Int, without: [Str]) -> List<Rectangle?> {
-  lines = csv_for("{text}bleed {in_mm(bleed)}").lines().map(line => "{line}")
+fn printed_with(order: Order, bleed: Int, without: [Str]) -> List<Rectangle?> {
+  lines = csv_for(order.with_bleed(bleed)).lines().map(line => "{line}")
   expect lines.size == without.size
   expect lines[0] == "{without[0]},print_x,print_y,print_width,print_height"
   List.filled_by(lines.size - 1, at => {
@@ -352,24 +395,22 @@ fn printed_with(text: Str, bleed: Int, without: [Str]) -> List<Rectangle?> {
   })
 }
 
-// `text` is a plan that's accepted, and has no bleed. `bleed` is no wider than its allowance.
-fn check_bleed(text: Str, sections: [Section], sheets: [Sheet], trimmed: [Border], bleed: Int) {
-  without = csv_for(text)
+// `bleed` is no wider than the allowance, so there's always room for it.
+fn check_bleed(order: Order, bleed: Int) {
+  expect sheets_for(order.with_bleed(bleed))
+    == sheets_for(order.written()).replace("\nCreep:", "\nBleed: {in_mm(bleed)} mm\nCreep:")
 
-  // There's always room for a bleed that's no wider than the allowance.
-  expect sheets_for("{text}bleed {in_mm(bleed)}")
-    == sheets_for(text).replace("\nCreep:", "\nBleed: {in_mm(bleed)} mm\nCreep:")
-
-  printed = printed_with(text, bleed, without.lines())
+  without = csv_for(order.written())
+  printed = printed_with(order, bleed, without.lines())
   var patches = List<Patch>()
   for at, finished in csv.decode<Rectangle>(without, ',') {
     section = finished.section_number()
     var patch = Patch { section, side: finished.side, finished: finished.bounds(), bleeding: [] }
     if printed[at] is some(ink) {
       // Once it's folded, the ink runs past the page by the bleed at just the trimmed edges.
-      page = fold_rectangle(finished, sheets[section], sections[section])
-      expect fold_rectangle(ink, sheets[section], sections[section])
-        == grown(page, margins_at(trimmed, bleed))
+      page = fold_rectangle(finished, order.sheets[section], order.sections[section])
+      expect fold_rectangle(ink, order.sheets[section], order.sections[section])
+        == grown(page, margins_at(order.trimmed, bleed))
 
       // It's in the page's own place, and not another that folds to the same spot.
       patch.bleeding = sides_that_differ(ink.bounds(), patch.finished)
@@ -379,28 +420,49 @@ fn check_bleed(text: Str, sections: [Section], sheets: [Sheet], trimmed: [Border
     patches.push(patch)
   }
 
-  if bleed == 0 or trimmed.is_empty() { return }
+  if bleed > 0 and not order.trimmed.is_empty() {
+    check_widest_bleed(order, patches, bleed, without.lines())
+  }
+}
 
-  // The widest bleed that has room is printed in full, and a thousandth more is refused.
+// The widest bleed that has room is printed in full, and a thousandth more is refused. The search
+// starts from `bleed`, which has room.
+fn check_widest_bleed(order: Order, patches: [Patch], bleed: Int, without: [Str]) {
   var widest = bleed, too_wide = 10_000 * millimeter
   while too_wide - widest > thousandth {
     step = min(widest, (too_wide - widest) / thousandth / 2 * thousandth)
-    if has_room(patches, sheets, widest + step) { widest += step } else { too_wide = widest + step }
+    wider = widest + step
+    if has_room(patches, order.sheets, wider) { widest = wider } else { too_wide = wider }
   }
 
-  for at, rectangle in printed_with(text, widest, without.lines()) {
+  for at, rectangle in printed_with(order, widest, without) {
     if rectangle is some(ink) { expect ink.bounds() == patches[at].inked(widest) }
   }
 
-  expect sheets_for("{text}bleed {in_mm(too_wide)}") fails Mistake { message, .. }
+  expect sheets_for(order.with_bleed(too_wide)) fails Mistake { message, .. }
     and message.starts_with("a bleed of {in_mm(too_wide)} mm")
 }
 
-fn define_on_sheets(sections: [Section], sheets: [Sheet], job: Job) -> Text {
-  define_sections(sections, List.filled_by(sheets.size, number => {
-    thickness = in_mm(thousandth * job.supplies[number].thickness)
-    "{sheets[number].paper.written()}, thickness {thickness}, gripper {in_mm(sheets[number].gripper)}"
-  }))
+fn check_on_paper(sections: [Section], job: Job) {
+  order = choose_order(sections, job) else return
+
+  // The thickest nests need so much allowance that no paper is large enough.
+  if order.sheets.any(sheet => max(sheet.paper.x, sheet.paper.y) > 10_000 * millimeter) {
+    expect sheets_for(order.written()) fails Mistake { message, .. }
+      and message == "a length can be at most 10,000 mm"
+    return
+  }
+
+  check_knife(order, job)
+  check_printed_sheets(order)
+  check_rectangles(order)
+
+  pages = order.faces() - job.more_blanks % order.faces()
+  bleed = order.allowance - thousandth * job.bleed % max(order.allowance, 1)
+  check_bleed(Order { ..order, pages }, bleed)
+
+  check_too_little_paper(order)
+  check_too_narrow_a_page(order)
 }
 
 test "printed, folded and trimmed, each page is exactly its rectangle" (
@@ -420,10 +482,10 @@ test "printed, folded and trimmed, each page is exactly its rectangle" (
     is_tumbled,
   })
 
-  check_on_paper(hung, Job { ..job, trims: [false, true, false, false] })
+  check_on_paper(hung, job.trimming(:right))
 
   // With the spine trimmed, the knife has to reach those folds.
-  check_on_paper(hung, Job { ..job, trims: [false, false, false, true] })
+  check_on_paper(hung, job.trimming(:left))
 }
 
 test "each page is exactly its rectangle, with any fractions in any order" (
@@ -440,9 +502,9 @@ test "each page is exactly its rectangle, with any fractions in any order" (
     joining: :inside,
   }
 
-  check_on_paper([folio, inner], Job { ..job, trims: [false, true, false, false] })
+  check_on_paper([folio, inner], job.trimming(:right))
 
   // Inside the folio, these leaves may have no fold at the spine for the knife to reach.
   loose = Section { ..undone_by(undoings[..4]), joining: :inside }
-  check_on_paper([folio, loose], Job { ..job, trims: [false, false, false, true] })
+  check_on_paper([folio, loose], job.trimming(:left))
 }
