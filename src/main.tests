@@ -9,13 +9,25 @@ const quarto = """
 
   """
 
-fn with_tool(scene: fn()) {
-  scenarios.run(main, autostart: false, () => {
-    write_file("good", quarto + "trim top")
-    write_file("shut", quarto + "trim right, bottom")
-    scene()
-  })
+// Runs the command on a machine that has no files.
+fn run(arguments: Str, input: Str = "") -> CommandResult {
+  var outcome = CommandResult {}
+  scenarios.run(main, autostart: false, () => { outcome = run_command(arguments, input: input) })
+  outcome
 }
+
+// Runs the command on a machine that has just this file, which is its last argument.
+fn run_on_file(options: Str, name: Str, contents: [u8]) -> CommandResult {
+  var outcome = CommandResult {}
+  scenarios.run(main, autostart: false, () => {
+    write_file(name, contents)
+    outcome = run_command("{options} {name}")
+  })
+
+  outcome
+}
+
+fn rejected(stderr: Str) -> CommandResult { CommandResult { exit_code: 1, stderr } }
 
 test "a plan's sheets are printed" with scenarios {
   stdout = """
@@ -47,41 +59,28 @@ test "a plan's sheets are printed" with scenarios {
       └───────┴───────┘
 
     """
-  with_tool(() => {
-    expect run_command("good") == CommandResult { stdout }
-    expect run_command("-", input: quarto + "trim top") == CommandResult { stdout }
-  })
+  expect run_on_file("", "good", quarto + "trim top") == CommandResult { stdout }
+  expect run("-", quarto + "trim top") == CommandResult { stdout }
 }
 
 test "a rejected plan prints no sheets" with scenarios {
-  with_tool(() => {
-    stderr = "shut:4:9: an untrimmed fold at the top of section \"miolo\" joins page 2 to page 3; add \"trim top\"\n"
-    expect run_command("shut") == CommandResult { exit_code: 1, stderr }
-    expect run_command("-", input: "") == CommandResult {
-      exit_code: 1,
-      stderr: "-: the plan needs a statement such as \"pages 16\"\n",
-    }
-  })
+  stderr = "shut:4:9: an untrimmed fold at the top of section \"miolo\" joins page 2 to page 3; add \"trim top\"\n"
+  expect run_on_file(each("", "--csv"), "shut", quarto + "trim right, bottom") == rejected(stderr)
+  expect run("-", "") == rejected("-: the plan needs a statement such as \"pages 16\"\n")
 }
 
 test "files from other editors" with scenarios {
-  with_tool(() => {
-    windows =
-      "\u{feff}pages 4\r\nfold f = left over\r\nsection sec\u{327}a\u{303}o = f\r\nbind seção\r\n"
-    expect run_command("-", input: windows).stdout.contains("Section seção: f")
+  windows =
+    "\u{feff}pages 4\r\nfold f = left over\r\nsection sec\u{327}a\u{303}o = f\r\nbind seção\r\n"
+  expect run("-", windows).stdout.contains("Section seção: f")
 
-    latin_1: List<u8> = ['#', 0xe7]
-    write_file("old", latin_1)
-    expect run_command("old")
-      == CommandResult { exit_code: 1, stderr: "old: the plan has to be saved as UTF-8\n" }
-  })
+  latin_1: List<u8> = ['#', 0xe7]
+  expect run_on_file("", "old", latin_1) == rejected("old: the plan has to be saved as UTF-8\n")
 }
 
 test "a comment ends at a lone carriage return" with scenarios {
-  with_tool(() => {
-    input = "pages 4\rfold f = left over\rsection a = f\rbind a\r# the cover\rcolor 1\r"
-    expect run_command("-", input: input).stdout.contains("  a back: needed for 1;")
-  })
+  input = "pages 4\rfold f = left over\rsection a = f\rbind a\r# the cover\rcolor 1\r"
+  expect run("-", input).stdout.contains("  a back: needed for 1;")
 }
 
 // Every way to end a line that Unicode has.
@@ -105,18 +104,14 @@ test "comments and line endings change neither the sheets nor the place of a mis
     written.add("{lines[at]}{if has_comment { " # not color 3" } else { "" }}{ending.text}")
   }
 
-  with_tool(() => {
-    expect run_command("-", input: written) == run_command("-", input: lines.join("\n"))
-  })
+  expect run("-", written) == run("-", lines.join("\n"))
 }
 
 test "a wrong command line" with scenarios {
-  with_tool(() => {
-    expect run_command("falta.folds")
-      == CommandResult { exit_code: 2, stderr: "folds: \"falta.folds\": no such file or folder\n" }
-    expect run_command("").exit_code == 2
-    expect run_command("--help").stdout.contains("usage")
-  })
+  expect run("falta.folds")
+    == CommandResult { exit_code: 2, stderr: "folds: \"falta.folds\": no such file or folder\n" }
+  expect run("").exit_code == 2
+  expect run("--help").stdout.contains("usage")
 }
 
 test "--csv lists every position in reading order" with scenarios {
@@ -133,12 +128,8 @@ test "--csv lists every position in reading order" with scenarios {
 
     """
   sideways = "pages 2 fold f = turn clockwise section a = f bind a trim left"
-  with_tool(() => {
-    expect run_command("--csv -", input: quarto + "trim top color 3") == CommandResult { stdout }
-    expect run_command("--csv -", input: sideways).stdout
-      .ends_with("\n1,a,front,1,1,270,no\n2,a,back,1,1,90,no\n")
-    expect run_command("--csv shut").stdout == ""
-  })
+  expect run("--csv -", quarto + "trim top color 3") == CommandResult { stdout }
+  expect run("--csv -", sideways).stdout.ends_with("\n1,a,front,1,1,270,no\n2,a,back,1,1,90,no\n")
 }
 
 const without_size: Str = embed "../examples/almanaque.folds"
@@ -161,17 +152,20 @@ test "a plan with any one typo is compiled or rejected, and never panics" {
   }
 }
 
+// A folio cover on its own.
+const cover = """
+  pages 4
+  fold folio = left over
+  size 135 x 205
+  allowance 3
+  paper couche = 330 x 240, gripper 10
+  section capa = folio on couche
+  bind capa
+  trim top, right, bottom
+
+  """
+
 test "with a size, the CSV has each page's rectangle" with scenarios {
-  input = """
-    pages 4
-    fold folio = left over
-    size 135 x 205
-    allowance 3
-    paper couche = 330 x 240, gripper 10
-    section capa = folio on couche
-    bind capa
-    trim top, right, bottom
-    """
   stdout = """
     page,section,side,column,row,rotation,color,x,y,width,height
     1,capa,back,2,1,0,no,165,22,135,205
@@ -180,9 +174,7 @@ test "with a size, the CSV has each page's rectangle" with scenarios {
     4,capa,back,1,1,0,no,30,22,135,205
 
     """
-  with_tool(() => {
-    expect run_command("--csv -", input: input) == CommandResult { stdout }
-  })
+  expect run("--csv -", cover) == CommandResult { stdout }
 }
 
 test "pages on their sides, a trimmed spine, an exact fit and a fourth decimal" with scenarios {
@@ -213,9 +205,7 @@ test "pages on their sides, a trimmed spine, an exact fit and a fourth decimal" 
     10,cupom,back,1,1,0,no,10.0005,7.5,100,150
 
     """
-  with_tool(() => {
-    expect run_command("--csv -", input: input) == CommandResult { stdout }
-  })
+  expect run("--csv -", input) == CommandResult { stdout }
 }
 
 test "an edge that isn't trimmed has no allowance" with scenarios {
@@ -241,9 +231,7 @@ test "an edge that isn't trimmed has no allowance" with scenarios {
     8,a,back,1,2,0,no,5,170,100,150
 
     """
-  with_tool(() => {
-    expect run_command("--csv -", input: input) == CommandResult { stdout }
-  })
+  expect run("--csv -", input) == CommandResult { stdout }
 }
 
 test "a section that doesn't fit its paper is rejected" with scenarios {
@@ -258,9 +246,7 @@ test "a section that doesn't fit its paper is rejected" with scenarios {
     trim top, right, bottom
     """
   stderr = "-:6:9: section \"miolo\" needs 552 x 446 mm, but paper \"jornal\" is 660 x 445 mm\n"
-  with_tool(() => {
-    expect run_command("-", input: input) == CommandResult { exit_code: 1, stderr }
-  })
+  expect run("-", input) == rejected(stderr)
 }
 
 const on_two_papers = """
@@ -304,9 +290,7 @@ test "inner leaves lose their creep at the outer edge" with scenarios {
     19,capa,back,1,1,0,yes,30,22,135,205
 
     """
-  with_tool(() => {
-    expect run_command("--csv -", input: on_two_papers) == CommandResult { stdout }
-  })
+  expect run("--csv -", on_two_papers) == CommandResult { stdout }
 }
 
 test "the sheets of a plan with a size" with scenarios {
@@ -360,9 +344,7 @@ test "the sheets of a plan with a size" with scenarios {
       └───────┴───────┴───────┴───────┘
 
     """
-  with_tool(() => {
-    expect run_command("-", input: on_two_papers) == CommandResult { stdout }
-  })
+  expect run("-", on_two_papers) == CommandResult { stdout }
 }
 
 test "folds side by side add nothing to each other's creep" with scenarios {
@@ -400,31 +382,16 @@ test "folds side by side add nothing to each other's creep" with scenarios {
     16,capa,back,1,1,0,no,10,8,100,150
 
     """
-  with_tool(() => {
-    expect run_command("--csv -", input: input) == CommandResult { stdout }
-  })
+  expect run("--csv -", input) == CommandResult { stdout }
 }
 
 test "a section with no paper is named" with scenarios {
   stderr = "-:10:9: section \"miolo\" needs a paper, since the plan has a size; add \"on\" and a paper's name after its fold\n"
-  with_tool(() => {
-    expect run_command("--csv -", input: on_two_papers.replace(" on jornal", ""))
-      == CommandResult { exit_code: 1, stderr }
-  })
+  expect run("--csv -", on_two_papers.replace(" on jornal", "")) == rejected(stderr)
 }
 
-const with_bleed = """
-  pages 3
-  fold folio = left over
-  size 135 x 205
-  allowance 3
-  bleed 2
-  paper couche = 330 x 240, gripper 10
-  section capa = folio on couche
-  bind capa
-  trim top, right, bottom
-
-  """
+// The cover, with its last page left blank.
+const with_bleed = cover.replace("pages 4", "pages 3") + "bleed 2\n"
 
 test "the sheets of a plan with a bleed" with scenarios {
   stdout = """
@@ -455,9 +422,7 @@ test "the sheets of a plan with a bleed" with scenarios {
       └───────┴───────┘
 
     """
-  with_tool(() => {
-    expect run_command("-", input: with_bleed) == CommandResult { stdout }
-  })
+  expect run("-", with_bleed) == CommandResult { stdout }
 }
 
 test "a bleed is rejected without a size, or if it's repeated" with scenarios {
@@ -469,15 +434,10 @@ test "a bleed is rejected without a size, or if it's repeated" with scenarios {
     bind capa
     trim top, right, bottom
     """
-  with_tool(() => {
-    expect run_command("-", input: input) == CommandResult {
-      exit_code: 1,
-      stderr: "-:2:1: \"bleed\" needs a statement such as \"size 135 x 205\"\n",
-    }
-
-    expect run_command("-", input: with_bleed + "bleed 2\n")
-      == CommandResult { exit_code: 1, stderr: "-:10:1: a plan can have only one \"bleed\"\n" }
-  })
+  expect run("-", input)
+    == rejected("-:2:1: \"bleed\" needs a statement such as \"size 135 x 205\"\n")
+  expect run("-", with_bleed + "bleed 2\n")
+    == rejected("-:10:1: a plan can have only one \"bleed\"\n")
 }
 
 test "with a bleed, the CSV has the rectangle that each page is printed in" with scenarios {
@@ -489,9 +449,7 @@ test "with a bleed, the CSV has the rectangle that each page is printed in" with
     blank,capa,back,1,1,0,no,30,22,135,205,,,,
 
     """
-  with_tool(() => {
-    expect run_command("--csv -", input: with_bleed) == CommandResult { stdout }
-  })
+  expect run("--csv -", with_bleed) == CommandResult { stdout }
 }
 
 test "a bleed grows from the edge that creep has narrowed, on a tumbled sheet too" with scenarios {
@@ -526,9 +484,7 @@ test "a bleed grows from the edge that creep has narrowed, on a tumbled sheet to
     12,capa,back,1,1,0,yes,30,22,135,205,27,19,138,211
 
     """
-  with_tool(() => {
-    expect run_command("--csv -", input: input) == CommandResult { stdout }
-  })
+  expect run("--csv -", input) == CommandResult { stdout }
 }
 
 test "a page on its side bleeds wherever its trimmed edges lie" with scenarios {
@@ -551,9 +507,7 @@ test "a page on its side bleeds wherever its trimmed edges lie" with scenarios {
     4,s,back,1,2,270,no,19,185,205,135,17.75,183.75,206.25,136.25
 
     """
-  with_tool(() => {
-    expect run_command("--csv -", input: input) == CommandResult { stdout }
-  })
+  expect run("--csv -", input) == CommandResult { stdout }
 }
 
 test "a bleed of 0 still has its columns" with scenarios {
@@ -574,19 +528,14 @@ test "a bleed of 0 still has its columns" with scenarios {
     2,s,back,1,1,0,no,37.5,89,135,205,37.5,89,135,205
 
     """
-  with_tool(() => {
-    expect run_command("--csv -", input: input) == CommandResult { stdout }
-  })
+  expect run("--csv -", input) == CommandResult { stdout }
 }
 
 test "a bleed that has no room prints no sheets" with scenarios {
-  stderr = "-:7:9: a bleed of 4 mm makes page 1 of section \"capa\" enter the gripper margin, since the allowance is 3 mm\n"
-  with_tool(() => {
-    for command in ["-", "--csv -"] {
-      expect run_command(command, input: with_bleed.replace("bleed 2", "bleed 4"))
-        == CommandResult { exit_code: 1, stderr }
-    }
-  })
+  stderr = "-:6:9: a bleed of 4 mm makes page 1 of section \"capa\" enter the gripper margin, since the allowance is 3 mm\n"
+  for command in ["-", "--csv -"] {
+    expect run(command, with_bleed.replace("bleed 2", "bleed 4")) == rejected(stderr)
+  }
 }
 
 // Returns "s1, s2, s3" and so on.
@@ -604,9 +553,7 @@ test "a trimmed spine is rejected if the knife misses the center fold" with scen
     trim top, right, bottom, left
     """
   stderr = "-:6:45: the knife misses a fold at the left of section \"s10\"; the allowance must be more than 3.9 mm\n"
-  with_tool(() => {
-    expect run_command("--csv -", input: input) == CommandResult { exit_code: 1, stderr }
-  })
+  expect run("--csv -", input) == rejected(stderr)
 }
 
 test "the allowance has to get past the deepest fold, and not just reach it" with scenarios {
@@ -640,10 +587,8 @@ test "the allowance has to get past the deepest fold, and not just reach it" wit
     12,capa,back,1,1,0,no,9.649,10,100,150
 
     """
-  with_tool(() => {
-    expect run_command("--csv -", input: input) == CommandResult { exit_code: 1, stderr }
-    expect run_command("--csv -", input: input.replace("0.35", "0.351")) == CommandResult { stdout }
-  })
+  expect run("--csv -", input) == rejected(stderr)
+  expect run("--csv -", input.replace("0.35", "0.351")) == CommandResult { stdout }
 }
 
 test "a trimmed head fold is rejected if nothing is cut off it" with scenarios {
@@ -657,9 +602,7 @@ test "a trimmed head fold is rejected if nothing is cut off it" with scenarios {
     trim top
     """
   stderr = "-:5:9: the knife misses a fold at the top of section \"a\"; the allowance must be more than 0 mm\n"
-  with_tool(() => {
-    expect run_command("--csv -", input: input) == CommandResult { exit_code: 1, stderr }
-  })
+  expect run("--csv -", input) == rejected(stderr)
 }
 
 test "a cover around a glued block gets its two allowances, and no room for a spine"
@@ -672,11 +615,9 @@ test "a cover around a glued block gets its two allowances, and no room for a sp
     bind nest(capa, stack({numbered(12)}))
     trim top, right, bottom, left
     """
-  with_tool(() => {
-    stdout = run_command("--csv -", input: input).stdout
-    expect stdout.contains("\n1,capa,back,2,1,0,no,168,32,135,205\n")
-    expect stdout.ends_with("\n196,capa,back,1,1,0,no,27,32,135,205\n")
-  })
+  stdout = run("--csv -", input).stdout
+  expect stdout.contains("\n1,capa,back,2,1,0,no,168,32,135,205\n")
+  expect stdout.ends_with("\n196,capa,back,1,1,0,no,27,32,135,205\n")
 }
 
 test "a refusal counts the blanks that are needed, even with \"blanks before\"" with scenarios {
@@ -691,9 +632,7 @@ test "a refusal counts the blanks that are needed, even with \"blanks before\"" 
     trim top, right
     """
   stderr = "-:1:7: the sections hold 16 pages, which is too few for 16 pages and the {blanks} that recto and verso call for\n"
-  with_tool(() => {
-    expect run_command("-", input: input) == CommandResult { exit_code: 1, stderr }
-  })
+  expect run("-", input) == rejected(stderr)
 }
 
 test "in a long plan, 1,024 isn't taken for pages 1 and 24" with scenarios {
@@ -706,39 +645,17 @@ test "in a long plan, 1,024 isn't taken for pages 1 and 24" with scenarios {
     pages 1120
     """
   stderr = "-:1:8: this could be one page number or two; drop the comma, or put a space after it\n"
-  with_tool(() => {
-    expect run_command("-", input: input) == CommandResult { exit_code: 1, stderr }
-  })
+  expect run("-", input) == rejected(stderr)
 }
 
 test "a length with a decimal comma is told to take a point" with scenarios {
-  input = """
-    pages 4
-    fold folio = left over
-    size 135 x 205
-    allowance 3
-    paper couche = 330 x 240, thickness 0,07
-    section capa = folio on couche
-    bind capa
-    trim top, right, bottom
-    """
+  input = cover.replace("gripper 10", "thickness 0,07")
   stderr = "-:5:37: a length takes a decimal point, and never a comma\n"
-  with_tool(() => {
-    expect run_command("-", input: input) == CommandResult { exit_code: 1, stderr }
-  })
+  expect run("-", input) == rejected(stderr)
 }
 
 test "other commas need no space after them" with scenarios {
-  input = """
-    pages 4
-    fold folio = left over
-    size 135 x 205
-    paper couche = 330 x 240,gripper 10
-    section capa = folio on couche
-    bind capa
-    trim top, right, bottom
-    color 1,4
-    """
+  input = cover.replace("allowance 3\n", "").replace(", gripper", ",gripper") + "color 1,4"
   stdout = """
     page,section,side,column,row,rotation,color,x,y,width,height
     1,capa,back,2,1,0,yes,165,25,135,205
@@ -747,9 +664,7 @@ test "other commas need no space after them" with scenarios {
     4,capa,back,1,1,0,yes,30,25,135,205
 
     """
-  with_tool(() => {
-    expect run_command("--csv -", input: input) == CommandResult { stdout }
-  })
+  expect run("--csv -", input) == CommandResult { stdout }
 }
 
 test "a zigzag in a cover, with color by page and by side" with scenarios {
@@ -785,10 +700,7 @@ test "a zigzag in a cover, with color by page and by side" with scenarios {
     15,capa,back,1,1,0,yes
 
     """
-  with_tool(() => {
-    write_file("plano.folds", input)
-    expect run_command("--csv plano.folds") == CommandResult { stdout }
-  })
+  expect run_on_file("--csv", "plano.folds", input) == CommandResult { stdout }
 }
 
 test "the sheets of a plan whose blanks are in two places" with scenarios {
@@ -833,9 +745,7 @@ test "the sheets of a plan whose blanks are in two places" with scenarios {
       └───────┴───────┘
 
     """
-  with_tool(() => {
-    expect run_command("-", input: input) == CommandResult { stdout }
-  })
+  expect run("-", input) == CommandResult { stdout }
 }
 
 test "a fold that's left at the outer edge is rejected" with scenarios {
@@ -847,9 +757,7 @@ test "a fold that's left at the outer edge is rejected" with scenarios {
     trim top, bottom
     """
   stderr = "-:3:9: an untrimmed fold at the right of section \"miolo\" joins page 10 to page 11; add \"trim right\"\n"
-  with_tool(() => {
-    expect run_command("-", input: input) == CommandResult { exit_code: 1, stderr }
-  })
+  expect run("-", input) == rejected(stderr)
 }
 
 test "a leaf that would fall out is rejected" with scenarios {
@@ -863,9 +771,7 @@ test "a leaf that would fall out is rejected" with scenarios {
     trim top
     """
   stderr = "-:5:9: the leaf of section \"cupom\" with page 3 and page 4 would fall out, since it has no fold at the spine, on the left; fold it another way, or add \"trim left\" for a glued spine\n"
-  with_tool(() => {
-    expect run_command("-", input: input) == CommandResult { exit_code: 1, stderr }
-  })
+  expect run("-", input) == rejected(stderr)
 }
 
 test "nothing can be nested in a stack" with scenarios {
@@ -879,9 +785,7 @@ test "nothing can be nested in a stack" with scenarios {
     """
   stderr =
     "-:6:11: nothing can be nested in this, since it doesn't open at one center fold on the left\n"
-  with_tool(() => {
-    expect run_command("-", input: input) == CommandResult { exit_code: 1, stderr }
-  })
+  expect run("-", input) == rejected(stderr)
 }
 
 test "bleeds that overlap are rejected" with scenarios {
@@ -897,9 +801,7 @@ test "bleeds that overlap are rejected" with scenarios {
     trim top
     """
   stderr = "-:7:9: a bleed of 3.001 mm makes page 2 of section \"miolo\" overlap page 3, since the allowance is 3 mm\n"
-  with_tool(() => {
-    expect run_command("-", input: input) == CommandResult { exit_code: 1, stderr }
-  })
+  expect run("-", input) == rejected(stderr)
 }
 
 test "in a long plan, 990-1,010 isn't taken for a backward range" with scenarios {
@@ -911,7 +813,5 @@ test "in a long plan, 990-1,010 isn't taken for a backward range" with scenarios
     pages 1120
     """
   stderr = "-:1:12: this could be one page number or two; drop the comma, or put a space after it\n"
-  with_tool(() => {
-    expect run_command("-", input: input) == CommandResult { exit_code: 1, stderr }
-  })
+  expect run("-", input) == rejected(stderr)
 }
