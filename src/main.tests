@@ -1,13 +1,5 @@
+// The whole command, from its arguments to what it prints.
 import server/scenarios { CommandResult, run_command, write_file }
-
-const quarto = """
-  pages 7
-  blanks before 7
-  fold quarto = top over, left over
-  section miolo = quarto
-  bind miolo
-
-  """
 
 // Runs the command on a machine that has no files.
 fn run(arguments: Str, input: Str = "") -> CommandResult {
@@ -29,38 +21,57 @@ fn run_on_file(options: Str, name: Str, contents: [u8]) -> CommandResult {
 
 fn rejected(stderr: Str) -> CommandResult { CommandResult { exit_code: 1, stderr } }
 
-test "a plan's sheets are printed" with scenarios {
-  stdout = """
-    7 pages in a booklet of 8, on 1 sheet
-    Blanks: 1 after page 6
-    Trim: top
-    Spine: can be stapled through the center fold
-    Color: none
+// Returns "s1, s2, s3" and so on.
+fn numbered(sections: Int) -> Text { List.filled_by(sections, at => "s{at + 1}").join(", ") }
 
-    An arrow points to the top of its page. Each back is drawn as you see it
-    after turning the sheet over like a page. Start folding with the front up.
+const quarto = """
+  pages 7
+  blanks before 7
+  fold quarto = top over, left over
+  section miolo = quarto
+  bind miolo
 
-    Section miolo: quarto, 2 across and 2 down
-      1. fold the top half over
-      2. fold the left half over
+  """
 
-      miolo front: 2-3, 6
-      ┌───────┬───────┐
-      │  3 ↓  │  6 ↓  │
-      ├───────┼───────┤
-      │  2 ↑  │ blank │
-      └───────┴───────┘
+// A folio cover on its own.
+const cover = """
+  pages 4
+  fold folio = left over
+  size 135 x 205
+  allowance 3
+  paper couche = 330 x 240, gripper 10
+  section capa = folio on couche
+  bind capa
+  trim top, right, bottom
 
-      miolo back: 1, 4-5, 7
-      ┌───────┬───────┐
-      │  5 ↓  │  4 ↓  │
-      ├───────┼───────┤
-      │  7 ↑  │  1 ↑  │
-      └───────┴───────┘
+  """
 
-    """
-  expect run_on_file("", "good", quarto + "trim top") == CommandResult { stdout }
-  expect run("-", quarto + "trim top") == CommandResult { stdout }
+const on_two_papers = """
+  pages 19
+  blanks before 19
+  fold folio = left over
+  fold octavo = right over, top over, left over
+  size 135 x 205
+  allowance 3
+  paper couche = 330 x 240, gripper 10, thickness 0.12
+  paper jornal = 660 x 480, gripper 12, thickness 0.07, tumble
+  section capa = folio on couche
+  section miolo = octavo on jornal
+  bind nest(capa, miolo)
+  trim top, right, bottom
+  color 1, 10-11
+  """
+
+// The cover, with its last page left blank.
+const with_bleed = cover.replace("pages 4", "pages 3") + "bleed 2\n"
+
+// ---- The command line, and reading the plan ----
+
+test "a wrong command line" with scenarios {
+  expect run("falta.folds")
+    == CommandResult { exit_code: 2, stderr: "folds: \"falta.folds\": no such file or folder\n" }
+  expect run("").exit_code == 2
+  expect run("--help").stdout.contains("usage")
 }
 
 test "a rejected plan prints no sheets" with scenarios {
@@ -107,29 +118,48 @@ test "comments and line endings change neither the sheets nor the place of a mis
   expect run("-", written) == run("-", lines.join("\n"))
 }
 
-test "a wrong command line" with scenarios {
-  expect run("falta.folds")
-    == CommandResult { exit_code: 2, stderr: "folds: \"falta.folds\": no such file or folder\n" }
-  expect run("").exit_code == 2
-  expect run("--help").stdout.contains("usage")
+test "in a long plan, 1,024 isn't taken for pages 1 and 24" with scenarios {
+  input = """
+    {each("color", "recto", "verso")} 1,024
+    fold octavo = right over, top over, left over
+    section {numbered(70)} = octavo
+    bind stack({numbered(70)})
+    trim top, right, bottom, left
+    pages 1120
+    """
+  stderr = "-:1:8: this could be one page number or two; drop the comma, or put a space after it\n"
+  expect run("-", input) == rejected(stderr)
 }
 
-test "--csv lists every position in reading order" with scenarios {
+test "in a long plan, 990-1,010 isn't taken for a backward range" with scenarios {
+  input = """
+    color 990-1,010
+    fold folio = left over
+    section capa = folio
+    bind capa
+    pages 1120
+    """
+  stderr = "-:1:12: this could be one page number or two; drop the comma, or put a space after it\n"
+  expect run("-", input) == rejected(stderr)
+}
+
+test "a length with a decimal comma is told to take a point" with scenarios {
+  input = cover.replace("gripper 10", "thickness 0,07")
+  stderr = "-:5:37: a length takes a decimal point, and never a comma\n"
+  expect run("-", input) == rejected(stderr)
+}
+
+test "other commas need no space after them" with scenarios {
+  input = cover.replace("allowance 3\n", "").replace(", gripper", ",gripper") + "color 1,4"
   stdout = """
-    page,section,side,column,row,rotation,color
-    1,miolo,back,2,2,0,no
-    2,miolo,front,1,2,0,yes
-    3,miolo,front,1,1,180,yes
-    4,miolo,back,2,1,180,no
-    5,miolo,back,1,1,180,no
-    6,miolo,front,2,1,180,yes
-    blank,miolo,front,2,2,0,yes
-    7,miolo,back,1,2,0,no
+    page,section,side,column,row,rotation,color,x,y,width,height
+    1,capa,back,2,1,0,yes,165,25,135,205
+    2,capa,front,1,1,0,no,30,25,135,205
+    3,capa,front,2,1,0,no,165,25,135,205
+    4,capa,back,1,1,0,yes,30,25,135,205
 
     """
-  sideways = "pages 2 fold f = turn clockwise section a = f bind a trim left"
-  expect run("--csv -", quarto + "trim top color 3") == CommandResult { stdout }
-  expect run("--csv -", sideways).stdout.ends_with("\n1,a,front,1,1,270,no\n2,a,back,1,1,90,no\n")
+  expect run("--csv -", input) == CommandResult { stdout }
 }
 
 const without_size: Str = embed "../examples/almanaque.folds"
@@ -152,18 +182,253 @@ test "a plan with any one typo is compiled or rejected, and never panics" {
   }
 }
 
-// A folio cover on its own.
-const cover = """
-  pages 4
-  fold folio = left over
-  size 135 x 205
-  allowance 3
-  paper couche = 330 x 240, gripper 10
-  section capa = folio on couche
-  bind capa
-  trim top, right, bottom
+// ---- Sheets, blanks and color ----
 
-  """
+test "a plan's sheets are printed" with scenarios {
+  stdout = """
+    7 pages in a booklet of 8, on 1 sheet
+    Blanks: 1 after page 6
+    Trim: top
+    Spine: can be stapled through the center fold
+    Color: none
+
+    An arrow points to the top of its page. Each back is drawn as you see it
+    after turning the sheet over like a page. Start folding with the front up.
+
+    Section miolo: quarto, 2 across and 2 down
+      1. fold the top half over
+      2. fold the left half over
+
+      miolo front: 2-3, 6
+      ┌───────┬───────┐
+      │  3 ↓  │  6 ↓  │
+      ├───────┼───────┤
+      │  2 ↑  │ blank │
+      └───────┴───────┘
+
+      miolo back: 1, 4-5, 7
+      ┌───────┬───────┐
+      │  5 ↓  │  4 ↓  │
+      ├───────┼───────┤
+      │  7 ↑  │  1 ↑  │
+      └───────┴───────┘
+
+    """
+  expect run_on_file("", "good", quarto + "trim top") == CommandResult { stdout }
+  expect run("-", quarto + "trim top") == CommandResult { stdout }
+}
+
+test "the sheets of a plan whose blanks are in two places" with scenarios {
+  input = """
+    pages 5
+    blanks before 4
+    recto 2
+    verso 5
+    fold quarto = top over, left over
+    section miolo = quarto
+    bind miolo
+    trim top
+    color 2-2
+    """
+  stdout = """
+    5 pages in a booklet of 8, on 1 sheet
+    Blanks: 1 after page 1, 2 after page 3
+    Trim: top
+    Spine: can be stapled through the center fold
+    Color: 1 of 2 sides
+      miolo front: needed for 2; available to 4
+
+    An arrow points to the top of its page. Each back is drawn as you see it
+    after turning the sheet over like a page. Start folding with the front up.
+
+    Section miolo: quarto, 2 across and 2 down
+      1. fold the top half over
+      2. fold the left half over
+
+      miolo front, in color: 2, 4
+      ┌───────┬───────┐
+      │  2 ↓  │ blank │
+      ├───────┼───────┤
+      │ blank │  4 ↑  │
+      └───────┴───────┘
+
+      miolo back: 1, 3, 5
+      ┌───────┬───────┐
+      │ blank │  3 ↓  │
+      ├───────┼───────┤
+      │  5 ↑  │  1 ↑  │
+      └───────┴───────┘
+
+    """
+  expect run("-", input) == CommandResult { stdout }
+}
+
+test "--csv lists every position in reading order" with scenarios {
+  stdout = """
+    page,section,side,column,row,rotation,color
+    1,miolo,back,2,2,0,no
+    2,miolo,front,1,2,0,yes
+    3,miolo,front,1,1,180,yes
+    4,miolo,back,2,1,180,no
+    5,miolo,back,1,1,180,no
+    6,miolo,front,2,1,180,yes
+    blank,miolo,front,2,2,0,yes
+    7,miolo,back,1,2,0,no
+
+    """
+  sideways = "pages 2 fold f = turn clockwise section a = f bind a trim left"
+  expect run("--csv -", quarto + "trim top color 3") == CommandResult { stdout }
+  expect run("--csv -", sideways).stdout.ends_with("\n1,a,front,1,1,270,no\n2,a,back,1,1,90,no\n")
+}
+
+test "a zigzag in a cover, with color by page and by side" with scenarios {
+  input = """
+    pages 15
+    blanks before 15
+    fold sanfona = top 1/3 over, bottom under, flip, left over
+    fold folio = left over
+    section capa = folio
+    section miolo = sanfona
+    bind nest(capa, miolo)
+    trim top, bottom
+    color capa back
+    color 7-8
+    """
+  stdout = """
+    page,section,side,column,row,rotation,color
+    1,capa,back,2,1,0,yes
+    2,capa,front,1,1,0,no
+    3,miolo,back,1,1,180,yes
+    4,miolo,front,2,1,180,yes
+    5,miolo,front,2,2,0,yes
+    6,miolo,back,1,2,0,yes
+    7,miolo,back,1,3,180,yes
+    8,miolo,front,2,3,180,yes
+    9,miolo,front,1,3,180,yes
+    10,miolo,back,2,3,180,yes
+    11,miolo,back,2,2,0,yes
+    12,miolo,front,1,2,0,yes
+    13,miolo,front,1,1,180,yes
+    14,miolo,back,2,1,180,yes
+    blank,capa,front,2,1,0,no
+    15,capa,back,1,1,0,yes
+
+    """
+  expect run_on_file("--csv", "plano.folds", input) == CommandResult { stdout }
+}
+
+test "a refusal counts the blanks that are needed, even with \"blanks before\"" with scenarios {
+  (rectos, blanks) = each<(Str, Str)>(("10, 13", "2 blanks"), ("10, 12", "1 blank"))
+  input = """
+    pages 16
+    recto {rectos}
+    blanks before 12
+    fold octavo = right over, top over, left over
+    section a = octavo
+    bind a
+    trim top, right
+    """
+  stderr = "-:1:7: the sections hold 16 pages, which is too few for 16 pages and the {blanks} that recto and verso call for\n"
+  expect run("-", input) == rejected(stderr)
+}
+
+// ---- Gathering and trimming ----
+
+test "nothing can be nested in a stack" with scenarios {
+  input = """
+    pages 12
+    fold folio = left over
+    section a = folio
+    section b = folio
+    section c = folio
+    bind nest(stack(a, b), c)
+    """
+  stderr =
+    "-:6:11: nothing can be nested in this, since it doesn't open at one center fold on the left\n"
+  expect run("-", input) == rejected(stderr)
+}
+
+test "a fold that's left at the outer edge is rejected" with scenarios {
+  input = """
+    pages 16
+    fold octavo = right over, top over, left over
+    section miolo = octavo
+    bind miolo
+    trim top, bottom
+    """
+  stderr = "-:3:9: an untrimmed fold at the right of section \"miolo\" joins page 10 to page 11; add \"trim right\"\n"
+  expect run("-", input) == rejected(stderr)
+}
+
+test "a leaf that would fall out is rejected" with scenarios {
+  input = """
+    pages 6
+    fold folio = left over
+    fold solta = flat
+    section capa = folio
+    section cupom = solta
+    bind nest(capa, cupom)
+    trim top
+    """
+  stderr = "-:5:9: the leaf of section \"cupom\" with page 3 and page 4 would fall out, since it has no fold at the spine, on the left; fold it another way, or add \"trim left\" for a glued spine\n"
+  expect run("-", input) == rejected(stderr)
+}
+
+// ---- A size ----
+
+test "the sheets of a plan with a size" with scenarios {
+  stdout = """
+    19 pages in a booklet of 20, on 2 sheets
+    Blanks: 1 after page 18
+    Trim: top, right, bottom
+    Size: 135 x 205 mm
+    Creep: up to 0.33 mm
+    Spine: can be stapled through the center fold
+    Color: 2 of 4 sides
+      capa back: needed for 1; available to 19
+      miolo back: needed for 10-11; available to 3, 6-7, 14-15, 18
+
+    An arrow points to the top of its page. Each back is drawn as you see it
+    after turning the sheet over like a page. Start folding with the front up.
+    A tumbled back is drawn as you see it after turning the sheet head to foot.
+
+    Section capa: folio, 2 across and 1 down
+      Paper couche: needs 276 x 221 of 330 x 240 mm
+      1. fold the left half over
+
+      capa front: 2
+      ┌───────┬───────┐
+      │  2 ↑  │ blank │
+      └───────┴───────┘
+
+      capa back, in color: 1, 19
+      ┌───────┬───────┐
+      │  19 ↑ │  1 ↑  │
+      └───────┴───────┘
+
+    Section miolo: octavo, 4 across and 2 down
+      Paper jornal: needs 552 x 446 of 660 x 480 mm
+      1. fold the right half over
+      2. fold the top half over
+      3. fold the left half over
+
+      miolo front: 4-5, 8-9, 12-13, 16-17
+      ┌───────┬───────┬───────┬───────┐
+      │  9 ↓  │  12 ↓ │  13 ↓ │  8 ↓  │
+      ├───────┼───────┼───────┼───────┤
+      │  4 ↑  │  17 ↑ │  16 ↑ │  5 ↑  │
+      └───────┴───────┴───────┴───────┘
+
+      miolo back, tumbled, in color: 3, 6-7, 10-11, 14-15, 18
+      ┌───────┬───────┬───────┬───────┐
+      │  3 ↓  │  18 ↓ │  15 ↓ │  6 ↓  │
+      ├───────┼───────┼───────┼───────┤
+      │  10 ↑ │  11 ↑ │  14 ↑ │  7 ↑  │
+      └───────┴───────┴───────┴───────┘
+
+    """
+  expect run("-", on_two_papers) == CommandResult { stdout }
+}
 
 test "with a size, the CSV has each page's rectangle" with scenarios {
   stdout = """
@@ -234,6 +499,26 @@ test "an edge that isn't trimmed has no allowance" with scenarios {
   expect run("--csv -", input) == CommandResult { stdout }
 }
 
+test "a cover around a glued block gets its two allowances, and no room for a spine"
+    with scenarios {
+  input = """
+    pages 196  size 135 x 205  allowance 3
+    fold folio = left over  fold octavo = right over, top over, left over
+    paper couche = 330 x 240  paper jornal = 660 x 480, thickness 0.1
+    section capa = folio on couche  section {numbered(12)} = octavo on jornal
+    bind nest(capa, stack({numbered(12)}))
+    trim top, right, bottom, left
+    """
+  stdout = run("--csv -", input).stdout
+  expect stdout.contains("\n1,capa,back,2,1,0,no,168,32,135,205\n")
+  expect stdout.ends_with("\n196,capa,back,1,1,0,no,27,32,135,205\n")
+}
+
+test "a section with no paper is named" with scenarios {
+  stderr = "-:10:9: section \"miolo\" needs a paper, since the plan has a size; add \"on\" and a paper's name after its fold\n"
+  expect run("--csv -", on_two_papers.replace(" on jornal", "")) == rejected(stderr)
+}
+
 test "a section that doesn't fit its paper is rejected" with scenarios {
   input = """
     pages 16
@@ -249,21 +534,7 @@ test "a section that doesn't fit its paper is rejected" with scenarios {
   expect run("-", input) == rejected(stderr)
 }
 
-const on_two_papers = """
-  pages 19
-  blanks before 19
-  fold folio = left over
-  fold octavo = right over, top over, left over
-  size 135 x 205
-  allowance 3
-  paper couche = 330 x 240, gripper 10, thickness 0.12
-  paper jornal = 660 x 480, gripper 12, thickness 0.07, tumble
-  section capa = folio on couche
-  section miolo = octavo on jornal
-  bind nest(capa, miolo)
-  trim top, right, bottom
-  color 1, 10-11
-  """
+// ---- Creep and the knife ----
 
 test "inner leaves lose their creep at the outer edge" with scenarios {
   stdout = """
@@ -291,60 +562,6 @@ test "inner leaves lose their creep at the outer edge" with scenarios {
 
     """
   expect run("--csv -", on_two_papers) == CommandResult { stdout }
-}
-
-test "the sheets of a plan with a size" with scenarios {
-  stdout = """
-    19 pages in a booklet of 20, on 2 sheets
-    Blanks: 1 after page 18
-    Trim: top, right, bottom
-    Size: 135 x 205 mm
-    Creep: up to 0.33 mm
-    Spine: can be stapled through the center fold
-    Color: 2 of 4 sides
-      capa back: needed for 1; available to 19
-      miolo back: needed for 10-11; available to 3, 6-7, 14-15, 18
-
-    An arrow points to the top of its page. Each back is drawn as you see it
-    after turning the sheet over like a page. Start folding with the front up.
-    A tumbled back is drawn as you see it after turning the sheet head to foot.
-
-    Section capa: folio, 2 across and 1 down
-      Paper couche: needs 276 x 221 of 330 x 240 mm
-      1. fold the left half over
-
-      capa front: 2
-      ┌───────┬───────┐
-      │  2 ↑  │ blank │
-      └───────┴───────┘
-
-      capa back, in color: 1, 19
-      ┌───────┬───────┐
-      │  19 ↑ │  1 ↑  │
-      └───────┴───────┘
-
-    Section miolo: octavo, 4 across and 2 down
-      Paper jornal: needs 552 x 446 of 660 x 480 mm
-      1. fold the right half over
-      2. fold the top half over
-      3. fold the left half over
-
-      miolo front: 4-5, 8-9, 12-13, 16-17
-      ┌───────┬───────┬───────┬───────┐
-      │  9 ↓  │  12 ↓ │  13 ↓ │  8 ↓  │
-      ├───────┼───────┼───────┼───────┤
-      │  4 ↑  │  17 ↑ │  16 ↑ │  5 ↑  │
-      └───────┴───────┴───────┴───────┘
-
-      miolo back, tumbled, in color: 3, 6-7, 10-11, 14-15, 18
-      ┌───────┬───────┬───────┬───────┐
-      │  3 ↓  │  18 ↓ │  15 ↓ │  6 ↓  │
-      ├───────┼───────┼───────┼───────┤
-      │  10 ↑ │  11 ↑ │  14 ↑ │  7 ↑  │
-      └───────┴───────┴───────┴───────┘
-
-    """
-  expect run("-", on_two_papers) == CommandResult { stdout }
 }
 
 test "folds side by side add nothing to each other's creep" with scenarios {
@@ -385,13 +602,71 @@ test "folds side by side add nothing to each other's creep" with scenarios {
   expect run("--csv -", input) == CommandResult { stdout }
 }
 
-test "a section with no paper is named" with scenarios {
-  stderr = "-:10:9: section \"miolo\" needs a paper, since the plan has a size; add \"on\" and a paper's name after its fold\n"
-  expect run("--csv -", on_two_papers.replace(" on jornal", "")) == rejected(stderr)
+test "a trimmed head fold is rejected if nothing is cut off it" with scenarios {
+  input = """
+    pages 8
+    fold quarto = top over, left over
+    size 135 x 205
+    paper p = 660 x 480
+    section a = quarto on p
+    bind a
+    trim top
+    """
+  stderr = "-:5:9: the knife misses a fold at the top of section \"a\"; the allowance must be more than 0 mm\n"
+  expect run("--csv -", input) == rejected(stderr)
 }
 
-// The cover, with its last page left blank.
-const with_bleed = cover.replace("pages 4", "pages 3") + "bleed 2\n"
+test "a trimmed spine is rejected if the knife misses the center fold" with scenarios {
+  input = """
+    pages 160
+    fold octavo = right over, top over, left over
+    size 135 x 205
+    allowance 3
+    paper jornal = 660 x 480, thickness 0.1
+    section {numbered(10)} = octavo on jornal
+    bind nest({numbered(10)})
+    trim top, right, bottom, left
+    """
+  stderr = "-:6:45: the knife misses a fold at the left of section \"s10\"; the allowance must be more than 3.9 mm\n"
+  expect run("--csv -", input) == rejected(stderr)
+}
+
+test "the allowance has to get past the deepest fold, and not just reach it" with scenarios {
+  input = """
+    pages 12
+    fold folio = left over
+    size 100 x 150
+    allowance 0.35
+    paper grosso = 220 x 170, gripper 10, thickness 0.3
+    paper fino = 220 x 170, gripper 10, thickness 0.05
+    section capa = folio on grosso
+    section a = folio on fino
+    section b = folio on fino
+    bind nest(capa, a, b)
+    trim left
+    """
+  stderr = "-:9:9: the knife misses a fold at the left of section \"b\"; the allowance must be more than 0.35 mm\n"
+  stdout = """
+    page,section,side,column,row,rotation,color,x,y,width,height
+    1,capa,back,2,1,0,no,110.351,10,100,150
+    2,capa,front,1,1,0,no,9.649,10,100,150
+    3,a,back,2,1,0,no,110.351,10,100,150
+    4,a,front,1,1,0,no,9.649,10,100,150
+    5,b,back,2,1,0,no,110.351,10,100,150
+    6,b,front,1,1,0,no,9.649,10,100,150
+    7,b,front,2,1,0,no,110.351,10,100,150
+    8,b,back,1,1,0,no,9.649,10,100,150
+    9,a,front,2,1,0,no,110.351,10,100,150
+    10,a,back,1,1,0,no,9.649,10,100,150
+    11,capa,front,2,1,0,no,110.351,10,100,150
+    12,capa,back,1,1,0,no,9.649,10,100,150
+
+    """
+  expect run("--csv -", input) == rejected(stderr)
+  expect run("--csv -", input.replace("0.35", "0.351")) == CommandResult { stdout }
+}
+
+// ---- A bleed ----
 
 test "the sheets of a plan with a bleed" with scenarios {
   stdout = """
@@ -423,21 +698,6 @@ test "the sheets of a plan with a bleed" with scenarios {
 
     """
   expect run("-", with_bleed) == CommandResult { stdout }
-}
-
-test "a bleed is rejected without a size, or if it's repeated" with scenarios {
-  input = """
-    pages 4
-    bleed 2
-    fold folio = left over
-    section capa = folio
-    bind capa
-    trim top, right, bottom
-    """
-  expect run("-", input)
-    == rejected("-:2:1: \"bleed\" needs a statement such as \"size 135 x 205\"\n")
-  expect run("-", with_bleed + "bleed 2\n")
-    == rejected("-:10:1: a plan can have only one \"bleed\"\n")
 }
 
 test "with a bleed, the CSV has the rectangle that each page is printed in" with scenarios {
@@ -531,261 +791,26 @@ test "a bleed of 0 still has its columns" with scenarios {
   expect run("--csv -", input) == CommandResult { stdout }
 }
 
+test "a bleed is rejected without a size, or if it's repeated" with scenarios {
+  input = """
+    pages 4
+    bleed 2
+    fold folio = left over
+    section capa = folio
+    bind capa
+    trim top, right, bottom
+    """
+  expect run("-", input)
+    == rejected("-:2:1: \"bleed\" needs a statement such as \"size 135 x 205\"\n")
+  expect run("-", with_bleed + "bleed 2\n")
+    == rejected("-:10:1: a plan can have only one \"bleed\"\n")
+}
+
 test "a bleed that has no room prints no sheets" with scenarios {
   stderr = "-:6:9: a bleed of 4 mm makes page 1 of section \"capa\" enter the gripper margin, since the allowance is 3 mm\n"
   for command in ["-", "--csv -"] {
     expect run(command, with_bleed.replace("bleed 2", "bleed 4")) == rejected(stderr)
   }
-}
-
-// Returns "s1, s2, s3" and so on.
-fn numbered(sections: Int) -> Text { List.filled_by(sections, at => "s{at + 1}").join(", ") }
-
-test "a trimmed spine is rejected if the knife misses the center fold" with scenarios {
-  input = """
-    pages 160
-    fold octavo = right over, top over, left over
-    size 135 x 205
-    allowance 3
-    paper jornal = 660 x 480, thickness 0.1
-    section {numbered(10)} = octavo on jornal
-    bind nest({numbered(10)})
-    trim top, right, bottom, left
-    """
-  stderr = "-:6:45: the knife misses a fold at the left of section \"s10\"; the allowance must be more than 3.9 mm\n"
-  expect run("--csv -", input) == rejected(stderr)
-}
-
-test "the allowance has to get past the deepest fold, and not just reach it" with scenarios {
-  input = """
-    pages 12
-    fold folio = left over
-    size 100 x 150
-    allowance 0.35
-    paper grosso = 220 x 170, gripper 10, thickness 0.3
-    paper fino = 220 x 170, gripper 10, thickness 0.05
-    section capa = folio on grosso
-    section a = folio on fino
-    section b = folio on fino
-    bind nest(capa, a, b)
-    trim left
-    """
-  stderr = "-:9:9: the knife misses a fold at the left of section \"b\"; the allowance must be more than 0.35 mm\n"
-  stdout = """
-    page,section,side,column,row,rotation,color,x,y,width,height
-    1,capa,back,2,1,0,no,110.351,10,100,150
-    2,capa,front,1,1,0,no,9.649,10,100,150
-    3,a,back,2,1,0,no,110.351,10,100,150
-    4,a,front,1,1,0,no,9.649,10,100,150
-    5,b,back,2,1,0,no,110.351,10,100,150
-    6,b,front,1,1,0,no,9.649,10,100,150
-    7,b,front,2,1,0,no,110.351,10,100,150
-    8,b,back,1,1,0,no,9.649,10,100,150
-    9,a,front,2,1,0,no,110.351,10,100,150
-    10,a,back,1,1,0,no,9.649,10,100,150
-    11,capa,front,2,1,0,no,110.351,10,100,150
-    12,capa,back,1,1,0,no,9.649,10,100,150
-
-    """
-  expect run("--csv -", input) == rejected(stderr)
-  expect run("--csv -", input.replace("0.35", "0.351")) == CommandResult { stdout }
-}
-
-test "a trimmed head fold is rejected if nothing is cut off it" with scenarios {
-  input = """
-    pages 8
-    fold quarto = top over, left over
-    size 135 x 205
-    paper p = 660 x 480
-    section a = quarto on p
-    bind a
-    trim top
-    """
-  stderr = "-:5:9: the knife misses a fold at the top of section \"a\"; the allowance must be more than 0 mm\n"
-  expect run("--csv -", input) == rejected(stderr)
-}
-
-test "a cover around a glued block gets its two allowances, and no room for a spine"
-    with scenarios {
-  input = """
-    pages 196  size 135 x 205  allowance 3
-    fold folio = left over  fold octavo = right over, top over, left over
-    paper couche = 330 x 240  paper jornal = 660 x 480, thickness 0.1
-    section capa = folio on couche  section {numbered(12)} = octavo on jornal
-    bind nest(capa, stack({numbered(12)}))
-    trim top, right, bottom, left
-    """
-  stdout = run("--csv -", input).stdout
-  expect stdout.contains("\n1,capa,back,2,1,0,no,168,32,135,205\n")
-  expect stdout.ends_with("\n196,capa,back,1,1,0,no,27,32,135,205\n")
-}
-
-test "a refusal counts the blanks that are needed, even with \"blanks before\"" with scenarios {
-  (rectos, blanks) = each<(Str, Str)>(("10, 13", "2 blanks"), ("10, 12", "1 blank"))
-  input = """
-    pages 16
-    recto {rectos}
-    blanks before 12
-    fold octavo = right over, top over, left over
-    section a = octavo
-    bind a
-    trim top, right
-    """
-  stderr = "-:1:7: the sections hold 16 pages, which is too few for 16 pages and the {blanks} that recto and verso call for\n"
-  expect run("-", input) == rejected(stderr)
-}
-
-test "in a long plan, 1,024 isn't taken for pages 1 and 24" with scenarios {
-  input = """
-    {each("color", "recto", "verso")} 1,024
-    fold octavo = right over, top over, left over
-    section {numbered(70)} = octavo
-    bind stack({numbered(70)})
-    trim top, right, bottom, left
-    pages 1120
-    """
-  stderr = "-:1:8: this could be one page number or two; drop the comma, or put a space after it\n"
-  expect run("-", input) == rejected(stderr)
-}
-
-test "a length with a decimal comma is told to take a point" with scenarios {
-  input = cover.replace("gripper 10", "thickness 0,07")
-  stderr = "-:5:37: a length takes a decimal point, and never a comma\n"
-  expect run("-", input) == rejected(stderr)
-}
-
-test "other commas need no space after them" with scenarios {
-  input = cover.replace("allowance 3\n", "").replace(", gripper", ",gripper") + "color 1,4"
-  stdout = """
-    page,section,side,column,row,rotation,color,x,y,width,height
-    1,capa,back,2,1,0,yes,165,25,135,205
-    2,capa,front,1,1,0,no,30,25,135,205
-    3,capa,front,2,1,0,no,165,25,135,205
-    4,capa,back,1,1,0,yes,30,25,135,205
-
-    """
-  expect run("--csv -", input) == CommandResult { stdout }
-}
-
-test "a zigzag in a cover, with color by page and by side" with scenarios {
-  input = """
-    pages 15
-    blanks before 15
-    fold sanfona = top 1/3 over, bottom under, flip, left over
-    fold folio = left over
-    section capa = folio
-    section miolo = sanfona
-    bind nest(capa, miolo)
-    trim top, bottom
-    color capa back
-    color 7-8
-    """
-  stdout = """
-    page,section,side,column,row,rotation,color
-    1,capa,back,2,1,0,yes
-    2,capa,front,1,1,0,no
-    3,miolo,back,1,1,180,yes
-    4,miolo,front,2,1,180,yes
-    5,miolo,front,2,2,0,yes
-    6,miolo,back,1,2,0,yes
-    7,miolo,back,1,3,180,yes
-    8,miolo,front,2,3,180,yes
-    9,miolo,front,1,3,180,yes
-    10,miolo,back,2,3,180,yes
-    11,miolo,back,2,2,0,yes
-    12,miolo,front,1,2,0,yes
-    13,miolo,front,1,1,180,yes
-    14,miolo,back,2,1,180,yes
-    blank,capa,front,2,1,0,no
-    15,capa,back,1,1,0,yes
-
-    """
-  expect run_on_file("--csv", "plano.folds", input) == CommandResult { stdout }
-}
-
-test "the sheets of a plan whose blanks are in two places" with scenarios {
-  input = """
-    pages 5
-    blanks before 4
-    recto 2
-    verso 5
-    fold quarto = top over, left over
-    section miolo = quarto
-    bind miolo
-    trim top
-    color 2-2
-    """
-  stdout = """
-    5 pages in a booklet of 8, on 1 sheet
-    Blanks: 1 after page 1, 2 after page 3
-    Trim: top
-    Spine: can be stapled through the center fold
-    Color: 1 of 2 sides
-      miolo front: needed for 2; available to 4
-
-    An arrow points to the top of its page. Each back is drawn as you see it
-    after turning the sheet over like a page. Start folding with the front up.
-
-    Section miolo: quarto, 2 across and 2 down
-      1. fold the top half over
-      2. fold the left half over
-
-      miolo front, in color: 2, 4
-      ┌───────┬───────┐
-      │  2 ↓  │ blank │
-      ├───────┼───────┤
-      │ blank │  4 ↑  │
-      └───────┴───────┘
-
-      miolo back: 1, 3, 5
-      ┌───────┬───────┐
-      │ blank │  3 ↓  │
-      ├───────┼───────┤
-      │  5 ↑  │  1 ↑  │
-      └───────┴───────┘
-
-    """
-  expect run("-", input) == CommandResult { stdout }
-}
-
-test "a fold that's left at the outer edge is rejected" with scenarios {
-  input = """
-    pages 16
-    fold octavo = right over, top over, left over
-    section miolo = octavo
-    bind miolo
-    trim top, bottom
-    """
-  stderr = "-:3:9: an untrimmed fold at the right of section \"miolo\" joins page 10 to page 11; add \"trim right\"\n"
-  expect run("-", input) == rejected(stderr)
-}
-
-test "a leaf that would fall out is rejected" with scenarios {
-  input = """
-    pages 6
-    fold folio = left over
-    fold solta = flat
-    section capa = folio
-    section cupom = solta
-    bind nest(capa, cupom)
-    trim top
-    """
-  stderr = "-:5:9: the leaf of section \"cupom\" with page 3 and page 4 would fall out, since it has no fold at the spine, on the left; fold it another way, or add \"trim left\" for a glued spine\n"
-  expect run("-", input) == rejected(stderr)
-}
-
-test "nothing can be nested in a stack" with scenarios {
-  input = """
-    pages 12
-    fold folio = left over
-    section a = folio
-    section b = folio
-    section c = folio
-    bind nest(stack(a, b), c)
-    """
-  stderr =
-    "-:6:11: nothing can be nested in this, since it doesn't open at one center fold on the left\n"
-  expect run("-", input) == rejected(stderr)
 }
 
 test "bleeds that overlap are rejected" with scenarios {
@@ -801,17 +826,5 @@ test "bleeds that overlap are rejected" with scenarios {
     trim top
     """
   stderr = "-:7:9: a bleed of 3.001 mm makes page 2 of section \"miolo\" overlap page 3, since the allowance is 3 mm\n"
-  expect run("-", input) == rejected(stderr)
-}
-
-test "in a long plan, 990-1,010 isn't taken for a backward range" with scenarios {
-  input = """
-    color 990-1,010
-    fold folio = left over
-    section capa = folio
-    bind capa
-    pages 1120
-    """
-  stderr = "-:1:12: this could be one page number or two; drop the comma, or put a space after it\n"
   expect run("-", input) == rejected(stderr)
 }
