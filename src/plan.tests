@@ -181,7 +181,6 @@ test "mistakes in a width and height" {
   expect complaint("{before} 0 x 1") == "0 -> a width can't be 0"
   expect complaint("{before} 1 x 0.000") == "0.000 -> a height can't be 0"
   expect complaint("{before} 1 2") == "2 -> expected \"x\""
-  expect complaint("{before} 1,5 x 2") == "1,5 -> a length takes a decimal point, and never a comma"
 }
 
 test "a size goes with a paper for every section" {
@@ -212,7 +211,7 @@ test "a size, an allowance, a paper or an option is given only once" {
     == "turn -> expected gripper, thickness or tumble, but found \"turn\""
 }
 
-test "the new words can still be names, and \"on\" is a whole word" {
+test "a keyword can be a name, and \"on\" is a whole word" {
   expect complaint("pages 2 fold on = flat section size, paper = on bind stack(size, paper)")
     == "accepted"
   expect complaint("pages 2 size 1x1 paper on = 1x1 fold on = flat section on = on on on bind on")

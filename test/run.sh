@@ -12,6 +12,18 @@ check() {
   "$PROGRAM" "$1" > sheets
 }
 
+# Checks that the plan on standard input is rejected with a message that has $1, and that nothing is
+# printed. Any other arguments are options.
+check_refusal() {
+  message=$1
+  shift
+  code=0
+  "$PROGRAM" "$@" - > printed 2> errors || code=$?
+  test "$code" = 1
+  test ! -s printed
+  grep -q "$message" errors
+}
+
 check "$examples/caca-palavras.folds" 33
 grep -qx 'Blanks: 1 after page 29, 2 after page 31' sheets
 check "$examples/almanaque.folds" 54
@@ -62,28 +74,17 @@ grep -qx 'Bleed: 2.5 mm' sheets
 grep -q '^102400,s100,.*,46.505,305$' table
 grep -q '^blank,.*,300,,,,$' table
 
-code=0
-{ cat sized; echo 'bleed 2.501'; } | "$PROGRAM" --csv - > table 2> errors || code=$?
-test "$code" = 1
-test ! -s table
-grep -q 'a bleed of 2.501 mm' errors
+{ cat sized; echo 'bleed 2.501'; } | check_refusal 'a bleed of 2.501 mm' --csv
 
 # To trim its spine, the knife has to get past the innermost of those folds.
 sed 's/^size .*/size 100 x 100/; s/^allowance .*/allowance 51.2/; s/0\.005/0.001/' sized > glued
 echo 'trim left' >> glued
 check glued 204799
 
-code=0
-sed 's/^allowance .*/allowance 51.199/' glued | "$PROGRAM" - > sheets 2> errors || code=$?
-test "$code" = 1
-test ! -s sheets
-grep -q 'left of section "s100"; the allowance must be more than 51.199 mm' errors
+sed 's/^allowance .*/allowance 51.199/' glued |
+  check_refusal 'left of section "s100"; the allowance must be more than 51.199 mm'
 
-code=0
-grep -v '^trim' large | "$PROGRAM" - > sheets 2> errors || code=$?
-test "$code" = 1
-test ! -s sheets
-grep -q 'untrimmed fold' errors
+grep -v '^trim' large | check_refusal 'untrimmed fold'
 
 if [ -w /dev/full ]; then
   code=0
