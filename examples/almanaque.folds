@@ -1,6 +1,6 @@
 # A glued almanac: two 24-page sections and a single-leaf coupon, inside a cover.
 pages 54
-verso 28            # A giant crossword runs across pages 28 and 29.
+verso 28  recto 29  # A giant crossword runs across pages 28 and 29.
 color capa back, 28-29
 
 fold folio  = left over
