@@ -1,49 +1,92 @@
 # folds
 
-Works out where each page of a booklet goes on the press sheets, and which way up, from a plan of how the sheets are folded, gathered and trimmed. It draws both sides of every sheet, lists the pages that share a color side, and shows where blanks are needed. Given a page size and papers, it also checks that each sheet fits, and places every page in millimeters, with a bleed if you ask for one.
+`folds` is a command for the production editor of a booklet that's printed on large sheets, which are then folded, gathered and trimmed. You write a short *plan* that says how that's done, and it works out where each page goes on the sheets, and which way up.
 
-    stet build                                      # writes tmp/main
-    tmp/main examples/caca-palavras.folds           # diagrams
-    tmp/main --csv examples/almanaque.folds         # a row for each page
+It draws both sides of every sheet, lists the pages that share a color side, and shows where blanks are needed. If you give it a page size and papers, it also checks that each sheet fits, and places every page in millimeters, with a bleed if you ask for one. It rejects a plan that can't be made, such as one that leaves two pages joined by a fold, and says why.
 
-Give `-` to read the plan from standard input. It exits with 1 if the plan is rejected, with 2 for a wrong command line or a file that can't be read, and with 3 if the output was lost.
+## An example
+This plan is in examples/revista.folds. It has 19 pages, on a cover (`capa`) that's folded once and an inner sheet (`miolo`) that's folded three times.
 
-## A plan
+```
+# A stapled booklet: a 4-page cover around a 16-page section.
+pages 19
+blanks before 19    # Keep the back cover last.
+color 1, 10-11
 
-    pages 19
-    blanks before 19    # Keep the back cover last.
-    color 1, 10-11
+fold folio  = left over
+fold octavo = right over, top over, left over
 
-    fold folio  = left over
-    fold octavo = right over, top over, left over
+section capa  = folio
+section miolo = octavo
 
-    section capa  = folio
-    section miolo = octavo
+bind nest(capa, miolo)
+trim top, right, bottom
+```
 
-    bind nest(capa, miolo)
-    trim top, right, bottom
+From this folder, build the program and run it on the plan:
 
-Among other things, that prints:
+```
+stet build
+tmp/main examples/revista.folds
+```
 
-    Blanks: 1 after page 18
-    Trim: top, right, bottom
-    Spine: can be stapled through the center fold
-    Color: 2 of 4 sides
-      capa back: needed for 1; available to 19
-      miolo back: needed for 10-11; available to 3, 6-7, 14-15, 18
+The second command prints:
 
-      miolo back, in color: 3, 6-7, 10-11, 14-15, 18
-      ┌───────┬───────┬───────┬───────┐
-      │  7 ↓  │  14 ↓ │  11 ↓ │  10 ↓ │
-      ├───────┼───────┼───────┼───────┤
-      │  6 ↑  │  15 ↑ │  18 ↑ │  3 ↑  │
-      └───────┴───────┴───────┴───────┘
+```
+19 pages in a booklet of 20, on 2 sheets
+Blanks: 1 after page 18
+Trim: top, right, bottom
+Spine: can be stapled through the center fold
+Color: 2 of 4 sides
+  capa back: needed for 1; available to 19
+  miolo back: needed for 10-11; available to 3, 6-7, 14-15, 18
 
-An arrow points to the top of its page. A back is drawn as you see it after turning the sheet over like a page, unless its paper tumbles. In the CSV, columns and rows count from 1 at the top left of the diagram, and rotation is in degrees clockwise.
+An arrow points to the top of its page. Each back is drawn as you see it
+after turning the sheet over like a page. Start folding with the front up.
 
-Without its `trim` line, the plan is rejected:
+Section capa: folio, 2 across and 1 down
+  1. fold the left half over
 
-    plan:9:9: an untrimmed fold at the top of section "miolo" joins page 4 to page 9; add "trim top, right"
+  capa front: 2
+  ┌───────┬───────┐
+  │  2 ↑  │ blank │
+  └───────┴───────┘
+
+  capa back, in color: 1, 19
+  ┌───────┬───────┐
+  │  19 ↑ │  1 ↑  │
+  └───────┴───────┘
+
+Section miolo: octavo, 4 across and 2 down
+  1. fold the right half over
+  2. fold the top half over
+  3. fold the left half over
+
+  miolo front: 4-5, 8-9, 12-13, 16-17
+  ┌───────┬───────┬───────┬───────┐
+  │  9 ↓  │  12 ↓ │  13 ↓ │  8 ↓  │
+  ├───────┼───────┼───────┼───────┤
+  │  4 ↑  │  17 ↑ │  16 ↑ │  5 ↑  │
+  └───────┴───────┴───────┴───────┘
+
+  miolo back, in color: 3, 6-7, 10-11, 14-15, 18
+  ┌───────┬───────┬───────┬───────┐
+  │  7 ↓  │  14 ↓ │  11 ↓ │  10 ↓ │
+  ├───────┼───────┼───────┼───────┤
+  │  6 ↑  │  15 ↑ │  18 ↑ │  3 ↑  │
+  └───────┴───────┴───────┴───────┘
+```
+
+An arrow points to the top of its page. A back is drawn as you see it after turning the sheet over like a page, unless its paper tumbles.
+
+If you take out the plan's `trim` line, it prints no sheets, and gives the line and column of the section at fault:
+
+    examples/revista.folds:10:9: an untrimmed fold at the top of section "miolo" joins page 4 to page 9; add "trim top, right"
+
+## The command
+The command takes the name of a plan's file, or `-` to read the plan from standard input. With `--csv`, it prints a row for each page or blank in place of the diagrams. There, columns and rows count from 1 at the top left of the diagram, and rotation is in degrees clockwise.
+
+It exits with 1 if the plan is rejected, with 2 for a wrong command line or a file that can't be read, and with 3 if the output was lost.
 
 ## The language
 A plan needs one `pages` and one `bind`. Line breaks don't matter, and `#` starts a comment. A name starts with a letter, accented or not, and may go on with digits, `-` and `_`. Define a fold or a paper before its sections, and the sections before `bind`.
@@ -107,7 +150,7 @@ The CSV gains `x,y,width,height`, for blanks too. That's the finished page's rec
 
 A plan is rejected if a section's block and strips exceed its paper, if creep leaves a page no width, or if the knife misses a fold. Adding `trim left` to examples/passatempo.folds, with `allowance 0.5`, gives:
 
-    plan:14:18: the knife misses a fold at the left of section "miolo-2"; the allowance must be more than 0.61 mm
+    examples/passatempo.folds:14:18: the knife misses a fold at the left of section "miolo-2"; the allowance must be more than 0.61 mm
 
 **Limits**
 - That rule leaves the knife no margin. An allowance that's 0.001 mm past the deepest fold is accepted, so add what your knife wanders.
@@ -119,12 +162,24 @@ The knife wanders, so a page that's colored to its edge is printed a little larg
 
 There's always room for a bleed that's no wider than the allowance. A wider one is rejected if it makes a page leave its paper, enter the gripper margin, or overlap another page, that page's bleed or a blank. Adding `bleed 4` to examples/passatempo.folds gives:
 
-    plan:13:9: a bleed of 4 mm makes page 1 of section "capa" enter the gripper margin, since the allowance is 3 mm
+    examples/passatempo.folds:13:9: a bleed of 4 mm makes page 1 of section "capa" enter the gripper margin, since the allowance is 3 mm
 
 ## How sure it is
+A rule that's *proved* has been shown by the compiler to hold for every plan. One that's *tested* has been tried on many plans, but not on all.
+
+**It's proved** that if your plan is accepted, and the paper folds as the program thinks:
+- Every page is placed exactly once, and the two pages of a leaf are consecutive and back to back.
+- No fold is left to join two pages, except at the spine.
+- With a size, no page overlaps another, leaves its paper or enters the gripper margin, and the allowance gets past every fold that's trimmed. A bleed is checked against the paper, the margin and the other pages on every run.
+
+**It's only tested** that real paper folds as the program thinks, and so that the finished booklet reads in order and upright. The tests fold thousands of booklets on simulated paper. Reading your plan, printing the diagrams and the CSV, and where the spare blanks go are only tested too.
+
+The rest of this section is the full account, for a programmer or a reviewer.
+
+### In full
 An accepted plan becomes a *layout*: a list of each page's sheet, side, place, rotation and rectangles. The proofs go from the plan, once it's been read, to that layout, and cover the runs that finish without a panic. Reading the plan, and writing the layout out as diagrams or CSV, are only tested.
 
-The rules below share one more gap. **That real paper folds as the compiler thinks is only tested:** which leaf ends up on top, and which way it faces. So it's tested, and not proved, that the folded booklet reads in order and upright, and that each edge and fold ends up where the layout says.
+The proofs take the program's word for which leaf ends up on top, and which way it faces. So it's tested, and not proved, that each edge and fold ends up where the layout says.
 
 **Proved of every layout** (the claims on `impose`, in the terms of src/rules.stet)
 - It lists every page exactly once, in order, and `recto` and `verso` are obeyed.
@@ -169,3 +224,14 @@ The rules below share one more gap. **That real paper folds as the compiler thin
 - **Writing the diagrams and the CSV.** For every booklet that the model folds, plates that are made from the CSV have to match the diagrams, and the printed instructions, and what's said of the spine, have to match its folds. Generated plans check the color that's shown in the summary, the diagrams and the CSV.
 - **Where the blanks go,** including `blanks before`, and how they're listed.
 - **Reading the plan,** with any line endings, the wording and order of messages, and that no plan causes a panic.
+
+## Where the code is
+These files are in src/, and the longer proofs are in src/proofs/. Run `stet prove --thorough` and `stet test --thorough --scripts` to check a change. NOTES.md has the rules that must always hold.
+
+| Job | Files |
+|-|-|
+| Reading a plan | plan.stet reads the statements, with tokens.stet for words and numbers and requests.stet for page lists. |
+| Making a layout | impose.stet takes the steps in order, and layout.stet has the types of its result. The steps are in paper.stet (folding), gathering.stet, paging.stet, placing.stet and binding.stet (nesting and trimming). |
+| Real paper | press.stet has lengths and papers, measure.stet the pages' rectangles, depth.stet creep and the knife, and ink.stet the bleed. |
+| Saying what was found | report.stet writes the diagrams and the CSV, with color.stet to choose the color sides. refusals.stet words the mistakes that are found after a plan is read. |
+| Checking it | rules.stet defines what's claimed of a layout. workshop.tests and pressroom.tests are the model of paper, and they share no code with the compiler. |

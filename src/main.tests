@@ -184,6 +184,16 @@ test "a plan with any one typo is compiled or rejected, and never panics" {
 
 // ---- Sheets, blanks and color ----
 
+const readme: Str = embed "../README.md"
+const readme_plan: Str = embed "../examples/revista.folds"
+
+test "README.md's example runs as it's shown" with scenarios {
+  [_, shown_plan, _, _, _, stdout, _] = readme.split_text("```\n").list()
+    else panic("README.md should have three blocks: a plan, its command and its output")
+  expect shown_plan == readme_plan
+  expect run("-", readme_plan) == CommandResult { stdout }
+}
+
 test "a plan's sheets are printed" with scenarios {
   stdout = """
     7 pages in a booklet of 8, on 1 sheet
