@@ -30,12 +30,6 @@ proof fn pages_are_apart(
   prove place == rules.place_size(b.head, sizes, trimmed)
 }
 
-proof fn two_are_counted<T: Exact>(items: [T], a: Int, b: Int, test: fn(T) -> Bool) {
-  require 0 <= a < b < items.size, test(items[a]), test(items[b])
-
-  claim items.count(test) >= 2
-}
-
 proof fn pages_keep_clear(
   layout: Layout,
   measures: Measures,
@@ -70,10 +64,6 @@ proof fn pages_keep_clear(
     }
   } by {
     spec a = layout.placements[a_at]
-    if a.spot == b.spot {
-      two_are_counted(layout.placements, a_at, b_at, other => other.spot == b.spot)
-    }
-
     prove leaves[a_at / 2].layer.lies_like(leaves[b_at / 2].layer)
     pages_are_apart(
       (measures.areas[a_at], measures.areas[b_at]),
