@@ -3,7 +3,7 @@ import ./mistakes { Mistake, expected, too_many_leaves }
 import ./paging { Page, Paging }
 import ./paper { Edge, Fold, Share, Step, Way }
 import ./press { Dimensions, Length, Sizes, Stock, Turn }
-import ./requests { ColorRequest, Request }
+import ./requests { ColorRequest, Lists, Request }
 import ./tokens { Mention, Reader }
 
 // Here and below, `at` is a byte offset in the plan's text.
@@ -79,7 +79,7 @@ type Parser {
   given: Map<Statement, Size> = Map(),  // where each kind of statement first came, in that order
   pages: Mention? = none,
   blanks_before: Mention? = none,
-  requests: List<Request> = [],
+  lists: Lists = Lists(),
   folds: List<FoldSequence> = [],
   fold_numbers: Map<Text, Size> = Map(),
   sections: List<Section> = [],
@@ -261,7 +261,7 @@ fn Parser.blanks_statement(edit self) {
 
 // recto REQUEST, ... and likewise verso and color
 fn Parser.list_statement(edit self, read_request: fn(edit Reader) -> Request fails Mistake) {
-  @input.each_item((edit input) => @requests.push(read_request(edit input)))
+  @input.each_item((edit input) => @lists.add(read_request(edit input)))
 }
 
 const any_statement: Text =
@@ -311,8 +311,8 @@ fn Parser.read_statements(edit self) -> Mistake? {
 }
 
 // Of the pages that are past the last, the first in the text is named.
-fn Parser.check_pages_exist(self, listed: [Mention], last: Page) {
-  var beyond = listed.filter(mention => mention.page > last)
+fn Parser.check_pages_exist(self, last: Page) {
+  var beyond = @lists.mentions.filter(mention => mention.page > last)
   if @blanks_before is some(mention) and mention.page > last { beyond.push(mention) }
   if beyond.min_by(mention => mention.at) is some(Mention { page, at }) {
     fail Mistake { at, message: "there's no page {page}, since the last is {last}" }
@@ -331,13 +331,10 @@ fn Parser.check_all_bound(self) {
   }
 }
 
-fn Parser.color_sides(self) -> List<ColorRequest> {
-  var sides = List<ColorRequest>()
-  for request in @requests {
-    if request is :color_side(name, at, side) { sides.push(:side(@section_named(name, at), side)) }
-  }
-
-  sides
+fn Parser.color(self) -> List<ColorRequest> {
+  @lists.color_pages + @lists.color_sides.map(
+    ((name, at, side)) => ColorRequest.side(@section_named(name, at), side)
+  )
 }
 
 fn Parser.sizes(self) -> Sizes? {
@@ -377,20 +374,20 @@ pub fn parse(text: Str) -> Plan {
 
   // Whatever may depend on a later statement is judged here, and the first of these to fail is the
   // one that's reported. The lists go first, since they all come before any unreadable statement.
-  asked = requests.asked_pages(parser.requests, parser.pages?.page)
+  parser.lists.judge_waiting(parser.pages?.page)
   if unreadable is some(mistake) { fail mistake }
   pages = parser.pages else fail missing("pages 16")
   booklet = parser.booklet else fail missing("bind nest(cover, body)")
-  parser.check_pages_exist(asked.mentions, pages.page)
+  parser.check_pages_exist(pages.page)
   parser.check_all_bound()
-  color = asked.color + parser.color_sides()
+  color = parser.color()
   sizes = parser.sizes()
 
   Plan {
     paging: Paging {
       pages: pages.page,
       blanks_before: parser.blanks_before?.page,
-      hands: asked.hands,
+      hands: parser.lists.hands,
     },
     pages_at: pages.at,
     folds: parser.folds,

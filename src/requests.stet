@@ -1,5 +1,5 @@
 // The lists after `recto`, `verso` and `color`. They may come before `pages`, and before the
-// sections that they name. So each item is kept as it's written, and judged once the plan is read.
+// sections that they name, so not all of a list can be judged where it's read.
 import ./mistakes { Mistake }
 import ./paging { Hand, Page }
 import ./paper { Side }
@@ -33,6 +33,14 @@ pub type Request =
   | color_pages(first: Listed, last: Listed)
   | color_side(section: Text, at: Size, side: Side)
 
+fn Request.has_thousands_comma(self) -> Bool {
+  match self {
+    :hand(_, listed) => listed.is_before_thousands
+    :color_pages(first, last) => first.is_before_thousands or last.is_before_thousands
+    :color_side(_, _, _) => false
+  }
+}
+
 // PAGE
 pub fn read_hand(edit input: Reader, hand: Hand) -> Request { :hand(hand, read_listed(edit input)) }
 
@@ -49,39 +57,52 @@ pub fn read_color(edit input: Reader) -> Request {
 
 pub type ColorRequest = pages(first: Page, last: Page) | side(section: Size, side: Side)
 
-// What the lists ask of their pages.
-pub data AskedPages {
-  hands: Map<Int, Hand> = Map(),
-  color: List<ColorRequest> = [],
-  mentions: List<Mention> = [],
+// What the lists ask for. The pages and sections that they name may not exist.
+pub type Lists {
+  pub readonly hands: Map<Int, Hand> = Map(),
+  pub readonly color_pages: List<ColorRequest> = [],
+  pub readonly color_sides: List<(Text, Size, Side)> = [],
+  pub readonly mentions: List<Mention> = [],
+  waiting: List<Request> = [],
 }
 
-// Fails at the first mistake in the text. `page_count` is none if the plan wasn't read that far.
-pub fn asked_pages(requests: [Request], page_count: Page?) -> AskedPages {
-  var asked = AskedPages {}
-  for request in requests {
-    match request {
-      :hand(hand, listed) => {
-        Mention { page, at } = listed.page(page_count)
-        if asked.hands.get_or_insert(page, hand) != hand {
-          fail Mistake { at, message: "page {page} can't be both a recto and a verso" }
-        }
+pub fn Lists.new() -> Lists { Lists {} }
 
-        asked.mentions.push(Mention { page, at })
-      }
-      :color_pages(start, end) => {
-        first = start.page(page_count)
-        last = end.page(page_count)
-        if last.page < first.page {
-          fail Mistake { at: first.at, message: "this range runs backward" }
-        }
-
-        asked.color.push(:pages(first.page, last.page))
-        asked.mentions.extend([first, last])
-      }
-      :color_side(_, _, _) => {}  // This names no page.
-    }
+// A request with a thousands comma has to wait for the page count. So do all those after it, to
+// keep their mistakes in the order of the text.
+pub fn Lists.add(edit self, take request: Request) {
+  if @waiting.is_empty() and not request.has_thousands_comma() {
+    @judge(request, none)
+  } else {
+    @waiting.push(request)
   }
+}
 
-  asked
+// `page_count` is none if the plan couldn't be read that far.
+pub fn Lists.judge_waiting(edit self, page_count: Page?) {
+  for request in replace(edit @waiting, []) { @judge(request, page_count) }
+}
+
+fn Lists.judge(edit self, request: Request, page_count: Page?) {
+  match request {
+    :hand(hand, listed) => {
+      Mention { page, at } = listed.page(page_count)
+      if @hands.get_or_insert(page, hand) != hand {
+        fail Mistake { at, message: "page {page} can't be both a recto and a verso" }
+      }
+
+      @mentions.push(Mention { page, at })
+    }
+    :color_pages(start, end) => {
+      first = start.page(page_count)
+      last = end.page(page_count)
+      if last.page < first.page {
+        fail Mistake { at: first.at, message: "this range runs backward" }
+      }
+
+      @color_pages.push(:pages(first.page, last.page))
+      @mentions.extend([first, last])
+    }
+    :color_side(name, at, side) => @color_sides.push((name, at, side))
+  }
 }
