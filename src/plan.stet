@@ -361,7 +361,7 @@ fn Parser.sizes(self) -> Sizes? {
     stocks.push(stock)
   }
 
-  Sizes { page, allowance: @sizing.allowance, bleed: @sizing.bleed, stocks }
+  Sizes { page, allowance: @sizing.allowance, bleed: @sizing.bleed, stocks: Frozen.of(stocks) }
 }
 
 fn missing(example: Str) -> Mistake {

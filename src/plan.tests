@@ -124,7 +124,8 @@ test "sizes and papers, with options in any order or left out" {
 
   couche = Stock { name: "couchê", size: Dimensions { width: 330, height: 240 } }
   page = Dimensions { width: 135, height: 205 }
-  expect plan.sizes == Sizes { page, allowance: 2.5, stocks: [jornal, jornal, couche] }
+  stocks: List<Stock> = [jornal, jornal, couche]
+  expect plan.sizes == Sizes { page, allowance: 2.5, stocks: Frozen.of(stocks) }
   expect parse(start + "bind a").sizes is none
 }
 

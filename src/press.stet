@@ -36,8 +36,8 @@ pub data Stock {
 }
 
 pub data Sizes {
-  page: Dimensions,       // once it's trimmed
-  allowance: Length,      // what's cut off at each trimmed edge
-  bleed: Length? = none,  // how far a page is printed past each trimmed edge
-  stocks: List<Stock>,    // for each section
+  page: Dimensions,             // once it's trimmed
+  allowance: Length,            // what's cut off at each trimmed edge
+  bleed: Length? = none,        // how far a page is printed past each trimmed edge
+  stocks: Frozen<List<Stock>>,  // for each section, shared by the plan and its layout
 }
