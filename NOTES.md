@@ -40,4 +40,5 @@ None.
 - Only one mistake in a plan is reported, and it isn't always the first in the text. A paper that's too small, then too much creep, then a bleed that has no room, and then a fold that the knife misses, come after every other mistake. Of the sections that don't fit, the first that was defined is named.
 - A comma that's rejected for looking like the one in `1,024` is reported in place of a mistake that its two halves make, such as page 0 in `1,000` or a backward range in `990-1,010`. That holds even if `pages` comes later, so long as the plan can be read that far.
 - If there are too many pages even without blanks, the refusal doesn't count the blanks.
+- If a bleed makes two rectangles overlap, the earlier in the booklet is named first, even if it's a blank.
 - If the knife misses several folds that are equally deep, the one that's named is on the earliest leaf. On one leaf, the order is left, top, right, bottom.
